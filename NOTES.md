@@ -1,0 +1,20 @@
+# Notes
+
+## Open questions about the spec
+- **What is "sluggish"?** The spec gives no limit. We compare the latest steps with the first ones in
+  the same direction. Steps of all sizes share one summary, so a run of unusually large steps can
+  look sluggish on a system that moves at a fixed top speed.
+- **Which averages are "the settling averages"?** We keep an interrupted response out of settling
+  time, overshoot and leftover error. A delay or rise time that it had completed still counts.
+- **Is a ramp a step?** We say no. Only a jump between two samples in a row is one.
+- **Is ringing after a step hunting?** We say no, since the target has just moved. Swings count
+  once the response has settled or timed out.
+
+## Rules that must always hold
+1. Every recognized step is counted exactly once: as settled, interrupted, timed out or in progress.
+2. A response that another step interrupts is marked as unfinished, and never enters the settling
+   averages.
+3. Settling is dated from the last entry into the tolerance band.
+4. An upward step never changes the downward results, nor a downward step the upward ones.
+5. Hunting is only reported around a target that hasn't moved.
+6. A sample that's refused changes nothing.
