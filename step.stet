@@ -1,0 +1,27 @@
+// Recognizes the steps in a target.
+import ./sample { Sample }
+
+pub type Direction = up | down
+
+// A jump in the target. It's dated by the first sample that has the new target, and `start_value`
+// is what was measured in the sample before that.
+pub data Step { at: Moment, from: F64, to: F64, start_value: F64 }
+
+// Returns the step between two samples in a row, if the target jumped.
+internal fn Step.between(previous: Sample, sample: Sample, threshold: F64) -> Step? {
+  step = Step {
+    at: sample.at,
+    from: previous.target,
+    to: sample.target,
+    start_value: previous.value,
+  }
+
+  if step.size() > threshold { step } else { none }
+}
+
+pub fn Step.direction(self) -> Direction {
+  if @to > @from { :up } else { :down }
+}
+
+// How far the target moved, in either direction.
+pub fn Step.size(self) -> F64 { (@to - @from).abs() }
