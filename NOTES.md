@@ -18,3 +18,14 @@
 4. An upward step never changes the downward results, nor a downward step the upward ones.
 5. Hunting is only reported around a target that hasn't moved.
 6. A sample that's refused changes nothing.
+
+## Other rules
+- Every time is that of a sample. Nothing is interpolated, and nothing happens between samples, so a
+  response stays in progress if the stream stops.
+- The band includes its edges, and follows the target through moves that are too small to be steps.
+- The value is taken to have stayed in the band between two samples that are both in it, however far
+  apart they are.
+- The sample that shows a step can't settle the response before it. That response is interrupted,
+  unless its time had already run out, in which case it has timed out.
+- Samples may share a time. One that's dated far in the future is believed, and earlier ones are then
+  refused.

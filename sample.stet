@@ -17,6 +17,9 @@ BadSample is Shown {
   }
 }
 
+// How far the value is above the target. It's negative if the value is below.
+pub fn Sample.error(self) -> F64 { @value - @target }
+
 // Returns why this sample can't follow the previous one, or none if it can.
 internal fn Sample.refusal(self, previous: Sample?) -> BadSample? {
   if not is_usable(@target) { return :bad_target }

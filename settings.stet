@@ -5,8 +5,19 @@ pub const largest_number = 1e100
 pub const smallest_threshold = 1e-100
 
 pub type Threshold = F64 where smallest_threshold <= it <= largest_number
+pub type Tolerance = F64 where 0.0 <= it <= largest_number
+pub type Fraction = F64 where 0.0 <= it <= 1.0
+pub type Span = Duration where it > 0s
 
 pub data Settings {
   // A step is a change of more than this in the target, from one sample to the next.
   step_threshold: Threshold,
+  // A value is on target if it's no further away than this. Set it above the sensor's noise.
+  tolerance: Tolerance,
+  // Widens a step's tolerance band to this fraction of the step's size, such as 0.05.
+  relative_tolerance: Fraction = 0.0,
+  // How long the value has to stay in the band for a response to count as settled.
+  hold: Span,
+  // How long after a step the value may make its last entry into the band.
+  timeout: Span,
 }

@@ -1,6 +1,6 @@
-import stepwatch { Sample, Settings, Watcher }
+import stepwatch { Response, Sample, Settings, Watcher }
 
-pub const usual = Settings { step_threshold: 1.0 }
+pub const usual = Settings { step_threshold: 1.0, tolerance: 2.0, hold: 3s, timeout: 10s }
 
 pub fn second(n: Int) -> Moment { Moment.epoch() + n * 1s }
 
@@ -13,4 +13,22 @@ pub fn at_rest(settings: Settings = usual) -> Watcher {
   var watcher = Watcher.new(settings)
   watcher.observe(sample(-1, 0.0, 0.0))
   watcher
+}
+
+// Gives the watcher these values, a second apart, and returns the responses that they ended.
+pub fn feed(edit watcher: Watcher, target: F64, values: [F64]) -> List<Response> {
+  var ended = List<Response>()
+  for value in values {
+    at = (watcher.latest?.at else second(-1)) + 1s
+    if watcher.observe(Sample { at, target, value }) is some(response) { ended.push(response) }
+  }
+
+  ended
+}
+
+// Returns the response to a step from 0 to the target. The last of the values has to end it.
+pub fn response_to(target: F64, values: [F64], settings: Settings = usual) -> Response {
+  var watcher = at_rest(settings)
+  expect feed(edit watcher, target, values[..values.size - 1]).is_empty()
+  feed(edit watcher, target, values.last_items(1)).first() else panic("the response hasn't ended")
 }

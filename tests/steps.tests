@@ -3,13 +3,15 @@ import ./helpers { at_rest, sample, second, usual }
 
 test "the first sample isn't a step, however far the value is from the target" {
   var watcher = Watcher.new(usual)
-  expect watcher.observe(sample(0, 100.0, 0.0)) is none
+  watcher.observe(sample(0, 100.0, 0.0))
+  expect watcher.current is none
 }
 
 test "a jump in the target is a step" {
   var watcher = at_rest()
   to = each(-5.0, 5.0)
-  step = watcher.observe(sample(0, to, 0.5)) else panic("no step")
+  watcher.observe(sample(0, to, 0.5))
+  step = watcher.current?.step else panic("no step")
   expect step == Step { at: second(0), from: 0.0, to, start_value: 0.0 }
   expect step.size() == 5.0
   expect step.direction() == if to > 0.0 { :up } else { :down }
@@ -17,7 +19,10 @@ test "a jump in the target is a step" {
 
 test "a ramp that moves by no more than the threshold at a time has no steps" {
   var watcher = at_rest()
-  for n in 1..50 { expect watcher.observe(sample(n, F64(n), 0.0)) is none }
+  for n in 1..50 {
+    watcher.observe(sample(n, F64(n), 0.0))
+    expect watcher.current is none
+  }
 }
 
 test "a number that can't be used is refused" {
