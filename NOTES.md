@@ -29,3 +29,6 @@
   unless its time had already run out, in which case it has timed out.
 - Samples may share a time. One that's dated far in the future is believed, and earlier ones are then
   refused.
+- The value's way is measured from where it was just before the step, and not from the old target.
+  Overshoot is a fraction of that way or of the step's size, whichever is longer.
+- In a wide band, a value can settle before it has gone 90% of its way. It then has no rise time.

@@ -3,9 +3,15 @@ import ./sample { Sample }
 import ./settings { Settings }
 import ./step { Step }
 
+// The rise is the part of the value's way between these two fractions.
+const rise_start = 0.1
+const rise_end = 0.9
+
 // `settled` holds the settling time, from the step to the last entry into the tolerance band.
 pub type Outcome = in_progress | settled(Duration) | interrupted | timed_out
 
+// If the value began in the band or past it, there's no approach to measure, and `delay`,
+// `rise_time` and `overshoot` stay none.
 pub type Response {
   pub readonly step: Step,
   pub readonly outcome: Outcome = :in_progress,
@@ -13,10 +19,19 @@ pub type Response {
   pub readonly band: F64,
   // When the value last entered the band, or none while it's outside.
   pub readonly in_band_since: Moment? = none,
+  // The time from the step until the value had gone 10% of its way.
+  pub readonly delay: Duration? = none,
+  // The time from then until it had gone 90% of its way.
+  pub readonly rise_time: Duration? = none,
+  // The furthest that the value has been past the target, as a fraction of the step.
+  pub readonly overshoot: F64? = none,
+  // The value minus the target, in the last sample that belonged to this response.
+  pub readonly leftover_error: F64,
 }
 
 internal fn Response.new(step: Step, settings: Settings) -> Response {
-  Response { step, band: max(settings.tolerance, settings.relative_tolerance * step.size()) }
+  band = max(settings.tolerance, settings.relative_tolerance * step.size())
+  Response { step, band, leftover_error: step.start_value - step.to }
 }
 
 // Only a response that has settled has a settling time.
@@ -29,6 +44,9 @@ pub fn Response.is_unfinished(self) -> Bool { @outcome is :interrupted | :in_pro
 
 // Takes a sample that belongs to this response, beginning with the one that showed its step.
 internal fn Response.follow(edit self, sample: Sample, settings: Settings) {
+  if @step.distance() > @band { @measure_approach(sample) }
+  @leftover_error = sample.error()
+
   is_in_band = sample.error().abs() <= @band
   @in_band_since = if is_in_band { @in_band_since else sample.at } else { none }
 
@@ -37,6 +55,21 @@ internal fn Response.follow(edit self, sample: Sample, settings: Settings) {
   } else if @in_band_since is some(entry) and sample.at - entry >= settings.hold {
     @outcome = :settled(entry - @step.at)
   }
+}
+
+fn Response.measure_approach(edit self, sample: Sample) {
+  direction = @step.direction()
+  distance = @step.distance()
+  traveled = direction.advance(@step.start_value, sample.value)
+  elapsed = sample.at - @step.at
+  if @delay is none and traveled >= rise_start * distance { @delay = elapsed }
+  if @delay is some(delay) and @rise_time is none and traveled >= rise_end * distance {
+    @rise_time = elapsed - delay
+  }
+
+  // A small step can interrupt a large one, and mustn't be blamed for the speed that it inherits.
+  scale = max(@step.size(), distance)
+  @overshoot = max(@overshoot else 0.0, direction.advance(sample.target, sample.value) / scale)
 }
 
 // Ends the response because the next step has come. That step's sample is about another target, so

@@ -25,3 +25,15 @@ pub fn Step.direction(self) -> Direction {
 
 // How far the target moved, in either direction.
 pub fn Step.size(self) -> F64 { (@to - @from).abs() }
+
+// How far `to` lies beyond `from` in this direction. It's negative if it lies behind.
+internal fn Direction.advance(self, from: F64, to: F64) -> F64 {
+  match self {
+    :up => to - from
+    :down => from - to
+  }
+}
+
+// How far the value had to go in the step's direction. This differs from the step's size if the
+// value wasn't on the old target, and is negative if it was already past the new one.
+pub fn Step.distance(self) -> F64 { @direction().advance(@start_value, @to) }
