@@ -8,6 +8,7 @@ pub type Threshold = F64 where smallest_threshold <= it <= largest_number
 pub type Tolerance = F64 where 0.0 <= it <= largest_number
 pub type Fraction = F64 where 0.0 <= it <= 1.0
 pub type Span = Duration where it > 0s
+pub type Window = Int where it >= 1
 
 pub data Settings {
   // A step is a change of more than this in the target, from one sample to the next.
@@ -20,4 +21,6 @@ pub data Settings {
   hold: Span,
   // How long after a step the value may make its last entry into the band.
   timeout: Span,
+  // How many measurements make up a trend's baseline, and how many its recent mean.
+  window: Window = 5,
 }

@@ -7,18 +7,23 @@ import ./response as responses
 import ./sample as samples
 import ./settings as setup
 import ./step as steps
+import ./summary as summaries
+import ./trend as trends
 
 pub type Settings = setup.Settings
 pub type Threshold = setup.Threshold
 pub type Tolerance = setup.Tolerance
 pub type Fraction = setup.Fraction
 pub type Span = setup.Span
+pub type Window = setup.Window
 pub type Sample = samples.Sample
 pub type BadSample = samples.BadSample
 pub type Step = steps.Step
 pub type Direction = steps.Direction
 pub type Response = responses.Response
 pub type Outcome = responses.Outcome
+pub type Summary = summaries.Summary
+pub type Trend = trends.Trend
 
 // Watches one target and one value.
 pub type Watcher {
@@ -27,9 +32,25 @@ pub type Watcher {
   pub readonly latest: Sample? = none,
   // The response that's in progress, as measured so far.
   pub readonly current: Response? = none,
+  pub readonly up: Summary,
+  pub readonly down: Summary,
+}
+  // The only step that's counted as in progress is the current one.
+  claim @up.in_progress == if @current?.step.direction() == :up { 1 } else { 0 }
+  claim @down.in_progress == if @current?.step.direction() == :down { 1 } else { 0 }
+  claim if @current is some(response) { response.outcome is :in_progress }
+
+pub fn Watcher.new(settings: Settings) -> Watcher {
+  Watcher { settings, up: Summary.new(settings.window), down: Summary.new(settings.window) }
 }
 
-pub fn Watcher.new(settings: Settings) -> Watcher { Watcher { settings } }
+// Returns `up` or `down`.
+pub fn Watcher.summary(self, direction: Direction) -> read Summary {
+  match direction {
+    :up => @up
+    :down => @down
+  }
+}
 
 // Takes the next sample, and returns the response that it ended, if any.
 pub fn Watcher.observe(edit self, sample: Sample) -> ignorable Response? fails BadSample {
@@ -37,26 +58,50 @@ pub fn Watcher.observe(edit self, sample: Sample) -> ignorable Response? fails B
 
   if sample.refusal(@latest) is some(reason) { fail reason }
   previous = try replace(edit @latest, sample)
-  match Step.between(previous, sample, @settings.step_threshold) {
-    some(step) => @begin(step, sample)
-    none => @follow(sample)
-  }
-}
-
-// Starts the response to a step, and returns the one that it cut off, if any.
-fn Watcher.begin(edit self, step: Step, sample: Sample) -> Response? {
-  // Neither the hold nor the timeout is zero, so a response can't end on its first sample.
-  var next = Response.new(step, @settings)
-  next.follow(sample, @settings)
-
-  var ended = try replace(edit @current, next)
-  ended.cut_off(sample.at, @settings.timeout)
+  step = Step.between(previous, sample, @settings.step_threshold) else return @follow(sample)
+  ended = @cut_off(sample.at)
+  @begin(step, sample)
   ended
 }
 
 // Gives a sample to the response in progress, and returns that response if it has now ended.
 fn Watcher.follow(edit self, sample: Sample) -> Response? {
-  edit response = try @current
+  var response = copy try @current
   response.follow(sample, @settings)
-  if response.outcome is :in_progress { none } else { @current.take() }
+  if response.outcome is not :in_progress { return @close(response) }
+  @current = response
+  none
+}
+
+// Ends the response in progress, if there is one, to make way for the next step.
+fn Watcher.cut_off(edit self, now: Moment) -> Response? {
+  var response = copy try @current
+  response.cut_off(now, @settings.timeout)
+  @close(response)
+}
+
+// Moves the current response, which has now ended like this, into its summary.
+fn Watcher.close(edit self, ended: Response) -> Response {
+  proved require @current?.step.direction() == ended.step.direction()
+
+  @current = none
+  match ended.step.direction() {
+    :up => @up.fold(ended)
+    :down => @down.fold(ended)
+  }
+
+  ended
+}
+
+fn Watcher.begin(edit self, step: Step, sample: Sample) {
+  proved require @current is none, sample.at == step.at
+
+  // Neither the hold nor the timeout is zero, so a response can't end on its first sample.
+  var response = Response.new(step, @settings)
+  response.follow(sample, @settings)
+  @current = response
+  match step.direction() {
+    :up => @up.count_step()
+    :down => @down.count_step()
+  }
 }

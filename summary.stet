@@ -1,0 +1,64 @@
+// Adds up the responses to the steps in one direction.
+import ./response { Response }
+import ./settings { Window }
+import ./trend { Trend }
+
+pub type Summary {
+  // How many steps have been recognized, and what has become of them.
+  pub readonly steps: Size = 0,
+  pub readonly settled: Size = 0,
+  pub readonly interrupted: Size = 0,
+  pub readonly timed_out: Size = 0,
+  pub readonly in_progress: Size = 0,
+
+  // In seconds, from each response that got that far before it ended.
+  pub readonly delay: Trend,
+  pub readonly rise_time: Trend,
+  // In seconds, from the responses that settled.
+  pub readonly settling_time: Trend,
+  // From the responses that settled or timed out.
+  pub readonly overshoot: Trend,
+  pub readonly leftover_error: Trend,
+}
+  claim @steps == @settled + @interrupted + @timed_out + @in_progress
+  claim @settling_time.count == @settled
+  claim @leftover_error.count == @settled + @timed_out
+
+internal fn Summary.new(window: Window) -> Summary {
+  Summary {
+    delay: Trend.new(window),
+    rise_time: Trend.new(window),
+    settling_time: Trend.new(window),
+    overshoot: Trend.new(window),
+    leftover_error: Trend.new(window),
+  }
+}
+
+internal fn Summary.count_step(edit self) {
+  @steps += 1
+  @in_progress += 1
+}
+
+// Folds in the response to a step that was counted as in progress, and has now ended.
+internal fn Summary.fold(edit self, response: Response) {
+  require @in_progress > 0, response.outcome is not :in_progress
+
+  @in_progress -= 1
+  match response.outcome {
+    :settled(time) => {
+      @settled += 1
+      @settling_time.add(time.float_seconds())
+    }
+    :interrupted => @interrupted += 1
+    :timed_out => @timed_out += 1
+    :in_progress => never
+  }
+
+  if response.delay is some(time) { @delay.add(time.float_seconds()) }
+  if response.rise_time is some(time) { @rise_time.add(time.float_seconds()) }
+
+  // An unfinished response may not have reached its peak, and its error isn't left over yet.
+  if response.is_unfinished() { return }
+  if response.overshoot is some(fraction) { @overshoot.add(fraction) }
+  @leftover_error.add(response.leftover_error)
+}
