@@ -32,3 +32,5 @@
 - The value's way is measured from where it was just before the step, and not from the old target.
   Overshoot is a fraction of that way or of the step's size, whichever is longer.
 - In a wide band, a value can settle before it has gone 90% of its way. It then has no rise time.
+- A direction is sluggish from a response that times out until the next one in it that settles,
+  whatever kept the value out of the band.

@@ -8,7 +8,9 @@ pub type Threshold = F64 where smallest_threshold <= it <= largest_number
 pub type Tolerance = F64 where 0.0 <= it <= largest_number
 pub type Fraction = F64 where 0.0 <= it <= 1.0
 pub type Span = Duration where it > 0s
+pub type Margin = Duration where it >= 0s
 pub type Window = Int where it >= 1
+pub type Factor = F64 where 1.0 <= it <= largest_number
 
 pub data Settings {
   // A step is a change of more than this in the target, from one sample to the next.
@@ -23,4 +25,12 @@ pub data Settings {
   timeout: Span,
   // How many measurements make up a trend's baseline, and how many its recent mean.
   window: Window = 5,
+  // A time is sluggish if it's more than this many times its baseline, plus the margin.
+  sluggish_factor: Factor = 1.5,
+  // Times are only as fine as the samples, so set this to the time between two samples.
+  sluggish_margin: Margin = 0s,
+}
+
+internal fn Settings.is_sluggish(self, seconds: F64, baseline: F64) -> Bool {
+  seconds > @sluggish_factor * baseline + @sluggish_margin.float_seconds()
 }

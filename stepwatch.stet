@@ -6,6 +6,7 @@ pub module
 import ./response as responses
 import ./sample as samples
 import ./settings as setup
+import ./sluggishness
 import ./step as steps
 import ./summary as summaries
 import ./trend as trends
@@ -16,6 +17,8 @@ pub type Tolerance = setup.Tolerance
 pub type Fraction = setup.Fraction
 pub type Span = setup.Span
 pub type Window = setup.Window
+pub type Margin = setup.Margin
+pub type Factor = setup.Factor
 pub type Sample = samples.Sample
 pub type BadSample = samples.BadSample
 pub type Step = steps.Step
@@ -24,6 +27,20 @@ pub type Response = responses.Response
 pub type Outcome = responses.Outcome
 pub type Summary = summaries.Summary
 pub type Trend = trends.Trend
+pub type Sluggishness = sluggishness.Sluggishness
+pub type Symptom = sluggishness.Symptom
+pub type Slowdown = sluggishness.Slowdown
+
+// Something that's wrong with how the value follows the target.
+pub type Finding = | sluggish(Sluggishness)
+
+Finding is Shown {
+  fn text(self) -> Text {
+    match self {
+      :sluggish(details) => "{details}"
+    }
+  }
+}
 
 // Watches one target and one value.
 pub type Watcher {
@@ -50,6 +67,18 @@ pub fn Watcher.summary(self, direction: Direction) -> read Summary {
     :up => @up
     :down => @down
   }
+}
+
+// Returns all that's wrong as of the latest sample. A finding is listed for as long as it holds.
+pub fn Watcher.findings(self) -> List<Finding> {
+  var found = List<Finding>()
+  for direction in Direction.all {
+    for symptom in sluggishness.symptoms(@summary(direction), @settings) {
+      found.push(:sluggish(Sluggishness { direction, symptom }))
+    }
+  }
+
+  found
 }
 
 // Takes the next sample, and returns the response that it ended, if any.

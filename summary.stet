@@ -19,6 +19,9 @@ pub type Summary {
   // From the responses that settled or timed out.
   pub readonly overshoot: Trend,
   pub readonly leftover_error: Trend,
+
+  // Whether a response has timed out since the last one that settled.
+  pub readonly is_timing_out: Bool = false,
 }
   claim @steps == @settled + @interrupted + @timed_out + @in_progress
   claim @settling_time.count == @settled
@@ -48,9 +51,13 @@ internal fn Summary.fold(edit self, response: Response) {
     :settled(time) => {
       @settled += 1
       @settling_time.add(time.float_seconds())
+      @is_timing_out = false
     }
     :interrupted => @interrupted += 1
-    :timed_out => @timed_out += 1
+    :timed_out => {
+      @timed_out += 1
+      @is_timing_out = true
+    }
     :in_progress => never
   }
 

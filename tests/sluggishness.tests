@@ -1,0 +1,50 @@
+import stepwatch { Settings, Watcher }
+import ./helpers { at_rest, feed, usual }
+
+const short_memory = Settings { ..usual, window: 2 }
+
+// Steps up, with this many seconds in each part of the response, and then promptly back down.
+fn cycle(edit watcher: Watcher, delay: Size = 0, rise: Size = 0, tail: Size = 0) {
+  approach = List.filled(delay, 0.0) + List.filled(rise, 50.0) + List.filled(tail, 95.0)
+  _ = feed(edit watcher, 100.0, approach + List.filled(4, 100.0))
+  _ = feed(edit watcher, 0.0, [0.0; 4])
+}
+
+fn report(watcher: Watcher) -> List<Text> { watcher.findings().map(finding => "{finding}") }
+
+test "a longer delay is reported for its own direction, until it recovers" {
+  var watcher = at_rest(short_memory)
+  for delay in [2, 2, 3, 3] { cycle(edit watcher, delay, tail: 4) }
+  expect watcher.findings().is_empty()
+
+  cycle(edit watcher, 4, tail: 4)
+  expect report(watcher) == ["sluggish on upward steps: the delay has gone from 2s to 3.5s"]
+  cycle(edit watcher, 2, tail: 4)
+  expect watcher.findings().is_empty()
+}
+
+test "a decay that's too gradual to see from one step to the next is still reported" {
+  var watcher = at_rest(short_memory)
+  for rise in [4, 4, 5, 5, 6, 6, 7, 7] { cycle(edit watcher, rise: rise) }
+  expect report(watcher) == [
+    "sluggish on upward steps: the rise time has gone from 4s to 7s",
+    "sluggish on upward steps: the settling time has gone from 4s to 7s",
+  ]
+}
+
+test "the margin keeps one late sample from making a quick system sluggish" {
+  margin = each(0s, 1s)
+  var watcher = at_rest(Settings { ..short_memory, sluggish_margin: margin })
+  for tail in [0, 0, 1, 1] { cycle(edit watcher, tail: tail) }
+  expect watcher.findings().is_empty() == (margin == 1s)
+}
+
+test "a timeout is sluggish without a baseline, until a step in that direction settles" {
+  var watcher = at_rest()
+  _ = feed(edit watcher, -100.0, [0.0; 11])
+  _ = feed(edit watcher, -200.0, [0.0])
+  _ = feed(edit watcher, 0.0, [0.0; 4])
+  expect report(watcher) == ["sluggish on downward steps: the last one to run its course timed out"]
+  _ = feed(edit watcher, -100.0, [-100.0; 4])
+  expect watcher.findings().is_empty()
+}
