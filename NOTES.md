@@ -34,3 +34,5 @@
 - In a wide band, a value can settle before it has gone 90% of its way. It then has no rise time.
 - A direction is sluggish from a response that times out until the next one in it that settles,
   whatever kept the value out of the band.
+- Interrupted responses are only judged against a baseline. Until a direction has one, they show in
+  its counts and make no finding.

@@ -15,6 +15,8 @@ pub type Outcome = in_progress | settled(Duration) | interrupted | timed_out
 pub type Response {
   pub readonly step: Step,
   pub readonly outcome: Outcome = :in_progress,
+  // The time from the step to the sample that ended the response, or else to the latest one.
+  pub readonly elapsed: Duration = 0s,
   // How far the value may be from the target, on either side, and be in the tolerance band.
   pub readonly band: F64,
   // When the value last entered the band, or none while it's outside.
@@ -42,15 +44,21 @@ pub fn Response.settling_time(self) -> Duration? {
 // Whether the response hasn't run its course, because it was interrupted or is still going on.
 pub fn Response.is_unfinished(self) -> Bool { @outcome is :interrupted | :in_progress }
 
+// The shortest settling time that the response could have had, if it had been left to finish.
+internal fn Response.best_settling_time(self) -> Duration {
+  if @in_band_since is some(entry) { entry - @step.at } else { @elapsed }
+}
+
 // Takes a sample that belongs to this response, beginning with the one that showed its step.
 internal fn Response.follow(edit self, sample: Sample, settings: Settings) {
+  @elapsed = sample.at - @step.at
   if @step.distance() > @band { @measure_approach(sample) }
   @leftover_error = sample.error()
 
   is_in_band = sample.error().abs() <= @band
   @in_band_since = if is_in_band { @in_band_since else sample.at } else { none }
 
-  if @is_out_of_time(sample.at, settings.timeout) {
+  if @is_out_of_time(settings.timeout) {
     @outcome = :timed_out
   } else if @in_band_since is some(entry) and sample.at - entry >= settings.hold {
     @outcome = :settled(entry - @step.at)
@@ -61,10 +69,9 @@ fn Response.measure_approach(edit self, sample: Sample) {
   direction = @step.direction()
   distance = @step.distance()
   traveled = direction.advance(@step.start_value, sample.value)
-  elapsed = sample.at - @step.at
-  if @delay is none and traveled >= rise_start * distance { @delay = elapsed }
+  if @delay is none and traveled >= rise_start * distance { @delay = @elapsed }
   if @delay is some(delay) and @rise_time is none and traveled >= rise_end * distance {
-    @rise_time = elapsed - delay
+    @rise_time = @elapsed - delay
   }
 
   // A small step can interrupt a large one, and mustn't be blamed for the speed that it inherits.
@@ -75,10 +82,11 @@ fn Response.measure_approach(edit self, sample: Sample) {
 // Ends the response because the next step has come. That step's sample is about another target, so
 // it can't show that this response settled.
 internal fn Response.cut_off(edit self, now: Moment, timeout: Duration) {
-  @outcome = if @is_out_of_time(now, timeout) { :timed_out } else { :interrupted }
+  @elapsed = now - @step.at
+  @outcome = if @is_out_of_time(timeout) { :timed_out } else { :interrupted }
 }
 
 // A value that entered the band in time may finish its hold after the timeout.
-fn Response.is_out_of_time(self, now: Moment, timeout: Duration) -> Bool {
-  if @in_band_since is some(entry) { entry - @step.at > timeout } else { now - @step.at >= timeout }
+fn Response.is_out_of_time(self, timeout: Duration) -> Bool {
+  if @in_band_since is some(entry) { entry - @step.at > timeout } else { @elapsed >= timeout }
 }

@@ -12,6 +12,8 @@ pub type Symptom =
   | slower_settling(Slowdown)
   // Of the responses that ran their course, the last one timed out.
   | timing_out
+  // Since the last response that settled, a window's worth were overdue when the next step came.
+  | falling_behind
 
 // Two means of the same measure, in seconds.
 pub data Slowdown { baseline: F64, recent: F64 }
@@ -24,6 +26,7 @@ internal fn symptoms(summary: Summary, settings: Settings) -> List<Symptom> {
 
   // The slowest responses of all never reach the settling averages.
   if summary.is_timing_out { found.push(:timing_out) }
+  if summary.overdue >= settings.window { found.push(:falling_behind) }
   found
 }
 
@@ -40,6 +43,7 @@ Sluggishness is Shown {
       :slower_rise(by) => "the rise time {by}"
       :slower_settling(by) => "the settling time {by}"
       :timing_out => "the last one to run its course timed out"
+      :falling_behind => "they keep being interrupted after they should have settled"
     }
 
     "sluggish on {@direction}ward steps: {detail}"

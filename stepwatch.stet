@@ -115,8 +115,8 @@ fn Watcher.close(edit self, ended: Response) -> Response {
 
   @current = none
   match ended.step.direction() {
-    :up => @up.fold(ended)
-    :down => @down.fold(ended)
+    :up => @up.fold(ended, @settings)
+    :down => @down.fold(ended, @settings)
   }
 
   ended

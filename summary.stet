@@ -1,6 +1,6 @@
 // Adds up the responses to the steps in one direction.
 import ./response { Response }
-import ./settings { Window }
+import ./settings { Settings, Window }
 import ./trend { Trend }
 
 pub type Summary {
@@ -22,6 +22,8 @@ pub type Summary {
 
   // Whether a response has timed out since the last one that settled.
   pub readonly is_timing_out: Bool = false,
+  // How many were already sluggish when they were interrupted, since the last one that settled.
+  pub readonly overdue: Size = 0,
 }
   claim @steps == @settled + @interrupted + @timed_out + @in_progress
   claim @settling_time.count == @settled
@@ -43,7 +45,7 @@ internal fn Summary.count_step(edit self) {
 }
 
 // Folds in the response to a step that was counted as in progress, and has now ended.
-internal fn Summary.fold(edit self, response: Response) {
+internal fn Summary.fold(edit self, response: Response, settings: Settings) {
   require @in_progress > 0, response.outcome is not :in_progress
 
   @in_progress -= 1
@@ -52,8 +54,12 @@ internal fn Summary.fold(edit self, response: Response) {
       @settled += 1
       @settling_time.add(time.float_seconds())
       @is_timing_out = false
+      @overdue = 0
     }
-    :interrupted => @interrupted += 1
+    :interrupted => {
+      @interrupted += 1
+      if is_overdue(response, @settling_time, settings) { @overdue += 1 }
+    }
     :timed_out => {
       @timed_out += 1
       @is_timing_out = true
@@ -68,4 +74,9 @@ internal fn Summary.fold(edit self, response: Response) {
   if response.is_unfinished() { return }
   if response.overshoot is some(fraction) { @overshoot.add(fraction) }
   @leftover_error.add(response.leftover_error)
+}
+
+fn is_overdue(response: Response, settling_time: Trend, settings: Settings) -> Bool {
+  settling_time.baseline is some(baseline)
+    and settings.is_sluggish(response.best_settling_time().float_seconds(), baseline)
 }

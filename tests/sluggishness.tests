@@ -48,3 +48,35 @@ test "a timeout is sluggish without a baseline, until a step in that direction s
   _ = feed(edit watcher, -100.0, [-100.0; 4])
   expect watcher.findings().is_empty()
 }
+
+fn with_baseline() -> Watcher {
+  var watcher = at_rest(short_memory)
+  for _ in 0..2 { cycle(edit watcher, 2) }
+  watcher
+}
+
+// Steps up for as long as these values last, and then back down.
+fn cut_short(edit watcher: Watcher, values: [F64]) {
+  _ = feed(edit watcher, 100.0, values)
+  _ = feed(edit watcher, 0.0, [0.0; 4])
+}
+
+test "a value that has stuck is reported, even if the steps come too often for any to time out" {
+  var watcher = with_baseline()
+  cut_short(edit watcher, [0.0; 4])
+  expect watcher.findings().is_empty()
+
+  cut_short(edit watcher, [0.0; 4])
+  expect report(watcher)
+    == ["sluggish on upward steps: they keep being interrupted after they should have settled"]
+
+  cycle(edit watcher, 2)
+  expect watcher.findings().is_empty()
+}
+
+test "a response that's interrupted early, or during its hold, isn't sluggish" {
+  var watcher = with_baseline()
+  values = each(List.filled(3, 0.0), [0.0, 0.0, 100.0, 100.0, 100.0])
+  for _ in 0..5 { cut_short(edit watcher, values) }
+  expect watcher.up.interrupted == 5 and watcher.findings().is_empty()
+}
