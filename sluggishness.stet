@@ -1,4 +1,5 @@
 // Decides whether the responses in one direction have become sluggish.
+import ./rounding { rounded }
 import ./settings { Settings }
 import ./step { Direction }
 import ./summary { Summary }
@@ -51,7 +52,5 @@ Sluggishness is Shown {
 }
 
 Slowdown is Shown {
-  fn text(self) -> Text {
-    "has gone from {@baseline.round_to(6)}s to {@recent.round_to(6)}s"
-  }
+  fn text(self) -> Text { "has gone from {rounded(@baseline)}s to {rounded(@recent)}s" }
 }

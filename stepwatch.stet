@@ -3,6 +3,7 @@
 
 pub module
 
+import ./excursion as excursions { Excursion }
 import ./response as responses
 import ./sample as samples
 import ./settings as setup
@@ -30,14 +31,16 @@ pub type Trend = trends.Trend
 pub type Sluggishness = sluggishness.Sluggishness
 pub type Symptom = sluggishness.Symptom
 pub type Slowdown = sluggishness.Slowdown
+pub type LeftoverError = excursions.LeftoverError
 
 // Something that's wrong with how the value follows the target.
-pub type Finding = | sluggish(Sluggishness)
+pub type Finding = sluggish(Sluggishness) | leftover_error(LeftoverError)
 
 Finding is Shown {
   fn text(self) -> Text {
     match self {
       :sluggish(details) => "{details}"
+      :leftover_error(details) => "{details}"
     }
   }
 }
@@ -51,6 +54,7 @@ pub type Watcher {
   pub readonly current: Response? = none,
   pub readonly up: Summary,
   pub readonly down: Summary,
+  excursion: Excursion? = none,
 }
   // The only step that's counted as in progress is the current one.
   claim @up.in_progress == if @current?.step.direction() == :up { 1 } else { 0 }
@@ -78,6 +82,11 @@ pub fn Watcher.findings(self) -> List<Finding> {
     }
   }
 
+  latest = @latest else return found
+  if @excursion?.leftover_error(latest, @settings) is some(details) {
+    found.push(:leftover_error(details))
+  }
+
   found
 }
 
@@ -86,10 +95,24 @@ pub fn Watcher.observe(edit self, sample: Sample) -> ignorable Response? fails B
   claim if fails { identical(self, old self) }
 
   if sample.refusal(@latest) is some(reason) { fail reason }
-  previous = try replace(edit @latest, sample)
-  step = Step.between(previous, sample, @settings.step_threshold) else return @follow(sample)
+  step = @step_to(sample)
+  @latest = sample
+  ended = if step is some(new_step) { @switch_to(new_step, sample) } else { @follow(sample) }
+  @excursion = Excursion.after(@excursion, sample, @settings.tolerance)
+  ended
+}
+
+fn Watcher.step_to(self, sample: Sample) -> Step? {
+  Step.between(try @latest, sample, @settings.step_threshold)
+}
+
+// Starts on the response to a new step, and returns the one that it cut off, if any.
+fn Watcher.switch_to(edit self, step: Step, sample: Sample) -> Response? {
+  proved require sample.at == step.at
+
   ended = @cut_off(sample.at)
   @begin(step, sample)
+  @excursion = none  // It was an excursion from the old target.
   ended
 }
 
