@@ -36,3 +36,5 @@
   whatever kept the value out of the band.
 - Interrupted responses are only judged against a baseline. Until a direction has one, they show in
   its counts and make no finding.
+- Leftover error and hunting use `tolerance` alone, and not the wider band of a large step.
+- The count of swings starts again when the target drifts by more than `tolerance`, even with no step.

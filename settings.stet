@@ -10,6 +10,7 @@ pub type Fraction = F64 where 0.0 <= it <= 1.0
 pub type Span = Duration where it > 0s
 pub type Margin = Duration where it >= 0s
 pub type Window = Int where it >= 1
+pub type SwingCount = Int where it >= 2
 pub type Factor = F64 where 1.0 <= it <= largest_number
 
 pub data Settings {
@@ -29,6 +30,10 @@ pub data Settings {
   sluggish_factor: Factor = 1.5,
   // Times are only as fine as the samples, so set this to the time between two samples.
   sluggish_margin: Margin = 0s,
+  // How many swings in a row, from one side of the target to the other, are hunting.
+  hunting_swings: SwingCount = 4,
+  // A longer wait than this for the next swing ends a run of them. It defaults to the timeout.
+  swing_gap: Span? = none,
 }
 
 internal fn Settings.is_sluggish(self, seconds: F64, baseline: F64) -> Bool {

@@ -4,6 +4,7 @@
 pub module
 
 import ./excursion as excursions { Excursion }
+import ./hunting { SwingCounter }
 import ./response as responses
 import ./sample as samples
 import ./settings as setup
@@ -20,6 +21,7 @@ pub type Span = setup.Span
 pub type Window = setup.Window
 pub type Margin = setup.Margin
 pub type Factor = setup.Factor
+pub type SwingCount = setup.SwingCount
 pub type Sample = samples.Sample
 pub type BadSample = samples.BadSample
 pub type Step = steps.Step
@@ -32,15 +34,17 @@ pub type Sluggishness = sluggishness.Sluggishness
 pub type Symptom = sluggishness.Symptom
 pub type Slowdown = sluggishness.Slowdown
 pub type LeftoverError = excursions.LeftoverError
+pub type Hunting = hunting.Hunting
 
 // Something that's wrong with how the value follows the target.
-pub type Finding = sluggish(Sluggishness) | leftover_error(LeftoverError)
+pub type Finding = sluggish(Sluggishness) | leftover_error(LeftoverError) | hunting(Hunting)
 
 Finding is Shown {
   fn text(self) -> Text {
     match self {
       :sluggish(details) => "{details}"
       :leftover_error(details) => "{details}"
+      :hunting(details) => "{details}"
     }
   }
 }
@@ -55,6 +59,7 @@ pub type Watcher {
   pub readonly up: Summary,
   pub readonly down: Summary,
   excursion: Excursion? = none,
+  swings: SwingCounter? = none,
 }
   // The only step that's counted as in progress is the current one.
   claim @up.in_progress == if @current?.step.direction() == :up { 1 } else { 0 }
@@ -87,6 +92,7 @@ pub fn Watcher.findings(self) -> List<Finding> {
     found.push(:leftover_error(details))
   }
 
+  if @swings?.hunting(@settings) is some(details) { found.push(:hunting(details)) }
   found
 }
 
@@ -99,6 +105,9 @@ pub fn Watcher.observe(edit self, sample: Sample) -> ignorable Response? fails B
   @latest = sample
   ended = if step is some(new_step) { @switch_to(new_step, sample) } else { @follow(sample) }
   @excursion = Excursion.after(@excursion, sample, @settings.tolerance)
+
+  // Swings during a response are its ringing, and not hunting, since the target has just moved.
+  @swings = if @current is none { SwingCounter.after(@swings, sample, @settings) } else { none }
   ended
 }
 

@@ -1,0 +1,67 @@
+// Finds hunting, which is swinging around a target that hasn't moved.
+import ./excursion { Side }
+import ./rounding { rounded }
+import ./sample { Sample }
+import ./settings { Settings }
+
+// A run of swings. In each, the value went from beyond the tolerance on one side of the target to
+// beyond it on the other.
+pub data Hunting {
+  swings: Int,
+  // The time of the first swing.
+  since: Moment,
+  // The furthest that the value has been from the target since then.
+  amplitude: F64,
+  // The mean time for a swing there and back.
+  period: Duration,
+}
+
+Hunting is Shown {
+  fn text(self) -> Text {
+    "hunting: {@swings} swings of up to {rounded(@amplitude)}, with a period of {@period}"
+  }
+}
+
+// Counts the swings around a target, for as long as it stays within the tolerance of `center`.
+internal type SwingCounter { center: F64, last_side: Side? = none, run: Run? = none }
+
+type Run { swings: Size, first_swing: Moment, last_swing: Moment, amplitude: F64 }
+
+// Returns the counter with one more sample, or a new one if that sample's target has moved.
+internal fn SwingCounter.after(
+  previous: SwingCounter?,
+  sample: Sample,
+  settings: Settings,
+) -> SwingCounter {
+  fresh = SwingCounter { center: sample.target }
+  var counter = previous else fresh
+  if (sample.target - counter.center).abs() > settings.tolerance { counter = fresh }
+  counter.follow(sample, settings)
+  counter
+}
+
+fn SwingCounter.follow(edit self, sample: Sample, settings: Settings) {
+  longest_gap = settings.swing_gap else settings.timeout
+  if @run is some(run) and sample.at - run.last_swing > longest_gap { @run = none }
+
+  side = Side.of(sample, settings.tolerance) else return
+  if @last_side is some(last_side) and last_side != side {
+    @run = Run {
+      swings: (@run?.swings else 0) + 1,
+      first_swing: @run?.first_swing else sample.at,
+      last_swing: sample.at,
+      amplitude: @run?.amplitude else 0.0,
+    }
+  }
+
+  @last_side = side
+  if edit @run is some(run) { run.amplitude = max(run.amplitude, sample.error().abs()) }
+}
+
+// Returns the current run of swings, if it's long enough to be hunting.
+internal fn SwingCounter.hunting(self, settings: Settings) -> Hunting? {
+  run = try @run
+  if run.swings < settings.hunting_swings { return none }
+  period = (run.last_swing - run.first_swing) * 2 / (run.swings - 1)
+  Hunting { swings: run.swings, since: run.first_swing, amplitude: run.amplitude, period }
+}

@@ -1,0 +1,73 @@
+import stepwatch { Hunting, Settings, Watcher }
+import ./helpers { at_rest, feed, sample, second, usual }
+
+fn hunting(watcher: Watcher) -> Hunting? {
+  for finding in watcher.findings() {
+    if finding is :hunting(details) { return details }
+  }
+
+  none
+}
+
+// Values that start above the center, and change sides after each `half_period` of them.
+fn square_wave(center: F64, amplitude: F64, size: Size, half_period: Int = 1) -> List<F64> {
+  List.filled_by(size, n => if n / half_period % 2 == 0 {
+    center + amplitude
+  } else {
+    center - amplitude
+  })
+}
+
+test "four swings around a still target are hunting" {
+  var watcher = at_rest()
+  _ = feed(edit watcher, 0.0, [9.0, 0.0, -3.0, -4.5, 3.0, 0.0, -3.0, 0.0])
+  expect watcher.findings().is_empty()
+
+  _ = feed(edit watcher, 0.0, [3.0])
+  expect hunting(watcher) == Hunting { swings: 4, since: second(2), amplitude: 4.5, period: 4s }
+  expect watcher.findings().map(finding => "{finding}")
+    == ["hunting: 4 swings of up to 4.5, with a period of 4s"]
+}
+
+test "noise within the tolerance, or swings on one side, aren't hunting" {
+  var watcher = at_rest()
+  _ = feed(edit watcher, 0.0, each(square_wave(0.0, 2.0, 40), square_wave(4.0, 6.0, 40)))
+  expect hunting(watcher) is none
+}
+
+test "ringing after a step is hunting only once it outlasts the response" {
+  var watcher = at_rest()
+  _ = feed(edit watcher, 100.0, square_wave(100.0, 10.0, 14))
+  expect hunting(watcher) is none
+  _ = feed(edit watcher, 100.0, [110.0])
+  expect hunting(watcher)?.swings == 4
+}
+
+test "hunting ends with a step, or when the swings stop" {
+  var watcher = at_rest()
+  _ = feed(edit watcher, 0.0, square_wave(0.0, 5.0, 5) + List.filled(10, 0.0))
+  expect hunting(watcher) is not none
+  _ = feed(edit watcher, each(0.0, 1.5), [0.0])
+  expect hunting(watcher) is none
+}
+
+test "a still value isn't hunting when the target weaves around it without a step" {
+  var watcher = at_rest(Settings { ..usual, step_threshold: 10.0 })
+  for n, target in square_wave(0.0, 3.0, 40) { watcher.observe(sample(n, target, 0.0)) }
+  expect watcher.up.steps == 0 and hunting(watcher) is none
+}
+
+test "jitter in the target doesn't hide hunting" {
+  var watcher = at_rest()
+  for n, value in square_wave(0.0, 5.0, 5) { watcher.observe(sample(n, F64(n % 3) / 10.0, value)) }
+  expect hunting(watcher)?.swings == 4
+}
+
+test "swings that are slower than the timeout need a longer gap" {
+  slow = square_wave(0.0, 5.0, 61, half_period: 15)
+  var watcher = at_rest(), patient = at_rest(Settings { ..usual, swing_gap: 15s })
+  _ = feed(edit watcher, 0.0, slow)
+  _ = feed(edit patient, 0.0, slow)
+  expect hunting(watcher) is none
+  expect hunting(patient)?.period == 30s
+}
