@@ -1,0 +1,190 @@
+// Compares the watcher with a slow model, which keeps the whole stream and grades it afterward.
+import random
+import stepwatch { Direction, Outcome, Response, Sample, Settings, Trend, Watcher }
+import ./helpers { second }
+
+data Grade {
+  direction: Direction,
+  outcome: Outcome,
+  delay: Duration?,
+  rise_time: Duration?,
+  overshoot: F64?,
+  leftover_error: F64,
+}
+
+fn grade_of(response: Response) -> Grade {
+  Grade {
+    direction: response.step.direction(),
+    outcome: response.outcome,
+    delay: response.delay,
+    rise_time: response.rise_time,
+    overshoot: response.overshoot,
+    leftover_error: response.leftover_error,
+  }
+}
+
+// Cuts the stream at each step, and grades the pieces.
+fn model_grades(stream: [Sample], settings: Settings) -> List<Grade> {
+  var starts = List<Int>()
+  for i in 1..stream.size {
+    if (stream[i].target - stream[i - 1].target).abs() > settings.step_threshold { starts.push(i) }
+  }
+
+  List.filled_by(starts.size, n => {
+    end = starts.get(n + 1) else stream.size
+    model_grade(stream[starts[n] - 1], stream[starts[n]..end], stream.get(end)?.at, settings)
+  })
+}
+
+fn model_grade(before: Sample, piece: [Sample], next_step: Moment?, settings: Settings) -> Grade {
+  size = (piece[0].target - before.target).abs()
+  band = max(settings.tolerance, settings.relative_tolerance * size)
+  (outcome, length) = model_outcome(piece, band, next_step, settings)
+  samples = piece[..length]
+
+  sign = if piece[0].target > before.target { 1.0 } else { -1.0 }
+  way = sign * (piece[0].target - before.value)
+  approach = if way > band { samples } else { samples[..0] }
+  left = approach.first_where(it => sign * (it.value - before.value) >= 0.1 * way)?.at
+  arrived = approach.first_where(it => sign * (it.value - before.value) >= 0.9 * way)?.at
+  peak = approach.map(it => sign * (it.value - it.target)).max_by(excess => excess)
+  Grade {
+    direction: if sign > 0.0 { :up } else { :down },
+    outcome,
+    delay: left.map(at => at - piece[0].at),
+    rise_time: if left is some(start) and arrived is some(end) { end - start } else { none },
+    overshoot: peak.map(excess => max(excess, 0.0) / max(size, way)),
+    leftover_error: samples[length - 1].value - samples[length - 1].target,
+  }
+}
+
+// Returns the outcome, and how many of the piece's samples it took to reach.
+fn model_outcome(
+  piece: [Sample],
+  band: F64,
+  next_step: Moment?,
+  settings: Settings,
+) -> (Outcome, Int) {
+  deadline = piece[0].at + settings.timeout
+  for length in 1..=piece.size {
+    now = piece[length - 1].at
+    match last_entry(piece[..length], band) {
+      some(entry) if entry > deadline => return (:timed_out, length)
+      some(entry) if now >= entry + settings.hold => return (:settled(entry - piece[0].at), length)
+      none if now >= deadline => return (:timed_out, length)
+      else => {}
+    }
+  }
+
+  end = next_step else return (:in_progress, piece.size)
+  was_too_late = end >= deadline and last_entry(piece, band) is none
+  (if was_too_late { :timed_out } else { :interrupted }, piece.size)
+}
+
+// The time of the sample after the last one that's outside the band.
+fn last_entry(samples: [Sample], band: F64) -> Moment? {
+  outside = samples.find_last_where(it => (it.value - it.target).abs() > band) else -1
+  samples.get(outside + 1)?.at
+}
+
+fn expect_trend(trend: Trend, measurements: [F64], window: Int) {
+  expect trend.count == measurements.size
+  expect trend.mean() == mean(measurements)
+  expect trend.recent() == mean(measurements.last_items(window))
+  expect trend.baseline
+    == if measurements.size < window { none } else { mean(measurements[..window]) }
+}
+
+fn mean(numbers: [F64]) -> F64? {
+  var total = 0.0
+  for number in numbers { total += number }
+  if numbers.is_empty() { none } else { total / F64(numbers.size) }
+}
+
+fn seconds(time: Duration?) -> F64? { time?.float_seconds() }
+
+// Returns the grades, once it has checked that the watcher agrees with the model.
+fn expect_agreement(stream: [Sample], settings: Settings) -> List<Grade> {
+  var watcher = Watcher.new(settings), grades = List<Grade>()
+  for sample in stream {
+    if watcher.observe(sample) is some(response) { grades.push(grade_of(response)) }
+  }
+
+  if watcher.current is some(response) { grades.push(grade_of(response)) }
+  expect grades == model_grades(stream, settings)
+
+  for direction in Direction.all {
+    summary = watcher.summary(direction)
+    all = grades.filter(it => it.direction == direction)
+    ended = all.filter(it => it.outcome != :in_progress)
+    finished = ended.filter(it => it.outcome != :interrupted)
+    settling = all.filter_map(it => if it.outcome is :settled(time) { seconds(time) } else { none })
+    expect summary.steps == all.size and summary.in_progress == all.size - ended.size
+    expect summary.interrupted == ended.size - finished.size and summary.settled == settling.size
+    expect summary.timed_out == finished.size - settling.size
+
+    window = settings.window
+    expect_trend(summary.delay, ended.filter_map(it => seconds(it.delay)), window)
+    expect_trend(summary.rise_time, ended.filter_map(it => seconds(it.rise_time)), window)
+    expect_trend(summary.settling_time, settling, window)
+    expect_trend(summary.overshoot, finished.filter_map(it => it.overshoot), window)
+    expect_trend(summary.leftover_error, finished.map(it => it.leftover_error), window)
+  }
+
+  grades
+}
+
+// Whole numbers and seconds, so that ties with each limit are common.
+fn random_run(seed: Int) -> (List<Sample>, Settings) {
+  var rng = random.new(seed), stream = List<Sample>(), now = 0, target = 0, value = 0
+  for _ in 0..200 {
+    now += if rng.chance(0.02) { 12 } else { rng.below(3) }
+    if rng.chance(0.15) { target += rng.below(41) - 20 }
+    value += (target - value) * rng.below(4) / 2 + rng.below(3) - 1
+    stream.push(Sample { at: second(now), target: F64(target), value: F64(value) })
+  }
+
+  settings = Settings {
+    step_threshold: F64(1 + rng.below(4)),
+    tolerance: F64(rng.below(3)),
+    relative_tolerance: F64(rng.below(2)) / 4.0,
+    hold: (1 + rng.below(5)) * 1s,
+    timeout: (1 + rng.below(10)) * 1s,
+    window: 1 + rng.below(4),
+  }
+
+  (stream, settings)
+}
+
+test "the watcher agrees with the model on streams that reach every outcome" {
+  var outcomes = List<Outcome>()
+  for seed in 0..500 {
+    (stream, settings) = random_run(seed)
+    outcomes.append(expect_agreement(stream, settings).map(it => it.outcome))
+  }
+
+  expect outcomes.count(it => it is :settled(_)) > 1000
+  expect outcomes.count(it => it is :interrupted) > 1000
+  expect outcomes.count(it => it is :timed_out) > 1000
+  expect outcomes.count(it => it is :in_progress) > 100
+}
+
+test "any samples and settings give finite results" (stream: List<Sample>, settings: Settings) {
+  var watcher = Watcher.new(settings)
+  for sample in stream.sorted_by(it => it.at) {
+    _ = watcher.observe(sample) catch :bad_target | :bad_value { continue }
+    expect watcher.findings().all(finding => not "{finding}".is_empty())
+  }
+
+  for summary in [watcher.up, watcher.down] {
+    for trend in [
+      summary.delay,
+      summary.rise_time,
+      summary.settling_time,
+      summary.overshoot,
+      summary.leftover_error,
+    ] {
+      expect trend.mean()?.is_finite() != false and trend.recent()?.is_finite() != false
+    }
+  }
+}
