@@ -65,6 +65,12 @@ pub type Watcher {
   claim @up.in_progress == if @current?.step.direction() == :up { 1 } else { 0 }
   claim @down.in_progress == if @current?.step.direction() == :down { 1 } else { 0 }
   claim if @current is some(response) { response.outcome is :in_progress }
+  claim if @current is some(response) and response.in_band_since is some(entry) {
+    entry - response.step.at <= @settings.timeout
+  }
+
+  // Nothing counts swings during a response.
+  claim @current is none or @swings is none
 
 pub fn Watcher.new(settings: Settings) -> Watcher {
   Watcher { settings, up: Summary.new(settings.window), down: Summary.new(settings.window) }
@@ -80,6 +86,8 @@ pub fn Watcher.summary(self, direction: Direction) -> read Summary {
 
 // Returns all that's wrong as of the latest sample. A finding is listed for as long as it holds.
 pub fn Watcher.findings(self) -> List<Finding> {
+  claim if @current is not none { result.all(finding => finding is not :hunting(_)) }
+
   var found = List<Finding>()
   for direction in Direction.all {
     for symptom in sluggishness.symptoms(@summary(direction), @settings) {
@@ -98,7 +106,29 @@ pub fn Watcher.findings(self) -> List<Finding> {
 
 // Takes the next sample, and returns the response that it ended, if any.
 pub fn Watcher.observe(edit self, sample: Sample) -> ignorable Response? fails BadSample {
-  claim if fails { identical(self, old self) }
+  claim succeeds == is_acceptable(old @latest, sample)
+  claim if succeeds { identical(@latest, some(sample)) } else { identical(self, old self) }
+  claim identical(@settings, old @settings)
+
+  spec jump = jump_direction(old @latest, sample, old @settings)
+
+  claim if succeeds {
+    every direction: Direction {
+      is_updated((old self).summary(direction), @summary(direction), direction, jump, result)
+    }
+  }
+
+  // No response outlives the next step or settles on it, and none is interrupted by anything else.
+  claim if succeeds and jump is not none and old @current is some(response) {
+    result is some(ended)
+      and identical(ended.step, response.step)
+      and ended.settling_time() is none
+      and if sample.at - response.step.at < @settings.timeout {
+        ended.outcome is :interrupted and ended.is_unfinished()
+      }
+  }
+
+  claim if succeeds and result?.outcome == :interrupted { jump is not none }
 
   if sample.refusal(@latest) is some(reason) { fail reason }
   step = @step_to(sample)
@@ -107,7 +137,7 @@ pub fn Watcher.observe(edit self, sample: Sample) -> ignorable Response? fails B
   @excursion = Excursion.after(@excursion, sample, @settings.tolerance)
 
   // Swings during a response are its ringing, and not hunting, since the target has just moved.
-  @swings = if @current is none { SwingCounter.after(@swings, sample, @settings) } else { none }
+  if @current is none { @swings = SwingCounter.after(@swings, sample, @settings) }
   ended
 }
 
@@ -121,7 +151,6 @@ fn Watcher.switch_to(edit self, step: Step, sample: Sample) -> Response? {
 
   ended = @cut_off(sample.at)
   @begin(step, sample)
-  @excursion = none  // It was an excursion from the old target.
   ended
 }
 
@@ -165,4 +194,54 @@ fn Watcher.begin(edit self, step: Step, sample: Sample) {
     :up => @up.count_step()
     :down => @down.count_step()
   }
+
+  // These were measured from the old target.
+  @excursion = none
+  @swings = none
+}
+
+// The claims above are written in terms of these definitions, which are never compiled.
+
+internal spec fn is_acceptable(previous: Sample?, sample: Sample) -> Bool {
+  -1e100 <= sample.target <= 1e100
+    and -1e100 <= sample.value <= 1e100
+    and if previous is some(latest) { latest.at <= sample.at }
+}
+
+// Which way the target stepped between two samples, or none if it didn't.
+internal spec fn jump_direction(
+  previous: Sample?,
+  sample: Sample,
+  settings: Settings,
+) -> Direction? {
+  before = try previous
+  if not ((sample.target - before.target).abs() > settings.step_threshold) { return none }
+  if sample.target > before.target { :up } else { :down }
+}
+
+// What one sample does to a direction's summary, given the step that it showed and the response
+// that it ended.
+spec fn is_updated(
+  was: Summary,
+  now: Summary,
+  direction: Direction,
+  jump: Direction?,
+  ended: Response?,
+) -> Bool {
+  outcome = if ended?.step.direction() == direction { ended?.outcome } else { none }
+  is_settled = outcome is some(:settled(_))
+
+  now.steps == was.steps + one_if(jump == direction)
+    and now.settled == was.settled + one_if(is_settled)
+    and now.interrupted == was.interrupted + one_if(outcome == :interrupted)
+    and now.timed_out == was.timed_out + one_if(outcome == :timed_out)
+    and (is_settled or identical(now.settling_time, was.settling_time))
+    and (is_settled
+      or outcome == :timed_out
+      or identical((now.overshoot, now.leftover_error), (was.overshoot, was.leftover_error)))
+    and (outcome is not none or identical((now.delay, now.rise_time), (was.delay, was.rise_time)))
+}
+
+spec fn one_if(condition: Bool) -> Int {
+  if condition { 1 } else { 0 }
 }
