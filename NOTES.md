@@ -15,7 +15,7 @@
 2. A response that another step interrupts is marked as unfinished, and never enters the settling
    averages.
 3. Settling is dated from the last entry into the tolerance band.
-4. An upward step never changes the downward results, nor a downward step the upward ones.
+4. A response only enters the summary of its own step's direction.
 5. Hunting is only reported around a target that hasn't moved.
 6. A sample that's refused changes nothing.
 

@@ -1,0 +1,75 @@
+// Laws about whole streams. This file is only here for its proofs, and users can't import it.
+import ./stepwatch { Direction, Response, Sample, Settings, Watcher, jump_direction }
+
+// After any stream, each of the target's jumps has been counted once, under one of the four
+// outcomes, and the settling averages have one measurement for each response that settled.
+pub fn watch(settings: Settings, samples: [Sample], direction: Direction) -> Watcher {
+  claim if succeeds {
+    result.summary(direction).settled
+        + result.summary(direction).interrupted
+        + result.summary(direction).timed_out
+        + result.summary(direction).in_progress
+      == count_jumps(samples, settings, direction)
+  }
+
+  var watcher = Watcher.new(settings)
+  for at, sample in samples {
+    invariant identical(watcher.settings, settings)
+    invariant identical(watcher.latest, samples[..at].last())
+    invariant watcher.summary(direction).steps == count_jumps(samples[..at], settings, direction)
+
+    watcher.observe(sample)
+  }
+
+  watcher
+}
+
+spec fn count_jumps(samples: [Sample], settings: Settings, direction: Direction) -> Int {
+  last = samples.last() else return 0
+  earlier = samples[..samples.size - 1]
+  count_jumps(earlier, settings, direction)
+    + if jump_direction(earlier.last(), last, settings) == direction { 1 } else { 0 }
+}
+
+// Feeds a watcher samples that begin with a step, and returns the response to that step once it
+// has ended, with how many samples that took. If it settled, it's dated from its last entry into
+// the band, and it had held the band since then for long enough.
+pub fn respond(edit watcher: Watcher, samples: [Sample]) -> (Response, Size)? {
+  proved require samples.size > 0
+  proved require jump_direction(watcher.latest, samples[0], watcher.settings) is not none
+
+  claim if succeeds and result is some((response, used)) and response.outcome is :settled(time) {
+    used <= samples.size and any entry in 0..used {
+      is_last_entry(samples[..used], entry, response.band)
+        and time == samples[entry].at - samples[0].at
+        and samples[used - 1].at - samples[entry].at >= watcher.settings.hold
+    }
+  }
+
+  watcher.observe(samples[0])
+  spec band = watcher.current?.band else 0.0
+  spec var entry = if is_in_band(samples[0], band) { 0 } else { 1 }
+  for at in 1..samples.size {
+    invariant 0 <= entry <= at and is_last_entry(samples[..at], entry, band)
+    invariant watcher.current is some(response)
+      and response.step.at == samples[0].at
+      and identical(response.band, band)
+      and response.in_band_since == samples[..at].get(entry)?.at
+
+    spec entry = if is_in_band(samples[at], band) { entry } else { at + 1 }
+    if watcher.observe(samples[at]) is some(ended) { return (ended, at + 1) }
+  }
+
+  none
+}
+
+// The samples from `entry` on are all in the band, and the one before, if any, isn't.
+spec fn is_last_entry(samples: [Sample], entry: Int, band: F64) -> Bool {
+  0 <= entry <= samples.size
+    and (every at in entry..samples.size { is_in_band(samples[at], band) })
+    and (entry == 0 or not is_in_band(samples[entry - 1], band))
+}
+
+spec fn is_in_band(sample: Sample, band: F64) -> Bool {
+  (sample.value - sample.target).abs() <= band
+}
