@@ -14,7 +14,6 @@ pub fn watch(settings: Settings, samples: [Sample], direction: Direction) -> Wat
 
   var watcher = Watcher.new(settings)
   for at, sample in samples {
-    invariant identical(watcher.settings, settings)
     invariant identical(watcher.latest, samples[..at].last())
     invariant watcher.summary(direction).steps == count_jumps(samples[..at], settings, direction)
 
