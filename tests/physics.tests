@@ -1,0 +1,67 @@
+// Checks the measures against textbook systems, and the findings against what can't be faults.
+import math { pi }
+import random
+import stepwatch { Response, Sample, Settings, Watcher }
+import ./helpers { at_rest, sample, usual }
+
+const two_percent = Settings {
+  step_threshold: 0.1,
+  tolerance: 0.0,
+  relative_tolerance: 0.02,
+  hold: 10s,
+  timeout: 60s,
+}
+
+// Samples the response to a step from 0 to 1 each millisecond.
+fn response_of(curve: fn(F64) -> F64) -> Response {
+  var watcher = at_rest(two_percent)
+  for ms in 0..=70_000 {
+    next = Sample { at: Moment.from_ms(ms), target: 1.0, value: curve(F64(ms) / 1000.0) }
+    if watcher.observe(next) is some(response) { return response }
+  }
+
+  panic("the response never ended")
+}
+
+fn is_within_a_sample(time: Duration?, seconds: F64) -> Bool {
+  time is some(measured) and measured.float_seconds().is_near(seconds, 0.001)
+}
+
+test "a lag of 2s after a dead time of 1s has the textbook's times" {
+  response = response_of(t => if t < 1.0 { 0.0 } else { 1.0 - (-(t - 1.0) / 2.0).exp() })
+  expect is_within_a_sample(response.delay, 1.0 - 2.0 * 0.9.ln())
+  expect is_within_a_sample(response.rise_time, 2.0 * 9.0.ln())
+  expect is_within_a_sample(response.settling_time(), 1.0 + 2.0 * 50.0.ln())
+  expect response.overshoot == 0.0
+}
+
+test "a spring with a damping ratio of 0.5 has the textbook's overshoot and settling time" {
+  frequency = 0.75.sqrt()
+  response = response_of(t => 1.0 - (-0.5 * t).exp() * (frequency * t + pi / 3.0).sin() / frequency)
+  expect response.overshoot?.is_near((-0.5 * pi / frequency).exp(), 1e-6) == true
+
+  // It first enters the band at 2.35s, and then leaves it twice.
+  expect is_within_a_sample(response.settling_time(), 8.0765)
+}
+
+test "a still value is never hunting, whatever the target does" (seed: Int) {
+  var rng = random.new(seed)
+  var watcher = at_rest(Settings { ..usual, step_threshold: 6.0, hunting_swings: 2 })
+  value = F64(rng.between(-3, 3))
+  for at in 0..200 {
+    watcher.observe(sample(at, F64(rng.between(-4, 4)), value))
+    expect watcher.findings().all(finding => finding is not :hunting(_))
+  }
+}
+
+test "a value that follows every step in one sample is never at fault" (targets: List<i16>) {
+  var watcher = at_rest(Settings { ..usual, window: 1, sluggish_margin: 1s }), value = 0.0, at = 0
+  for target in targets {
+    for _ in 0..2 + Int(target).abs() % 20 {
+      watcher.observe(sample(at, F64(target), value))
+      expect watcher.findings().is_empty()
+      value = F64(target)
+      at += 1
+    }
+  }
+}
