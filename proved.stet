@@ -37,7 +37,9 @@ pub fn respond(edit watcher: Watcher, samples: [Sample]) -> (Response, Size)? {
   proved require samples.size > 0
   proved require jump_direction(watcher.latest, samples[0], watcher.settings) is not none
 
-  claim if succeeds and result is some((response, used)) and response.outcome is :settled(time) {
+  claim if succeeds
+      and result is some((response, used))
+      and response.settling_time() is some(time) {
     used <= samples.size and any entry in 0..used {
       is_last_entry(samples[..used], entry, response.band)
         and time == samples[entry].at - samples[0].at

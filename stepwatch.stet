@@ -173,6 +173,7 @@ fn Watcher.cut_off(edit self, now: Moment) -> Response? {
 // Moves the current response, which has now ended like this, into its summary.
 fn Watcher.close(edit self, ended: Response) -> Response {
   proved require @current?.step.direction() == ended.step.direction()
+  proved require ended.outcome is not :in_progress
 
   @current = none
   match ended.step.direction() {

@@ -46,7 +46,7 @@ internal fn Summary.count_step(edit self) {
 
 // Folds in the response to a step that was counted as in progress, and has now ended.
 internal fn Summary.fold(edit self, response: Response, settings: Settings) {
-  require @in_progress > 0, response.outcome is not :in_progress
+  proved require @in_progress > 0, response.outcome is not :in_progress
 
   @in_progress -= 1
   match response.outcome {
