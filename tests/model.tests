@@ -1,21 +1,31 @@
 // Compares the watcher with a slow model, which keeps the whole stream and grades it afterward.
 import random
-import stepwatch { Direction, Outcome, Response, Sample, Settings, Trend, Watcher }
-import ./helpers { second }
+import stepwatch { Direction, Outcome, Response, Sample, Settings, Step, Trend, Watcher }
 
 data Grade {
+  step: Step,
   direction: Direction,
   outcome: Outcome,
+  // The position in the stream of the sample that ended the response.
+  ended_by: Int?,
+  elapsed: Duration,
+  band: F64,
+  in_band_since: Moment?,
   delay: Duration?,
   rise_time: Duration?,
   overshoot: F64?,
   leftover_error: F64,
 }
 
-fn grade_of(response: Response) -> Grade {
+fn grade_of(response: Response, ended_by: Int?) -> Grade {
   Grade {
+    step: response.step,
     direction: response.step.direction(),
     outcome: response.outcome,
+    ended_by,
+    elapsed: response.elapsed,
+    band: response.band,
+    in_band_since: response.in_band_since,
     delay: response.delay,
     rise_time: response.rise_time,
     overshoot: response.overshoot,
@@ -25,22 +35,28 @@ fn grade_of(response: Response) -> Grade {
 
 // Cuts the stream at each step, and grades the pieces.
 fn model_grades(stream: [Sample], settings: Settings) -> List<Grade> {
+  starts = step_positions(stream, settings)
+  List.filled_by(starts.size, n => {
+    model_grade(stream, starts[n], starts.get(n + 1) else stream.size, settings)
+  })
+}
+
+fn step_positions(stream: [Sample], settings: Settings) -> List<Int> {
   var starts = List<Int>()
   for i in 1..stream.size {
     if (stream[i].target - stream[i - 1].target).abs() > settings.step_threshold { starts.push(i) }
   }
 
-  List.filled_by(starts.size, n => {
-    end = starts.get(n + 1) else stream.size
-    model_grade(stream[starts[n] - 1], stream[starts[n]..end], stream.get(end)?.at, settings)
-  })
+  starts
 }
 
-fn model_grade(before: Sample, piece: [Sample], next_step: Moment?, settings: Settings) -> Grade {
+fn model_grade(stream: [Sample], first: Int, next: Int, settings: Settings) -> Grade {
+  before = stream[first - 1]
+  piece = stream[first..next]
   size = (piece[0].target - before.target).abs()
   band = max(settings.tolerance, settings.relative_tolerance * size)
-  (outcome, length) = model_outcome(piece, band, next_step, settings)
-  samples = piece[..length]
+  (outcome, last) = model_outcome(piece, band, stream.get(next)?.at, settings)
+  samples = piece.first_items(last + 1)
 
   sign = if piece[0].target > before.target { 1.0 } else { -1.0 }
   way = sign * (piece[0].target - before.value)
@@ -49,16 +65,27 @@ fn model_grade(before: Sample, piece: [Sample], next_step: Moment?, settings: Se
   arrived = approach.first_where(it => sign * (it.value - before.value) >= 0.9 * way)?.at
   peak = approach.map(it => sign * (it.value - it.target)).max_by(excess => excess)
   Grade {
+    step: Step {
+      at: piece[0].at,
+      from: before.target,
+      to: piece[0].target,
+      start_value: before.value,
+    },
     direction: if sign > 0.0 { :up } else { :down },
     outcome,
+    ended_by: if outcome == :in_progress { none } else { first + last },
+    elapsed: stream[first + last].at - piece[0].at,
+    band,
+    in_band_since: last_entry(samples, band),
     delay: left.map(at => at - piece[0].at),
     rise_time: if left is some(start) and arrived is some(end) { end - start } else { none },
     overshoot: peak.map(excess => max(excess, 0.0) / max(size, way)),
-    leftover_error: samples[length - 1].value - samples[length - 1].target,
+    leftover_error: samples[samples.size - 1].value - samples[samples.size - 1].target,
   }
 }
 
-// Returns the outcome, and how many of the piece's samples it took to reach.
+// Returns the outcome, and the position of the sample that showed it. That's one past the piece's
+// end if it was the next step's.
 fn model_outcome(
   piece: [Sample],
   band: F64,
@@ -66,17 +93,17 @@ fn model_outcome(
   settings: Settings,
 ) -> (Outcome, Int) {
   deadline = piece[0].at + settings.timeout
-  for length in 1..=piece.size {
-    now = piece[length - 1].at
-    match last_entry(piece[..length], band) {
-      some(entry) if entry > deadline => return (:timed_out, length)
-      some(entry) if now >= entry + settings.hold => return (:settled(entry - piece[0].at), length)
-      none if now >= deadline => return (:timed_out, length)
+  for i, sample in piece {
+    now = sample.at
+    match last_entry(piece[..i + 1], band) {
+      some(entry) if entry > deadline => return (:timed_out, i)
+      some(entry) if now >= entry + settings.hold => return (:settled(entry - piece[0].at), i)
+      none if now >= deadline => return (:timed_out, i)
       else => {}
     }
   }
 
-  end = next_step else return (:in_progress, piece.size)
+  end = next_step else return (:in_progress, piece.size - 1)
   was_too_late = end >= deadline and last_entry(piece, band) is none
   (if was_too_late { :timed_out } else { :interrupted }, piece.size)
 }
@@ -89,6 +116,7 @@ fn last_entry(samples: [Sample], band: F64) -> Moment? {
 
 fn expect_trend(trend: Trend, measurements: [F64], window: Int) {
   expect trend.count == measurements.size
+  expect trend.latest == Deque.of(measurements.last_items(window))
   expect trend.mean() == mean(measurements)
   expect trend.recent() == mean(measurements.last_items(window))
   expect trend.baseline
@@ -106,11 +134,11 @@ fn seconds(time: Duration?) -> F64? { time?.float_seconds() }
 // Returns the grades, once it has checked that the watcher agrees with the model.
 fn expect_agreement(stream: [Sample], settings: Settings) -> List<Grade> {
   var watcher = Watcher.new(settings), grades = List<Grade>()
-  for sample in stream {
-    if watcher.observe(sample) is some(response) { grades.push(grade_of(response)) }
+  for i, sample in stream {
+    if watcher.observe(sample) is some(response) { grades.push(grade_of(response, i)) }
   }
 
-  if watcher.current is some(response) { grades.push(grade_of(response)) }
+  if watcher.current is some(response) { grades.push(grade_of(response, none)) }
   expect grades == model_grades(stream, settings)
 
   for direction in Direction.all {
@@ -134,22 +162,25 @@ fn expect_agreement(stream: [Sample], settings: Settings) -> List<Grade> {
   grades
 }
 
-// Whole numbers and seconds, so that ties with each limit are common.
+// Times are whole ticks and values are whole numbers, so that ties with each limit are common. A
+// tick is less than a second, so that a time which loses its fraction is noticed.
+const tick = 250ms
+
 fn random_run(seed: Int) -> (List<Sample>, Settings) {
   var rng = random.new(seed), stream = List<Sample>(), now = 0, target = 0, value = 0
   for _ in 0..200 {
     now += if rng.chance(0.02) { 12 } else { rng.below(3) }
     if rng.chance(0.15) { target += rng.below(41) - 20 }
     value += (target - value) * rng.below(4) / 2 + rng.below(3) - 1
-    stream.push(Sample { at: second(now), target: F64(target), value: F64(value) })
+    stream.push(Sample { at: Moment.epoch() + now * tick, target: F64(target), value: F64(value) })
   }
 
   settings = Settings {
     step_threshold: F64(1 + rng.below(4)),
     tolerance: F64(rng.below(3)),
     relative_tolerance: F64(rng.below(2)) / 4.0,
-    hold: (1 + rng.below(5)) * 1s,
-    timeout: (1 + rng.below(10)) * 1s,
+    hold: (1 + rng.below(5)) * tick,
+    timeout: (1 + rng.below(10)) * tick,
     window: 1 + rng.below(4),
   }
 
