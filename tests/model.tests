@@ -2,7 +2,7 @@
 import random
 import stepwatch { Direction, Outcome, Response, Sample, Settings, Step, Trend, Watcher }
 
-data Grade {
+pub data Grade {
   step: Step,
   direction: Direction,
   outcome: Outcome,
@@ -15,6 +15,10 @@ data Grade {
   rise_time: Duration?,
   overshoot: F64?,
   leftover_error: F64,
+}
+
+pub fn Grade.settling_seconds(self) -> F64? {
+  if @outcome is :settled(time) { time.float_seconds() } else { none }
 }
 
 fn grade_of(response: Response, ended_by: Int?) -> Grade {
@@ -34,14 +38,14 @@ fn grade_of(response: Response, ended_by: Int?) -> Grade {
 }
 
 // Cuts the stream at each step, and grades the pieces.
-fn model_grades(stream: [Sample], settings: Settings) -> List<Grade> {
+pub fn model_grades(stream: [Sample], settings: Settings) -> List<Grade> {
   starts = step_positions(stream, settings)
   List.filled_by(starts.size, n => {
     model_grade(stream, starts[n], starts.get(n + 1) else stream.size, settings)
   })
 }
 
-fn step_positions(stream: [Sample], settings: Settings) -> List<Int> {
+pub fn step_positions(stream: [Sample], settings: Settings) -> List<Int> {
   var starts = List<Int>()
   for i in 1..stream.size {
     if (stream[i].target - stream[i - 1].target).abs() > settings.step_threshold { starts.push(i) }
@@ -123,13 +127,13 @@ fn expect_trend(trend: Trend, measurements: [F64], window: Int) {
     == if measurements.size < window { none } else { mean(measurements[..window]) }
 }
 
-fn mean(numbers: [F64]) -> F64? {
+pub fn mean(numbers: [F64]) -> F64? {
   var total = 0.0
   for number in numbers { total += number }
   if numbers.is_empty() { none } else { total / F64(numbers.size) }
 }
 
-fn seconds(time: Duration?) -> F64? { time?.float_seconds() }
+pub fn seconds(time: Duration?) -> F64? { time?.float_seconds() }
 
 // Returns the grades, once it has checked that the watcher agrees with the model.
 fn expect_agreement(stream: [Sample], settings: Settings) -> List<Grade> {
@@ -146,7 +150,7 @@ fn expect_agreement(stream: [Sample], settings: Settings) -> List<Grade> {
     all = grades.filter(it => it.direction == direction)
     ended = all.filter(it => it.outcome != :in_progress)
     finished = ended.filter(it => it.outcome != :interrupted)
-    settling = all.filter_map(it => if it.outcome is :settled(time) { seconds(time) } else { none })
+    settling = all.filter_map(it => it.settling_seconds())
     expect summary.steps == all.size and summary.in_progress == all.size - ended.size
     expect summary.interrupted == ended.size - finished.size and summary.settled == settling.size
     expect summary.timed_out == finished.size - settling.size
@@ -164,7 +168,7 @@ fn expect_agreement(stream: [Sample], settings: Settings) -> List<Grade> {
 
 // Times are whole ticks and values are whole numbers, so that ties with each limit are common. A
 // tick is less than a second, so that a time which loses its fraction is noticed.
-const tick = 250ms
+pub const tick = 250ms
 
 fn random_run(seed: Int) -> (List<Sample>, Settings) {
   var rng = random.new(seed), stream = List<Sample>(), now = 0, target = 0, value = 0

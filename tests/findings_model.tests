@@ -1,0 +1,205 @@
+// Compares the findings, after every sample, with a slow model that rereads the whole stream.
+import random
+import stepwatch {
+  Direction, Finding, Hunting, LeftoverError, Sample, Settings, Slowdown, Sluggishness, Symptom,
+  Watcher,
+}
+import ./model { Grade, mean, model_grades, seconds, step_positions, tick }
+
+fn model_findings(stream: [Sample], settings: Settings) -> List<Finding> {
+  grades = model_grades(stream, settings)
+  var found = List<Finding>()
+  for direction in Direction.all {
+    ended = grades.filter(it => it.direction == direction and it.ended_by is not none)
+    for symptom in model_symptoms(ended, settings) {
+      found.push(:sluggish(Sluggishness { direction, symptom }))
+    }
+  }
+
+  last_step = step_positions(stream, settings).last() else 0
+  if model_leftover_error(stream[last_step..], settings) is some(details) {
+    found.push(:leftover_error(details))
+  }
+
+  // Swings count from the sample that ends the last response.
+  calm = if grades.last() is some(grade) { grade.ended_by else return found } else { 0 }
+  if model_hunting(stream[calm..], settings) is some(details) { found.push(:hunting(details)) }
+  found
+}
+
+// Judges one direction by its responses that have ended.
+fn model_symptoms(grades: [Grade], settings: Settings) -> List<Symptom> {
+  delays = grades.filter_map(it => seconds(it.delay))
+  rises = grades.filter_map(it => seconds(it.rise_time))
+  settlings = grades.filter_map(it => it.settling_seconds())
+
+  var found = List<Symptom>()
+  if model_slowdown(delays, settings) is some(by) { found.push(:longer_delay(by)) }
+  if model_slowdown(rises, settings) is some(by) { found.push(:slower_rise(by)) }
+  if model_slowdown(settlings, settings) is some(by) { found.push(:slower_settling(by)) }
+
+  last_settled = grades.find_last_where(it => it.outcome is :settled(_)) else -1
+  unsettled = grades[last_settled + 1..]
+  if unsettled.any(it => it.outcome == :timed_out) { found.push(:timing_out) }
+
+  baseline = model_baseline(settlings, settings) else return found
+  overdue = unsettled.count(it => {
+    soonest = it.in_band_since.map(entry => entry - it.step.at) else it.elapsed
+    it.outcome == :interrupted and soonest.float_seconds() > slowest_allowed(baseline, settings)
+  })
+
+  if overdue >= settings.window { found.push(:falling_behind) }
+  found
+}
+
+fn model_baseline(times: [F64], settings: Settings) -> F64? {
+  if times.size < settings.window { none } else { mean(times[..settings.window]) }
+}
+
+fn slowest_allowed(baseline: F64, settings: Settings) -> F64 {
+  baseline * settings.sluggish_factor + settings.sluggish_margin.float_seconds()
+}
+
+fn model_slowdown(times: [F64], settings: Settings) -> Slowdown? {
+  baseline = try model_baseline(times, settings)
+  recent = try mean(times.last_items(settings.window))
+  if recent > slowest_allowed(baseline, settings) { Slowdown { baseline, recent } } else { none }
+}
+
+// Judges the samples since the last step.
+fn model_leftover_error(samples: [Sample], settings: Settings) -> LeftoverError? {
+  latest = try samples.last()
+  sign = if latest.value > latest.target { 1.0 } else { -1.0 }
+  last_elsewhere =
+    samples.find_last_where(it => { sign * (it.value - it.target) <= settings.tolerance })
+
+  since = try samples.get((last_elsewhere else -1) + 1)?.at
+  if latest.at < since + settings.timeout { return none }
+  LeftoverError { since, error: latest.value - latest.target }
+}
+
+// Judges the samples since the last response.
+fn model_hunting(samples: [Sample], settings: Settings) -> Hunting? {
+  var moved = 0
+  for i, sample in samples {
+    if (sample.target - samples[moved].target).abs() > settings.tolerance { moved = i }
+  }
+
+  strays = samples[moved..].filter(it => (it.value - it.target).abs() > settings.tolerance)
+  var swings = List<Int>()
+  for i in 1..strays.size {
+    if is_above(strays[i]) != is_above(strays[i - 1]) { swings.push(i) }
+  }
+
+  // The run is found by going back from now, as far as the first wait that's too long.
+  var run = List<Int>(), later = try samples.last()?.at
+  for i in reverse swings {
+    if later > strays[i].at + (settings.swing_gap else settings.timeout) { break }
+    run.insert(0, i)
+    later = strays[i].at
+  }
+
+  if run.size < settings.hunting_swings { return none }
+  since = strays[run[0]].at
+  Hunting {
+    swings: run.size,
+    since,
+    amplitude: try strays[run[0]..].map(it => (it.value - it.target).abs()).max_by(size => size),
+    period: (strays[run[run.size - 1]].at - since) * 2 / (run.size - 1),
+  }
+}
+
+fn is_above(sample: Sample) -> Bool { sample.value > sample.target }
+
+type Health = prompt | slow | stuck | offset | swinging
+
+// A system whose health changes now and then, and whose target steps often, seldom or only drifts.
+fn ailing_stream(edit rng: random.Rng) -> List<Sample> {
+  var stream = List<Sample>(), now = 0, target = 0, value = 0
+  for phase in 0..6 {
+    health = if phase == 0 { Health.prompt } else { Health.all[rng.below(Health.all.size)] }
+    step_chance = if phase == 0 { 0.3 } else { [0.0, 0.05, 0.3][rng.below(3)] }
+    drift_chance = [0.0, 0.3][rng.below(2)]
+    offset = rng.between(-5, 5)
+    for _ in 0..25 {
+      now += if rng.chance(0.02) { 12 } else { rng.below(3) }
+      if rng.chance(step_chance) { target += rng.between(-20, 20) }
+      if rng.chance(drift_chance) { target += rng.between(-1, 1) }
+      value = match health {
+        :prompt => if rng.chance(0.7) { target } else { value }
+        :slow => value + (target - value) / 3
+        :stuck => value
+        :offset => target + offset + rng.below(2)
+        :swinging => target + (if value > target { -1 } else { 1 }) * rng.between(-1, 7)
+      }
+
+      stream.push(Sample {
+        at: Moment.epoch() + now * tick,
+        target: F64(target),
+        value: F64(value),
+      })
+    }
+  }
+
+  stream
+}
+
+// Every setting varies, so that code which ignores one is noticed.
+fn random_settings(edit rng: random.Rng) -> Settings {
+  Settings {
+    step_threshold: F64(rng.between(1, 4)),
+    tolerance: F64(rng.below(3)),
+    relative_tolerance: F64(rng.below(3)) / 4.0,
+    hold: rng.between(1, 4) * tick,
+    timeout: rng.between(1, 10) * tick,
+    window: rng.between(1, 3),
+    sluggish_factor: F64(rng.between(4, 12)) / 4.0,
+    sluggish_margin: rng.below(3) * tick,
+    hunting_swings: rng.between(2, 6),
+    swing_gap: if rng.chance(0.5) { rng.between(1, 14) * tick } else { none },
+  }
+}
+
+// Returns all that was found along the way, once it has checked that the model found the same.
+fn expect_same_findings(seed: Int) -> List<Finding> {
+  var rng = random.new(seed), found = List<Finding>()
+  settings = random_settings(edit rng)
+  stream = ailing_stream(edit rng)
+  var watcher = Watcher.new(settings)
+  expect watcher.findings().is_empty()
+  for i, sample in stream {
+    watcher.observe(sample)
+    expect watcher.findings() == model_findings(stream[..i + 1], settings)
+    found.append(watcher.findings())
+  }
+
+  found
+}
+
+fn kind_of(finding: Finding) -> Text {
+  match finding {
+    :sluggish(details) => match details.symptom {
+      :longer_delay(_) => "{details.direction}: delay"
+      :slower_rise(_) => "{details.direction}: rise"
+      :slower_settling(_) => "{details.direction}: settling"
+      :timing_out => "{details.direction}: timing out"
+      :falling_behind => "{details.direction}: falling behind"
+    }
+    :leftover_error(details) => if details.error > 0.0 { "above" } else { "below" }
+    :hunting(_) => "hunting"
+  }
+}
+
+test "the findings agree with the model on streams that reach every kind" {
+  var streams_with = Map<Text, Int>()
+  for seed in 0..1000 {
+    for kind in Set.of(expect_same_findings(seed).map(kind_of)) { streams_with.increment(kind) }
+  }
+
+  expect streams_with.size == 13
+  for _, streams in streams_with { expect streams >= 20 }
+}
+
+test "the findings agree with the model on any ailing stream" (seed: Int) {
+  _ = expect_same_findings(seed)
+}
