@@ -71,3 +71,30 @@ test "swings that are slower than the timeout need a longer gap" {
   expect hunting(watcher) is none
   expect hunting(patient)?.period == 30s
 }
+
+test "the settings say how many swings are hunting" {
+  hunting_swings = each(2, 7)
+  var watcher = at_rest(Settings { ..usual, hunting_swings })
+  _ = feed(edit watcher, 0.0, square_wave(0.0, 5.0, hunting_swings))
+  expect hunting(watcher) is none
+  _ = feed(edit watcher, 0.0, [if hunting_swings == 2 { 5.0 } else { -5.0 }])
+  expect hunting(watcher)?.swings == hunting_swings
+}
+
+test "a target that creeps further than the tolerance starts the count again" {
+  var watcher = at_rest()
+  for n, error in square_wave(0.0, 5.0, 5) {
+    watcher.observe(sample(n, F64(n) / 2.0, F64(n) / 2.0 + error))
+  }
+
+  expect hunting(watcher)?.swings == 4
+  watcher.observe(sample(5, 2.5, -2.5))
+  expect watcher.up.steps == 0 and hunting(watcher) is none
+}
+
+test "the amplitude is rounded in a message" {
+  var watcher = at_rest()
+  _ = feed(edit watcher, 0.0, square_wave(0.0, 10.0 / 3.0, 5))
+  expect watcher.findings().map(finding => "{finding}")
+    == ["hunting: 4 swings of up to 3.33, with a period of 2s"]
+}

@@ -1,4 +1,4 @@
-import stepwatch { LeftoverError, Watcher }
+import stepwatch { LeftoverError, Settings, Watcher }
 import ./helpers { at_rest, feed, second, usual }
 
 fn leftover_error(watcher: Watcher) -> LeftoverError? {
@@ -25,6 +25,19 @@ test "a value that's off target is reported without any step" {
   _ = feed(edit watcher, 20.0, [23.1; 11])
   expect watcher.findings().map(finding => "{finding}")
     == ["leftover error: above the target since 1970-01-01T00:00:00.000Z, now by 3.1"]
+}
+
+test "a value that's too low is said to be below the target, and since when" {
+  var watcher = at_rest()
+  _ = feed(edit watcher, 0.0, List.filled(2, 0.0) + List.filled(11, -10.0 / 3.0))
+  expect watcher.findings().map(finding => "{finding}")
+    == ["leftover error: below the target since 1970-01-01T00:00:02.000Z, now by 3.33"]
+}
+
+test "a value that settles in a large step's band can still have left an error" {
+  var watcher = at_rest(Settings { ..usual, relative_tolerance: 0.1 })
+  expect feed(edit watcher, 100.0, [95.0; 11])[0].outcome == :settled(0s)
+  expect leftover_error(watcher) == LeftoverError { since: second(0), error: -5.0 }
 }
 
 test "the wait starts again when the value touches the band or changes sides" {

@@ -39,6 +39,22 @@ test "the margin keeps one late sample from making a quick system sluggish" {
   expect watcher.findings().is_empty() == (margin == 1s)
 }
 
+test "the settings say how many times its baseline a time may be" {
+  (sluggish_factor, allowed) = each((1.0, 2), (3.0, 6))
+  var watcher = at_rest(Settings { ..usual, window: 1, sluggish_factor })
+  for tail in [2, allowed] { cycle(edit watcher, tail: tail) }
+  expect watcher.findings().is_empty()
+  cycle(edit watcher, tail: allowed + 1)
+  expect watcher.findings().size == 1
+}
+
+test "the means are rounded in a message" {
+  var watcher = at_rest(Settings { ..usual, window: 3 })
+  for tail in [1, 1, 2, 2, 2, 3] { cycle(edit watcher, tail: tail) }
+  expect report(watcher)
+    == ["sluggish on upward steps: the settling time has gone from 1.33s to 2.33s"]
+}
+
 test "a timeout is sluggish without a baseline, until a step in that direction settles" {
   var watcher = at_rest()
   _ = feed(edit watcher, -100.0, [0.0; 11])
@@ -72,6 +88,15 @@ test "a value that has stuck is reported, even if the steps come too often for a
 
   cycle(edit watcher, 2)
   expect watcher.findings().is_empty()
+}
+
+test "a timeout doesn't excuse the responses that were overdue before it" {
+  var watcher = with_baseline()
+  for length in [4, 11, 4] { cut_short(edit watcher, List.filled(length, 0.0)) }
+  expect report(watcher) == [
+    "sluggish on upward steps: the last one to run its course timed out",
+    "sluggish on upward steps: they keep being interrupted after they should have settled",
+  ]
 }
 
 test "a response that's interrupted early, or during its hold, isn't sluggish" {

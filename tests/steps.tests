@@ -1,4 +1,4 @@
-import stepwatch { Step, Watcher }
+import stepwatch { BadSample, Step, Watcher }
 import ./helpers { at_rest, sample, second, usual }
 
 test "the first sample isn't a step, however far the value is from the target" {
@@ -39,4 +39,11 @@ test "time may stand still, but not go back" {
   watcher.observe(sample(5, 0.0, 1.0))
   expect watcher.observe(sample(4, 9.0, 0.0)) fails :out_of_order(second(5))
   expect watcher.latest == sample(5, 0.0, 1.0)
+}
+
+test "a refusal says what was wrong" {
+  expect "{BadSample.bad_target}" == "the target isn't a number from -1e+100 to 1e+100"
+  expect "{BadSample.bad_value}" == "the value isn't a number from -1e+100 to 1e+100"
+  expect "{BadSample.out_of_order(second(5))}"
+    == "the sample is older than the latest one, at 1970-01-01T00:00:05.000Z"
 }

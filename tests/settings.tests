@@ -1,0 +1,36 @@
+import stepwatch {
+  Factor, Fraction, Margin, Settings, Span, SwingCount, Threshold, Tolerance, Window,
+}
+import ./helpers { usual }
+
+test "the defaults are those in the README" {
+  expect usual == Settings {
+    ..usual,
+    relative_tolerance: 0.0,
+    window: 5,
+    sluggish_factor: 1.5,
+    sluggish_margin: 0s,
+    hunting_swings: 4,
+    swing_gap: none,
+  }
+}
+
+test "each setting's range includes its ends" {
+  expect Threshold.of(each(1e-100, 1e100)) is not none
+  expect Tolerance.of(each(0.0, 1e100)) is not none
+  expect Fraction.of(each(0.0, 1.0)) is not none
+  expect Factor.of(each(1.0, 1e100)) is not none
+  expect Span.of(1us) is not none and Margin.of(0s) is not none
+  expect Window.of(1) is not none and SwingCount.of(2) is not none
+}
+
+test "a setting can't be outside its range" {
+  expect Threshold.of(0.0) is none and Tolerance.of(-0.1) is none
+  expect Fraction.of(-0.1) is none and Fraction.of(1.1) is none and Factor.of(0.9) is none
+  expect Span.of(0s) is none and Margin.of(-1us) is none
+  expect Window.of(0) is none and SwingCount.of(1) is none
+
+  bad = each(F64.nan(), F64.infinity(), 1.1e100)
+  expect Threshold.of(bad) is none and Tolerance.of(bad) is none
+  expect Fraction.of(bad) is none and Factor.of(bad) is none
+}
