@@ -31,26 +31,46 @@ spec fn count_jumps(samples: [Sample], settings: Settings, direction: Direction)
 }
 
 // Feeds a watcher samples that begin with a step, and returns the response to that step once it
-// has ended, with how many samples that took. If it settled, it's dated from its last entry into
-// the band, and it had held the band since then for long enough.
+// has ended, with how many samples that took.
 pub fn respond(edit watcher: Watcher, samples: [Sample]) -> (Response, Size)? {
   proved require samples.size > 0
   proved require jump_direction(watcher.latest, samples[0], watcher.settings) is not none
 
+  spec settings = old watcher.settings
+  spec band = band_for(samples[0].target - (old watcher.latest?.target else 0.0), settings)
+
+  claim if succeeds and result is some((response, used)) {
+    2 <= used <= samples.size
+      and response.step.at == samples[0].at
+      and identical(response.band, band)
+      and has_no_step(samples[..used - 1], settings)
+  }
+
+  // If it settled, it's dated from its last entry into the band, which came in time, and it had
+  // held the band since then for long enough.
   claim if succeeds
       and result is some((response, used))
       and response.settling_time() is some(time) {
-    used <= samples.size and any entry in 0..used {
-      is_last_entry(samples[..used], entry, response.band)
+    time <= settings.timeout and any entry in 0..used {
+      is_last_entry(samples[..used], entry, band)
         and time == samples[entry].at - samples[0].at
-        and samples[used - 1].at - samples[entry].at >= watcher.settings.hold
+        and samples[used - 1].at - samples[entry].at >= settings.hold
     }
   }
 
+  // It's interrupted just when a step finds it in the band, or with time left to get there.
+  claim if succeeds and result is some((response, used)) {
+    (response.outcome is :interrupted)
+      == (is_step(samples, used - 1, settings)
+        and (is_in_band(samples[used - 2], band)
+          or samples[used - 1].at - samples[0].at < settings.timeout))
+  }
+
   watcher.observe(samples[0])
-  spec band = watcher.current?.band else 0.0
   spec var entry = if is_in_band(samples[0], band) { 0 } else { 1 }
   for at in 1..samples.size {
+    invariant identical(watcher.latest, some(samples[at - 1]))
+    invariant identical(watcher.settings, settings) and has_no_step(samples[..at], settings)
     invariant 0 <= entry <= at and is_last_entry(samples[..at], entry, band)
     invariant watcher.current is some(response)
       and response.step.at == samples[0].at
@@ -62,6 +82,20 @@ pub fn respond(edit watcher: Watcher, samples: [Sample]) -> (Response, Size)? {
   }
 
   none
+}
+
+// How far from the target the band reaches, after the target has jumped by this much.
+spec fn band_for(jump: F64, settings: Settings) -> F64 {
+  max(settings.tolerance, settings.relative_tolerance * jump.abs())
+}
+
+spec fn is_step(samples: [Sample], at: Int, settings: Settings) -> Bool {
+  1 <= at < samples.size and jump_direction(samples[at - 1], samples[at], settings) is not none
+}
+
+// The target doesn't jump between any two of these samples.
+spec fn has_no_step(samples: [Sample], settings: Settings) -> Bool {
+  every at in 1..samples.size { not is_step(samples, at, settings) }
 }
 
 // The samples from `entry` on are all in the band, and the one before, if any, isn't.

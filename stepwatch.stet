@@ -119,13 +119,17 @@ pub fn Watcher.observe(edit self, sample: Sample) -> ignorable Response? fails B
   }
 
   // No response outlives the next step or settles on it, and none is interrupted by anything else.
+  // One that's in the band got there in time, so it's interrupted however late the step comes.
   claim if succeeds and jump is not none and old @current is some(response) {
     result is some(ended)
       and identical(ended.step, response.step)
       and ended.settling_time() is none
-      and if sample.at - response.step.at < @settings.timeout {
-        ended.outcome is :interrupted and ended.is_unfinished()
-      }
+      and if response.in_band_since is not none
+          or sample.at - response.step.at < @settings.timeout {
+            ended.outcome is :interrupted and ended.is_unfinished()
+          } else {
+            ended.outcome is :timed_out
+          }
   }
 
   claim if succeeds and result?.outcome == :interrupted { jump is not none }

@@ -41,6 +41,13 @@ test "a value that enters at the timeout may finish its hold, but gets no second
   expect response_to(100.0, approach + List.filled(2, 100.0) + [90.0]).outcome == :timed_out
 }
 
+test "a value that entered in time is interrupted by a step during its hold, after the timeout" {
+  var watcher = at_rest()
+  _ = feed(edit watcher, 100.0, List.filled(10, 90.0) + [100.0])
+  expect watcher.observe(sample(each(11, 60), 50.0, 100.0))?.outcome == :interrupted
+  expect watcher.up.timed_out == 0 and watcher.findings().is_empty()
+}
+
 test "a response that ran out of time during a silence has timed out, whatever comes next" {
   var watcher = at_rest()
   watcher.observe(sample(0, 100.0, 0.0))
