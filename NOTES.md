@@ -27,6 +27,8 @@
   apart they are.
 - The sample that shows a step can't settle the response before it. That response is interrupted,
   unless its time had already run out, in which case it has timed out.
+- A sample outside the band at exactly the timeout times the response out, even if the next sample
+  has the same time and is inside.
 - Samples may share a time. One that's dated far in the future is believed, and earlier ones are then
   refused.
 - The value's way is measured from where it was just before the step, and not from the old target.

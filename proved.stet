@@ -1,9 +1,10 @@
 // Laws about whole streams. This file is only here for its proofs, and users can't import it.
-import ./stepwatch { Direction, Response, Sample, Settings, Watcher, jump_direction }
+import ./stepwatch { Direction, Response, Sample, Settings, Watcher, is_acceptable, jump_direction }
 
 // After any stream, each of the target's jumps has been counted once, under one of the four
 // outcomes, and the settling averages have one measurement for each response that settled.
 pub fn watch(settings: Settings, samples: [Sample], direction: Direction) -> Watcher {
+  claim if are_acceptable(none, samples) { succeeds }
   claim if succeeds {
     result.summary(direction).settled
         + result.summary(direction).interrupted
@@ -39,8 +40,10 @@ pub fn respond(edit watcher: Watcher, samples: [Sample]) -> (Response, Size)? {
   spec settings = old watcher.settings
   spec band = band_for(samples[0].target - (old watcher.latest?.target else 0.0), settings)
 
+  claim if are_acceptable(old watcher.latest, samples) { succeeds }
   claim if succeeds and result is some((response, used)) {
     2 <= used <= samples.size
+      and response.outcome is not :in_progress
       and response.step.at == samples[0].at
       and identical(response.band, band)
       and has_no_step(samples[..used - 1], settings)
@@ -55,6 +58,32 @@ pub fn respond(edit watcher: Watcher, samples: [Sample]) -> (Response, Size)? {
       is_last_entry(samples[..used], entry, band)
         and time == samples[entry].at - samples[0].at
         and samples[used - 1].at - samples[entry].at >= settings.hold
+    }
+  }
+
+  // If the value holds the band in time, the response has settled by the end of that hold.
+  claim if succeeds {
+    every entry in 0..samples.size {
+      every end in entry..samples.size {
+        if holds_in_time(samples[..end + 1], entry, band, settings) {
+          result is some((response, used))
+            and response.settling_time() is not none
+            and used <= end + 1
+        }
+      }
+    }
+  }
+
+  // It never times out early, and never outlasts the timeout and a hold.
+  claim if succeeds and result is some((response, used)) and response.outcome is :timed_out {
+    samples[used - 1].at - samples[0].at >= settings.timeout
+  }
+
+  claim if succeeds {
+    every at in 0..samples.size {
+      if samples[at].at - samples[0].at - settings.hold >= settings.timeout {
+        result is some((_, used)) and used <= at + 1
+      }
     }
   }
 
@@ -76,8 +105,21 @@ pub fn respond(edit watcher: Watcher, samples: [Sample]) -> (Response, Size)? {
       and response.step.at == samples[0].at
       and identical(response.band, band)
       and response.in_band_since == samples[..at].get(entry)?.at
+    invariant every first in 0..at {
+      every end in first..at { not holds_in_time(samples[..end + 1], first, band, settings) }
+    }
+
+    invariant every earlier in 0..at {
+      samples[earlier].at - samples[0].at - settings.hold < settings.timeout
+    }
 
     spec entry = if is_in_band(samples[at], band) { entry } else { at + 1 }
+
+    // There's only one last entry. Saying so keeps the proof quick.
+    prove every first in 0..=at {
+      if is_last_entry(samples[..at + 1], first, band) { first == entry }
+    }
+
     if watcher.observe(samples[at]) is some(ended) { return (ended, at + 1) }
   }
 
@@ -87,6 +129,23 @@ pub fn respond(edit watcher: Watcher, samples: [Sample]) -> (Response, Size)? {
 // How far from the target the band reaches, after the target has jumped by this much.
 spec fn band_for(jump: F64, settings: Settings) -> F64 {
   max(settings.tolerance, settings.relative_tolerance * jump.abs())
+}
+
+// With no other step, the value makes its last entry into the band by the timeout, and stays for
+// the hold. Samples may share a time, so it also mustn't be seen outside at the timeout itself.
+spec fn holds_in_time(samples: [Sample], entry: Int, band: F64, settings: Settings) -> Bool {
+  0 <= entry < samples.size
+    and has_no_step(samples, settings)
+    and is_last_entry(samples, entry, band)
+    and samples[entry].at - samples[0].at <= settings.timeout
+    and (every at in 0..entry { samples[at].at - samples[0].at < settings.timeout })
+    and samples[samples.size - 1].at - samples[entry].at >= settings.hold
+}
+
+spec fn are_acceptable(previous: Sample?, samples: [Sample]) -> Bool {
+  every at, sample in samples {
+    is_acceptable(if at == 0 { previous } else { samples[at - 1] }, sample)
+  }
 }
 
 spec fn is_step(samples: [Sample], at: Int, settings: Settings) -> Bool {

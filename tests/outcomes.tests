@@ -41,6 +41,13 @@ test "a value that enters at the timeout may finish its hold, but gets no second
   expect response_to(100.0, approach + List.filled(2, 100.0) + [90.0]).outcome == :timed_out
 }
 
+test "a sample outside the band at the timeout is final, even if the next one shares its time" {
+  var watcher = at_rest()
+  _ = feed(edit watcher, 100.0, [90.0; 10])
+  expect watcher.observe(sample(10, 100.0, 90.0))?.outcome == :timed_out
+  expect watcher.observe(sample(10, 100.0, 100.0)) is none and watcher.current is none
+}
+
 test "a value that entered in time is interrupted by a step during its hold, after the timeout" {
   var watcher = at_rest()
   _ = feed(edit watcher, 100.0, List.filled(10, 90.0) + [100.0])
