@@ -115,12 +115,16 @@ pub fn respond(edit watcher: Watcher, samples: [Sample]) -> (Response, Size)? {
 
     spec entry = if is_in_band(samples[at], band) { entry } else { at + 1 }
 
-    // There's only one last entry. Saying so keeps the proof quick.
+    // There's only one last entry, so no other can have held the band.
     prove every first in 0..=at {
       if is_last_entry(samples[..at + 1], first, band) { first == entry }
     }
 
     if watcher.observe(samples[at]) is some(ended) { return (ended, at + 1) }
+    prove watcher.current?.in_band_since == samples[..at + 1].get(entry)?.at
+    prove if entry <= at { samples[at].at - samples[entry].at < settings.hold }
+    prove not holds_in_time(samples[..at + 1], entry, band, settings)
+    prove every first in 0..=at { not holds_in_time(samples[..at + 1], first, band, settings) }
   }
 
   none

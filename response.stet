@@ -38,6 +38,8 @@ internal fn Response.new(step: Step, settings: Settings) -> Response {
 
 // Only a response that has settled has a settling time.
 pub fn Response.settling_time(self) -> Duration? {
+  claim if @outcome is :settled(time) { result == time } else { result is none }
+
   if @outcome is :settled(time) { time } else { none }
 }
 

@@ -73,6 +73,9 @@ pub type Watcher {
   claim @current is none or @swings is none
 
 pub fn Watcher.new(settings: Settings) -> Watcher {
+  claim identical(result.settings, settings) and result.latest is none
+  claim every direction: Direction { is_blank(result.summary(direction), settings.window) }
+
   Watcher { settings, up: Summary.new(settings.window), down: Summary.new(settings.window) }
 }
 
@@ -133,6 +136,11 @@ pub fn Watcher.observe(edit self, sample: Sample) -> ignorable Response? fails B
   }
 
   claim if succeeds and result?.outcome == :interrupted { jump is not none }
+
+  // A response that has finished its hold is never left in progress.
+  claim if succeeds and @current?.in_band_since is some(entry) {
+    sample.at - entry < @settings.hold
+  }
 
   if sample.refusal(@latest) is some(reason) { fail reason }
   step = @step_to(sample)
@@ -224,6 +232,18 @@ internal spec fn jump_direction(
   if sample.target > before.target { :up } else { :down }
 }
 
+// A summary has no steps and no measurements yet, and its trends have this window.
+spec fn is_blank(summary: Summary, window: Int) -> Bool {
+  all = [
+    summary.delay,
+    summary.rise_time,
+    summary.settling_time,
+    summary.overshoot,
+    summary.leftover_error,
+  ]
+  summary.steps == 0 and every trend in all { trend.count == 0 and trend.window == window }
+}
+
 // What one sample does to a direction's summary, given the step that it showed and the response
 // that it ended.
 spec fn is_updated(
@@ -233,18 +253,27 @@ spec fn is_updated(
   jump: Direction?,
   ended: Response?,
 ) -> Bool {
-  outcome = if ended?.step.direction() == direction { ended?.outcome } else { none }
-  is_settled = outcome is some(:settled(_))
+  own = if ended?.step.direction() == direction { ended } else { none }
+  outcome = own?.outcome
+  finished = if outcome == :interrupted { none } else { own }
+  settling_time = if outcome is some(:settled(time)) { time.float_seconds() } else { none }
 
   now.steps == was.steps + one_if(jump == direction)
-    and now.settled == was.settled + one_if(is_settled)
+    and now.settled == was.settled + one_if(settling_time is not none)
     and now.interrupted == was.interrupted + one_if(outcome == :interrupted)
     and now.timed_out == was.timed_out + one_if(outcome == :timed_out)
-    and (is_settled or identical(now.settling_time, was.settling_time))
-    and (is_settled
-      or outcome == :timed_out
-      or identical((now.overshoot, now.leftover_error), (was.overshoot, was.leftover_error)))
-    and (outcome is not none or identical((now.delay, now.rise_time), (was.delay, was.rise_time)))
+    and gains(was.settling_time, now.settling_time, settling_time)
+    and gains(was.overshoot, now.overshoot, finished?.overshoot)
+    and gains(was.leftover_error, now.leftover_error, finished?.leftover_error)
+    and gains(was.delay, now.delay, own?.delay?.float_seconds())
+    and gains(was.rise_time, now.rise_time, own?.rise_time?.float_seconds())
+    and (own is not none or (now.is_timing_out, now.overdue) == (was.is_timing_out, was.overdue))
+}
+
+// A trend takes in just this measurement, or stays as it was if there's none.
+spec fn gains(was: Trend, now: Trend, measurement: F64?) -> Bool {
+  number = measurement else return identical(now, was)
+  identical(now.measurements, was.measurements + [number]) and now.window == was.window
 }
 
 spec fn one_if(condition: Bool) -> Int {

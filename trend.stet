@@ -3,7 +3,7 @@ import ./settings { Window }
 
 // Keeps the mean of all the measurements, the mean of the first few, and the latest few themselves.
 pub type Trend {
-  window: Window,
+  internal readonly window: Window,
   pub readonly count: Size = 0,
   total: F64 = 0.0,
   // The mean of the first full window. It never moves, so that slow decay can't become the norm.
