@@ -23,9 +23,14 @@ Hunting is Shown {
 }
 
 // Counts the swings around a target, for as long as it stays within the tolerance of `center`.
-internal type SwingCounter { center: F64, last_side: Side? = none, run: Run? = none }
+internal type SwingCounter {
+  internal readonly center: F64,
+  internal readonly last_side: Side? = none,
+  internal readonly run: Run? = none,
+}
+  claim if @run is some(run) { run.swings >= 1 and @last_side is not none }
 
-type Run { swings: Size, first_swing: Moment, last_swing: Moment, amplitude: F64 }
+internal data Run { swings: Size, first_swing: Moment, last_swing: Moment, amplitude: F64 }
 
 // Returns the counter with one more sample, or a new one if that sample's target has moved.
 internal fn SwingCounter.after(

@@ -1,5 +1,8 @@
 // Laws about whole streams. This file is only here for its proofs, and users can't import it.
-import ./stepwatch { Direction, Response, Sample, Settings, Watcher, is_acceptable, jump_direction }
+import ./excursion { Side }
+import ./stepwatch {
+  Finding, Hunting, Direction, Response, Sample, Settings, Watcher, is_acceptable, jump_direction,
+}
 
 // After any stream, each of the target's jumps has been counted once, under one of the four
 // outcomes, and the settling averages have one measurement for each response that settled.
@@ -170,4 +173,109 @@ spec fn is_last_entry(samples: [Sample], entry: Int, band: F64) -> Bool {
 
 spec fn is_in_band(sample: Sample, band: F64) -> Bool {
   (sample.value - sample.target).abs() <= band
+}
+
+// Returns the findings after a stream. Any hunting among them is around a target that hasn't moved.
+pub fn find_hunting(settings: Settings, samples: [Sample]) -> List<Finding> {
+  claim if are_acceptable(none, samples) { succeeds }
+  claim if succeeds {
+    every finding in result {
+      if finding is :hunting(hunting) {
+        any calm in 0..samples.size {
+          any first in calm..samples.size { is_hunting(hunting, samples, calm, first, settings) }
+        }
+      }
+    }
+  }
+
+  var watcher = Watcher.new(settings)
+  spec var calm = 0
+  spec var first = 0
+  for at, sample in samples {
+    invariant identical(watcher.latest, samples[..at].last())
+    invariant identical(watcher.settings, settings)
+    invariant if watcher.swings is some(counter) {
+      0 <= calm < at
+        and identical(counter.center, samples[calm].target)
+        and stays_put(samples, calm, at, settings)
+    }
+
+    invariant if watcher.swings is some(counter) {
+      counter.last_side == last_side(samples[calm..at], settings)
+    }
+
+    invariant if watcher.swings?.run is some(run) {
+      calm <= first < at
+        and run.first_swing == samples[first].at
+        and run.swings
+          == count_swings(samples[calm..at], settings)
+            - count_swings(samples[calm..first], settings)
+    }
+
+    spec before = watcher.swings
+    watcher.observe(sample)
+    spec has_stayed =
+      before is some(counter) and (sample.target - counter.center).abs() <= settings.tolerance
+    spec has_swung = before?.last_side != watcher.swings?.last_side
+    spec calm = if has_stayed { calm } else { at }
+    spec first = if has_swung and watcher.swings?.run?.swings == 1 { at } else { first }
+  }
+
+  prove if watcher.swings?.hunting(settings) is some(hunting) {
+    is_hunting(hunting, samples, calm, first, settings)
+  }
+
+  watcher.findings()
+}
+
+// The target has stayed put since the sample at `calm`. The swings that are reported are enough,
+// and are just those that the value has made since then, from the sample at `first` on.
+spec fn is_hunting(
+  hunting: Hunting,
+  samples: [Sample],
+  calm: Int,
+  first: Int,
+  settings: Settings,
+) -> Bool {
+  0 <= calm <= first < samples.size
+    and stays_put(samples, calm, samples.size, settings)
+    and hunting.since == samples[first].at
+    and hunting.swings >= settings.hunting_swings
+    and hunting.swings
+      == count_swings(samples[calm..], settings) - count_swings(samples[calm..first], settings)
+}
+
+// None of these samples shows a step, and their targets are all within the tolerance of the first.
+spec fn stays_put(samples: [Sample], start: Int, end: Int, settings: Settings) -> Bool {
+  0 <= start <= end <= samples.size and every at in start..end {
+    not is_step(samples, at, settings)
+      and (samples[at].target - samples[start].target).abs() <= settings.tolerance
+  }
+}
+
+// How often the value went from beyond the tolerance on one side to beyond it on the other.
+spec fn count_swings(samples: [Sample], settings: Settings) -> Int {
+  last = samples.last() else return 0
+  earlier = samples[..samples.size - 1]
+  is_swing = side_of(last, settings) is some(to)
+    and last_side(earlier, settings) is some(from)
+    and from != to
+  count_swings(earlier, settings) + if is_swing { 1 } else { 0 }
+}
+
+// The side that the value was on when it was last beyond the tolerance.
+spec fn last_side(samples: [Sample], settings: Settings) -> Side? {
+  last = try samples.last()
+  side_of(last, settings) else last_side(samples[..samples.size - 1], settings)
+}
+
+spec fn side_of(sample: Sample, settings: Settings) -> Side? {
+  error = sample.value - sample.target
+  if error > settings.tolerance {
+    :above
+  } else if error < -settings.tolerance {
+    :below
+  } else {
+    none
+  }
 }

@@ -59,7 +59,7 @@ pub type Watcher {
   pub readonly up: Summary,
   pub readonly down: Summary,
   excursion: Excursion? = none,
-  swings: SwingCounter? = none,
+  internal readonly swings: SwingCounter? = none,
 }
   // The only step that's counted as in progress is the current one.
   claim @up.in_progress == if @current?.step.direction() == :up { 1 } else { 0 }
@@ -90,6 +90,9 @@ pub fn Watcher.summary(self, direction: Direction) -> read Summary {
 // Returns all that's wrong as of the latest sample. A finding is listed for as long as it holds.
 pub fn Watcher.findings(self) -> List<Finding> {
   claim if @current is not none { result.all(finding => finding is not :hunting(_)) }
+  claim every finding in result {
+    if finding is :hunting(details) { identical(@swings?.hunting(@settings), some(details)) }
+  }
 
   var found = List<Finding>()
   for direction in Direction.all {
