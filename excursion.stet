@@ -20,7 +20,7 @@ internal fn Side.of(sample: Sample, tolerance: F64) -> Side? {
 pub data LeftoverError { since: Moment, error: F64 }
 
 // An unbroken run of samples that are off target on the same side.
-internal type Excursion { side: Side, since: Moment }
+internal data Excursion { side: Side, since: Moment }
 
 // Returns the excursion that a sample starts or continues, or none if it's on target.
 internal fn Excursion.after(previous: Excursion?, sample: Sample, tolerance: F64) -> Excursion? {

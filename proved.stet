@@ -279,3 +279,67 @@ spec fn side_of(sample: Sample, settings: Settings) -> Side? {
     none
   }
 }
+
+// Returns the findings after a stream. They have a leftover error just when the value has been off
+// target on one side for as long as the timeout, with no step in that time.
+pub fn find_leftover_error(settings: Settings, samples: [Sample]) -> List<Finding> {
+  claim if are_acceptable(none, samples) { succeeds }
+  claim if succeeds and (any start in 0..samples.size { is_left_over(samples, start, settings) }) {
+    result.any(finding => finding is :leftover_error(_))
+  }
+
+  claim if succeeds {
+    every finding in result {
+      if finding is :leftover_error(leftover) {
+        any start in 0..samples.size {
+          is_left_over(samples, start, settings)
+            and leftover.since == samples[start].at
+            and identical(
+              leftover.error,
+              samples[samples.size - 1].value - samples[samples.size - 1].target,
+            )
+        }
+      }
+    }
+  }
+
+  var watcher = Watcher.new(settings)
+  spec var began = 0
+  for at, sample in samples {
+    invariant identical(watcher.latest, samples[..at].last())
+    invariant identical(watcher.settings, settings)
+    invariant watcher.excursion?.side
+      == if at == 0 { none } else { side_of(samples[at - 1], settings) }
+    invariant if watcher.excursion is some(excursion) {
+      stays_off(samples, began, at, settings)
+        and excursion.since == samples[began].at
+        and (began == 0
+          or is_step(samples, began, settings)
+          or side_of(samples[began - 1], settings) != excursion.side)
+        and every later in began..at { excursion.since <= samples[later].at }
+    }
+
+    spec goes_on = watcher.excursion is some(excursion)
+      and excursion.side == side_of(sample, settings)
+      and not is_step(samples, at, settings)
+    spec began = if goes_on { began } else { at }
+    watcher.observe(sample)
+  }
+
+  watcher.findings()
+}
+
+spec fn is_left_over(samples: [Sample], start: Int, settings: Settings) -> Bool {
+  stays_off(samples, start, samples.size, settings)
+    and samples[samples.size - 1].at - samples[start].at >= settings.timeout
+}
+
+// These samples are all beyond the tolerance on the same side, with no step after the first.
+spec fn stays_off(samples: [Sample], start: Int, end: Int, settings: Settings) -> Bool {
+  0 <= start < end <= samples.size
+    and side_of(samples[start], settings) is not none
+    and every at in start + 1..end {
+      side_of(samples[at], settings) == side_of(samples[start], settings)
+        and not is_step(samples, at, settings)
+    }
+}

@@ -58,7 +58,7 @@ pub type Watcher {
   pub readonly current: Response? = none,
   pub readonly up: Summary,
   pub readonly down: Summary,
-  excursion: Excursion? = none,
+  internal readonly excursion: Excursion? = none,
   internal readonly swings: SwingCounter? = none,
 }
   // The only step that's counted as in progress is the current one.
@@ -92,6 +92,17 @@ pub fn Watcher.findings(self) -> List<Finding> {
   claim if @current is not none { result.all(finding => finding is not :hunting(_)) }
   claim every finding in result {
     if finding is :hunting(details) { identical(@swings?.hunting(@settings), some(details)) }
+  }
+
+  spec leftover = if @latest is some(sample) {
+    @excursion?.leftover_error(sample, @settings)
+  } else {
+    none
+  }
+
+  claim result.any(finding => finding is :leftover_error(_)) == (leftover is not none)
+  claim every finding in result {
+    if finding is :leftover_error(details) { identical(leftover, some(details)) }
   }
 
   var found = List<Finding>()
