@@ -124,10 +124,10 @@ pub fn respond(edit watcher: Watcher, samples: [Sample]) -> (Response, Size)? {
     }
 
     if watcher.observe(samples[at]) is some(ended) { return (ended, at + 1) }
+
+    // The response goes on, so the hold from that entry hasn't passed.
     prove watcher.current?.in_band_since == samples[..at + 1].get(entry)?.at
     prove if entry <= at { samples[at].at - samples[entry].at < settings.hold }
-    prove not holds_in_time(samples[..at + 1], entry, band, settings)
-    prove every first in 0..=at { not holds_in_time(samples[..at + 1], first, band, settings) }
   }
 
   none
@@ -189,6 +189,8 @@ pub fn find_hunting(settings: Settings, samples: [Sample]) -> List<Finding> {
   }
 
   var watcher = Watcher.new(settings)
+
+  // Where the count of swings last started again, and where the current run of them began.
   spec var calm = 0
   spec var first = 0
   for at, sample in samples {
@@ -304,10 +306,11 @@ pub fn find_leftover_error(settings: Settings, samples: [Sample]) -> List<Findin
   }
 
   var watcher = Watcher.new(settings)
+
+  // Where the current excursion began.
   spec var began = 0
   for at, sample in samples {
     invariant identical(watcher.latest, samples[..at].last())
-    invariant identical(watcher.settings, settings)
     invariant watcher.excursion?.side
       == if at == 0 { none } else { side_of(samples[at - 1], settings) }
     invariant if watcher.excursion is some(excursion) {

@@ -58,6 +58,7 @@ pub type Watcher {
   pub readonly current: Response? = none,
   pub readonly up: Summary,
   pub readonly down: Summary,
+  // The laws in proved.stet read these two.
   internal readonly excursion: Excursion? = none,
   internal readonly swings: SwingCounter? = none,
 }
