@@ -34,6 +34,8 @@
 - The value's way is measured from where it was just before the step, and not from the old target.
   Overshoot is a fraction of that way or of the step's size, whichever is longer.
 - In a wide band, a value can settle before it has gone 90% of its way. It then has no rise time.
+- A time that's exactly at its limit isn't sluggish. To allow for rounding, it has to be over by more
+  than one part in ten billion.
 - A direction is sluggish from a response that times out until the next one in it that settles,
   whatever kept the value out of the band.
 - Interrupted responses are only judged against a baseline. Until a direction has one, they show in

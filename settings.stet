@@ -36,6 +36,11 @@ pub data Settings {
   swing_gap: Span? = none,
 }
 
+// Sampled times often land exactly on the limit, and rounding mustn't push them over it. The mean
+// of three times of 0.1s comes out as 0.10000000000000002.
+const rounding_allowance = 1.0 + 1e-10
+
 internal fn Settings.is_sluggish(self, seconds: F64, baseline: F64) -> Bool {
-  seconds > @sluggish_factor * baseline + @sluggish_margin.float_seconds()
+  limit = @sluggish_factor * baseline + @sluggish_margin.float_seconds()
+  seconds > limit * rounding_allowance
 }

@@ -4,7 +4,7 @@ import stepwatch {
   Direction, Finding, Hunting, LeftoverError, Sample, Settings, Slowdown, Sluggishness, Symptom,
   Watcher,
 }
-import ./model { Grade, mean, model_grades, seconds, step_positions, tick }
+import ./model { Grade, mean, model_grades, step_positions, tick }
 
 fn model_findings(stream: [Sample], settings: Settings) -> List<Finding> {
   grades = model_grades(stream, settings)
@@ -29,9 +29,9 @@ fn model_findings(stream: [Sample], settings: Settings) -> List<Finding> {
 
 // Judges one direction by its responses that have ended.
 fn model_symptoms(grades: [Grade], settings: Settings) -> List<Symptom> {
-  delays = grades.filter_map(it => seconds(it.delay))
-  rises = grades.filter_map(it => seconds(it.rise_time))
-  settlings = grades.filter_map(it => it.settling_seconds())
+  delays = grades.filter_map(it => it.delay)
+  rises = grades.filter_map(it => it.rise_time)
+  settlings = grades.filter_map(it => it.settling_time())
 
   var found = List<Symptom>()
   if model_slowdown(delays, settings) is some(by) { found.push(:longer_delay(by)) }
@@ -42,29 +42,35 @@ fn model_symptoms(grades: [Grade], settings: Settings) -> List<Symptom> {
   unsettled = grades[last_settled + 1..]
   if unsettled.any(it => it.outcome == :timed_out) { found.push(:timing_out) }
 
-  baseline = model_baseline(settlings, settings) else return found
   overdue = unsettled.count(it => {
     soonest = it.in_band_since.map(entry => entry - it.step.at) else it.elapsed
-    it.outcome == :interrupted and soonest.float_seconds() > slowest_allowed(baseline, settings)
+    it.outcome == :interrupted and is_too_slow([soonest], settlings, settings)
   })
 
   if overdue >= settings.window { found.push(:falling_behind) }
   found
 }
 
-fn model_baseline(times: [F64], settings: Settings) -> F64? {
-  if times.size < settings.window { none } else { mean(times[..settings.window]) }
+fn model_slowdown(times: [Duration], settings: Settings) -> Slowdown? {
+  recent = times.last_items(settings.window)
+  if not is_too_slow(recent, times, settings) { return none }
+  Slowdown {
+    baseline: try mean(times[..settings.window].map(time => time.float_seconds())),
+    recent: try mean(recent.map(time => time.float_seconds())),
+  }
 }
 
-fn slowest_allowed(baseline: F64, settings: Settings) -> F64 {
-  baseline * settings.sluggish_factor + settings.sluggish_margin.float_seconds()
+// Whether the mean of `times` is over the limit that the first window of `history` sets. Nothing is
+// divided, and the factors here are whole quarters, so nothing rounds.
+fn is_too_slow(times: [Duration], history: [Duration], settings: Settings) -> Bool {
+  window = settings.window
+  if history.size < window { return false }
+  allowed = settings.sluggish_factor * total_micros(history[..window])
+    + F64(window * settings.sluggish_margin.micros())
+  total_micros(times) * F64(window) > allowed * F64(times.size)
 }
 
-fn model_slowdown(times: [F64], settings: Settings) -> Slowdown? {
-  baseline = try model_baseline(times, settings)
-  recent = try mean(times.last_items(settings.window))
-  if recent > slowest_allowed(baseline, settings) { Slowdown { baseline, recent } } else { none }
-}
+fn total_micros(times: [Duration]) -> F64 { F64(times.sum(time => time.micros())) }
 
 // Judges the samples since the last step.
 fn model_leftover_error(samples: [Sample], settings: Settings) -> LeftoverError? {

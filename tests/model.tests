@@ -17,8 +17,8 @@ pub data Grade {
   leftover_error: F64,
 }
 
-pub fn Grade.settling_seconds(self) -> F64? {
-  if @outcome is :settled(time) { time.float_seconds() } else { none }
+pub fn Grade.settling_time(self) -> Duration? {
+  if @outcome is :settled(time) { time } else { none }
 }
 
 fn grade_of(response: Response, ended_by: Int?) -> Grade {
@@ -133,7 +133,7 @@ pub fn mean(numbers: [F64]) -> F64? {
   if numbers.is_empty() { none } else { total / F64(numbers.size) }
 }
 
-pub fn seconds(time: Duration?) -> F64? { time?.float_seconds() }
+fn seconds(time: Duration?) -> F64? { time?.float_seconds() }
 
 // Returns the grades, once it has checked that the watcher agrees with the model.
 fn expect_agreement(stream: [Sample], settings: Settings) -> List<Grade> {
@@ -150,7 +150,7 @@ fn expect_agreement(stream: [Sample], settings: Settings) -> List<Grade> {
     all = grades.filter(it => it.direction == direction)
     ended = all.filter(it => it.outcome != :in_progress)
     finished = ended.filter(it => it.outcome != :interrupted)
-    settling = all.filter_map(it => it.settling_seconds())
+    settling = all.filter_map(it => seconds(it.settling_time()))
     expect summary.steps == all.size and summary.in_progress == all.size - ended.size
     expect summary.interrupted == ended.size - finished.size and summary.settled == settling.size
     expect summary.timed_out == finished.size - settling.size
@@ -167,8 +167,8 @@ fn expect_agreement(stream: [Sample], settings: Settings) -> List<Grade> {
 }
 
 // Times are whole ticks and values are whole numbers, so that ties with each limit are common. A
-// tick is less than a second, so that a time which loses its fraction is noticed.
-pub const tick = 250ms
+// tick is a fraction of a second that a float can't hold, so that lost digits are noticed.
+pub const tick = 100ms
 
 fn random_run(seed: Int) -> (List<Sample>, Settings) {
   var rng = random.new(seed), stream = List<Sample>(), now = 0, target = 0, value = 0

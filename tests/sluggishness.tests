@@ -1,4 +1,4 @@
-import stepwatch { Settings, Watcher }
+import stepwatch { Sample, Settings, Watcher }
 import ./helpers { at_rest, feed, usual }
 
 const short_memory = Settings { ..usual, window: 2 }
@@ -37,6 +37,41 @@ test "the margin keeps one late sample from making a quick system sluggish" {
   var watcher = at_rest(Settings { ..short_memory, sluggish_margin: margin })
   for tail in [0, 0, 1, 1] { cycle(edit watcher, tail: tail) }
   expect watcher.findings().is_empty() == (margin == 1s)
+}
+
+// Steps up and down once for each lag, which the value follows that long after the target.
+fn lag_by(settings: Settings, lags: [Duration]) -> Watcher {
+  var watcher = at_rest(settings), at = Moment.epoch()
+  for lag in lags {
+    for (from, target) in [(0.0, 100.0), (100.0, 0.0)] {
+      watcher.observe(Sample { at, target, value: from })
+      watcher.observe(Sample { at: at + lag, target, value: target })
+      at += lag + settings.hold
+      watcher.observe(Sample { at, target, value: target })
+    }
+  }
+
+  watcher
+}
+
+test "a system that's late by just the margin isn't sluggish, at any sample rate" {
+  window = each(1..8)
+  for ms in 1..=200 {
+    period = ms * 1ms
+    settings = Settings { ..usual, window, sluggish_margin: period }
+    prompt = List.filled(window, 0s)
+    expect report(lag_by(settings, prompt + List.filled(window, period))) == []
+    expect report(lag_by(settings, prompt + List.filled(window, period + 1us))).size == 4
+  }
+}
+
+test "the same times in another order aren't sluggish" {
+  settings = Settings { ..usual, window: 3, sluggish_factor: 1.0 }
+  expect report(lag_by(settings, [300ms, 200ms, 100ms, 100ms, 200ms, 300ms])) == []
+}
+
+test "a time of just the factor times its baseline isn't sluggish" {
+  expect report(lag_by(Settings { ..usual, window: 1 }, [600ms, 900ms])) == []
 }
 
 test "the settings say how many times its baseline a time may be" {
