@@ -90,19 +90,39 @@ after you retune the system.
   other, while the target stays put and no response is in progress.
 
 ## What's proved
-- Every step in a stream is counted exactly once, in its own direction, as settled, interrupted, timed
-  out or in progress.
-- A response that meets another step before its timeout is marked as interrupted and unfinished. A
-  direction's settling averages change only when one of its own responses settles, and its other
-  averages only when one of its own responses ends.
-- If a response settles, its settling time runs to the last entry into its band, and every sample
-  from then until the hold had passed was in the band.
-- Hunting is never reported while a response is in progress.
-- A sample is refused for just the reasons above, and then changes nothing.
+- **Counts.** Every step in a stream is counted exactly once, in its own direction, as settled,
+  interrupted, timed out or in progress.
+- **The band** reaches as far as `tolerance`, or `relative_tolerance` times the step's size if that's
+  more.
+- **Settling.** If a response settles, its settling time runs to the last entry into the band, that
+  entry came by the timeout, and every sample from then until the hold had passed was in the band. A
+  value that holds the band like that does settle, by the end of the hold, unless a step comes first
+  or a sample at the timeout itself was outside.
+- **Interruption.** A response is marked as interrupted and unfinished just when the next step finds
+  it in the band, however late, or finds it outside before its timeout.
+- **Timeouts.** No response times out early, or is still in progress after a sample that's as late as
+  the timeout plus the hold.
+- **Averages.** A response that ends adds its own measures, once each, to its own direction's trends,
+  as the table above says, and nothing else changes them. So only a settled response enters the
+  settling times, and with its own time. A trend's `mean()`, `baseline` and `recent()` are the means of
+  all its measurements, of the first window and of the last, which is all that it keeps.
+- **Hunting** is never reported during a response. The swings that it reports are at least
+  `hunting_swings`, and the value really made them, all after the last step and while the target
+  stayed within `tolerance` of one place.
+- **Leftover error** is reported just when the rule above says, and its `error` is the latest one.
+- **Refusals.** A sample is refused for just the reasons above, and then changes nothing.
 
-The rest is only tested. The band's width, when a response settles or times out, the other measures
-and the averages' values are compared with a slow model on random streams, and the measures with
-textbook systems too. The findings are tested by examples, and by random runs in which a still value
-must never be hunting, and a prompt one never at fault.
+The proofs are about the samples, and not what the value did between them. They use floats as the
+code does, so they don't bound a mean's rounding error. They say nothing of a call that panics: the
+settings' ranges, and counts that could overflow, are checked at run time.
 
-The settings' ranges, and counts that could overflow, are checked at run time, and panic if they fail.
+## What's only tested
+- The values of a response's delay, rise time, overshoot and leftover error, and the exact sample at
+  which it times out. These are compared with a slow model on random streams, and the times and the
+  overshoot with textbook systems too.
+- All of sluggishness. For hunting: that it's reported whenever it should be, that a run ends after
+  `swing_gap`, that an ended response's ringing is left out, and its start, amplitude and period. A
+  slow model checks the findings after every sample of random streams, under random settings. In other
+  random runs, a still value must never be hunting, and a prompt one never at fault.
+- That the averages stay finite, on generated samples and settings.
+- The defaults, which reason a refusal gives, and the wording of messages, by examples.

@@ -1,7 +1,7 @@
 // Laws about whole streams. This file is only here for its proofs, and users can't import it.
 import ./excursion { Side }
 import ./stepwatch {
-  Finding, Hunting, Direction, Response, Sample, Settings, Watcher, is_acceptable, jump_direction,
+  Direction, Finding, Hunting, Response, Sample, Settings, Watcher, is_acceptable, jump_direction,
 }
 
 // After any stream, each of the target's jumps has been counted once, under one of the four

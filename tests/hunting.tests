@@ -72,6 +72,12 @@ test "swings that are slower than the timeout need a longer gap" {
   expect hunting(patient)?.period == 30s
 }
 
+test "the first swing of a run may take longer than the gap" {
+  var watcher = at_rest()
+  _ = feed(edit watcher, 0.0, [-5.0] + List.filled(30, 0.0) + square_wave(0.0, 5.0, 4))
+  expect hunting(watcher) == Hunting { swings: 4, since: second(31), amplitude: 5.0, period: 2s }
+}
+
 test "the settings say how many swings are hunting" {
   hunting_swings = each(2, 7)
   var watcher = at_rest(Settings { ..usual, hunting_swings })
