@@ -57,6 +57,15 @@ test "a still value isn't hunting when the target weaves around it without a ste
   expect watcher.up.steps == 0 and hunting(watcher) is none
 }
 
+test "a value that barely stirs isn't hunting when the target weaves a tolerance each way" {
+  weave = [0.0, 1.0, 2.0, 1.0, 0.0, -1.0, -2.0, -1.0]
+  var watcher = at_rest()
+  for n, value in square_wave(0.0, -0.01, 40, half_period: 4) {
+    watcher.observe(sample(n, weave[n % 8], value))
+    expect hunting(watcher) is none
+  }
+}
+
 test "jitter in the target doesn't hide hunting" {
   var watcher = at_rest()
   for n, value in square_wave(0.0, 5.0, 5) { watcher.observe(sample(n, F64(n % 3) / 10.0, value)) }
