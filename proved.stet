@@ -247,12 +247,24 @@ spec fn is_hunting(
       == count_swings(samples[calm..], settings) - count_swings(samples[calm..first], settings)
 }
 
-// None of these samples shows a step, and their targets are all within the tolerance of the first.
+// None of these samples shows a step, and their targets are all within the tolerance of each other.
 spec fn stays_put(samples: [Sample], start: Int, end: Int, settings: Settings) -> Bool {
-  0 <= start <= end <= samples.size and every at in start..end {
-    not is_step(samples, at, settings)
-      and (samples[at].target - samples[start].target).abs() <= settings.tolerance
-  }
+  0 <= start < end <= samples.size
+    and (every at in start..end { not is_step(samples, at, settings) })
+    and highest_target(samples[start..end]) - lowest_target(samples[start..end])
+      <= settings.tolerance
+}
+
+spec fn lowest_target(samples: [Sample]) -> F64 {
+  last = samples.last() else return 0.0
+  earlier = samples[..samples.size - 1]
+  if earlier.is_empty() { last.target } else { min(lowest_target(earlier), last.target) }
+}
+
+spec fn highest_target(samples: [Sample]) -> F64 {
+  last = samples.last() else return 0.0
+  earlier = samples[..samples.size - 1]
+  if earlier.is_empty() { last.target } else { max(highest_target(earlier), last.target) }
 }
 
 // How often the value went from beyond the tolerance on one side to beyond it on the other.

@@ -44,13 +44,43 @@ test "a spring with a damping ratio of 0.5 has the textbook's overshoot and sett
   expect is_within_a_sample(response.settling_time(), 8.0765)
 }
 
+fn is_hunting(watcher: Watcher) -> Bool { watcher.findings().any(it => it is :hunting(_)) }
+
 test "a still value is never hunting, whatever the target does" (seed: Int) {
   var rng = random.new(seed)
   var watcher = at_rest(Settings { ..usual, step_threshold: 6.0, hunting_swings: 2 })
   value = F64(rng.between(-3, 3))
   for at in 0..200 {
     watcher.observe(sample(at, F64(rng.between(-4, 4)), value))
-    expect watcher.findings().all(finding => finding is not :hunting(_))
+    expect not is_hunting(watcher)
+  }
+}
+
+// The target wanders, over a range that may be narrower or wider than the band, but never steps.
+fn wandering_targets(edit rng: random.Rng) -> List<F64> {
+  reach = rng.between(1, 16)
+  List.filled_by(200, _ => F64(rng.between(-reach, reach)) / 4.0)
+}
+
+const no_steps = Settings { ..usual, step_threshold: 100.0 }
+
+test "a value that moves by no more than the tolerance is never hunting" (seed: Int) {
+  var rng = random.new(seed), watcher = Watcher.new(Settings { ..no_steps, hunting_swings: 2 })
+  lowest = rng.between(-8, 0)
+  for at, target in wandering_targets(edit rng) {
+    watcher.observe(sample(at, target, F64(lowest + rng.between(0, 8)) / 4.0))
+    expect not is_hunting(watcher)
+  }
+}
+
+// It goes on moving for that long after the target stops, which is too short for so many swings.
+test "a value that copies the target a few samples late is never hunting" (seed: Int) {
+  lag = each(1..=no_steps.hunting_swings)
+  var rng = random.new(seed), watcher = Watcher.new(no_steps)
+  targets = wandering_targets(edit rng)
+  for at in lag..targets.size {
+    watcher.observe(sample(at, targets[at], targets[at - lag]))
+    expect not is_hunting(watcher)
   }
 }
 
