@@ -41,7 +41,7 @@
 - Interrupted responses are only judged against a baseline. Until a direction has one, they show in
   its counts and make no finding.
 - Leftover error and hunting use `tolerance` alone, and not the wider band of a large step.
-- The count of swings starts again when the target drifts by more than `tolerance` from where it was
-  when the count began, even with no step.
+- The count of swings starts again when the highest and lowest targets since it began are more than
+  `tolerance` apart, even with no step.
 - `swing_gap` limits the wait between swings, and not how long the first one takes. A value that was
   last off target above, however long ago, has swung when it goes off target below.

@@ -50,7 +50,7 @@ beyond ±1e100, which could overflow the averages. You can go on with the next s
 | Setting | Default | Meaning |
 |-|-|-|
 | `step_threshold` | | A step is a change of more than this in the target, between two samples. Choose it between the target's jitter and its smallest real step |
-| `tolerance` | | How far off a value can be and still be on target. Set it above the sensor's noise |
+| `tolerance` | | How far off a value can be and still be on target. Set it above the sensor's noise and the whole range of the target's jitter |
 | `relative_tolerance` | 0 | Widens a step's tolerance band to this fraction of its size, such as 0.05 |
 | `hold` | | How long the value has to stay in the band to have settled. Make it longer than a swing takes to pass through |
 | `timeout` | | How long after a step the value may make its last entry into the band |
@@ -107,8 +107,8 @@ after you retune the system.
   settling times, and with its own time. A trend's `mean()`, `baseline` and `recent()` are the means of
   all its measurements, of the first window and of the last, which is all that it keeps.
 - **Hunting** is never reported during a response. The swings that it reports are at least
-  `hunting_swings`, and the value really made them, all after the last step and while the target
-  stayed within `tolerance` of one place.
+  `hunting_swings`, and the value really made them, all after the last step and while the highest
+  and lowest targets were within `tolerance` of each other.
 - **Leftover error** is reported just when the rule above says, and its `error` is the latest one.
 - **Refusals.** A sample is refused for just the reasons above, and then changes nothing.
 
@@ -123,6 +123,7 @@ settings' ranges, and counts that could overflow, are checked at run time.
 - All of sluggishness. For hunting: that it's reported whenever it should be, that a run ends after
   `swing_gap`, that an ended response's ringing is left out, and its start, amplitude and period. A
   slow model checks the findings after every sample of random streams, under random settings. In other
-  random runs, a still value must never be hunting, and a prompt one never at fault.
+  random runs, a value that hardly moves or just copies a wandering target must never be hunting,
+  and a prompt one never at fault.
 - That the averages stay finite, on generated samples and settings.
 - The defaults, which reason a refusal gives, and the wording of messages, by examples.

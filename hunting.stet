@@ -22,9 +22,11 @@ Hunting is Shown {
   }
 }
 
-// Counts the swings around a target, for as long as it stays within the tolerance of `center`.
+// Counts the swings around a target, for as long as its whole range is within the tolerance. A
+// target that could cross the band would make swings by itself, past a value that hardly moved.
 internal type SwingCounter {
-  internal readonly center: F64,
+  internal readonly lowest_target: F64,
+  internal readonly highest_target: F64,
   internal readonly last_side: Side? = none,
   internal readonly run: Run? = none,
 }
@@ -38,9 +40,11 @@ internal fn SwingCounter.after(
   sample: Sample,
   settings: Settings,
 ) -> SwingCounter {
-  fresh = SwingCounter { center: sample.target }
+  fresh = SwingCounter { lowest_target: sample.target, highest_target: sample.target }
   var counter = previous else fresh
-  if (sample.target - counter.center).abs() > settings.tolerance { counter = fresh }
+  counter.lowest_target = min(counter.lowest_target, sample.target)
+  counter.highest_target = max(counter.highest_target, sample.target)
+  if counter.highest_target - counter.lowest_target > settings.tolerance { counter = fresh }
   counter.follow(sample, settings)
   counter
 }

@@ -198,7 +198,9 @@ pub fn find_hunting(settings: Settings, samples: [Sample]) -> List<Finding> {
     invariant identical(watcher.settings, settings)
     invariant if watcher.swings is some(counter) {
       0 <= calm < at
-        and identical(counter.center, samples[calm].target)
+        and identical(counter.lowest_target, lowest_target(samples[calm..at]))
+        and identical(counter.highest_target, highest_target(samples[calm..at]))
+        and -1e100 <= counter.lowest_target <= counter.highest_target <= 1e100
         and stays_put(samples, calm, at, settings)
     }
 
@@ -216,8 +218,9 @@ pub fn find_hunting(settings: Settings, samples: [Sample]) -> List<Finding> {
 
     spec before = watcher.swings
     watcher.observe(sample)
-    spec has_stayed =
-      before is some(counter) and (sample.target - counter.center).abs() <= settings.tolerance
+    spec has_stayed = before is some(counter)
+      and max(counter.highest_target, sample.target) - min(counter.lowest_target, sample.target)
+        <= settings.tolerance
     spec has_swung = before?.last_side != watcher.swings?.last_side
     spec calm = if has_stayed { calm } else { at }
     spec first = if has_swung and watcher.swings?.run?.swings == 1 { at } else { first }

@@ -16,7 +16,8 @@ pub type Factor = F64 where 1.0 <= it <= largest_number
 pub data Settings {
   // A step is a change of more than this in the target, from one sample to the next.
   step_threshold: Threshold,
-  // A value is on target if it's no further away than this. Set it above the sensor's noise.
+  // A value is on target if it's no further away than this. Set it above the sensor's noise and
+  // the whole range of the target's jitter.
   tolerance: Tolerance,
   // Widens a step's tolerance band to this fraction of the step's size, such as 0.05.
   relative_tolerance: Fraction = 0.0,

@@ -88,7 +88,9 @@ fn model_leftover_error(samples: [Sample], settings: Settings) -> LeftoverError?
 fn model_hunting(samples: [Sample], settings: Settings) -> Hunting? {
   var moved = 0
   for i, sample in samples {
-    if (sample.target - samples[moved].target).abs() > settings.tolerance { moved = i }
+    if samples[moved..i].any(it => (sample.target - it.target).abs() > settings.tolerance) {
+      moved = i
+    }
   }
 
   strays = samples[moved..].filter(it => (it.value - it.target).abs() > settings.tolerance)

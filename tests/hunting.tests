@@ -72,6 +72,13 @@ test "jitter in the target doesn't hide hunting" {
   expect hunting(watcher)?.swings == 4
 }
 
+test "a target may jitter by the tolerance in all, and no more" {
+  (jitter, swings) = each((1.0, some(4)), (1.25, none))
+  var watcher = at_rest(Settings { ..usual, step_threshold: 10.0 })
+  for n, target in square_wave(0.0, jitter, 5) { watcher.observe(sample(n, target, target * 9.0)) }
+  expect hunting(watcher)?.swings == swings
+}
+
 test "swings that are slower than the timeout need a longer gap" {
   slow = square_wave(0.0, 5.0, 61, half_period: 15)
   var watcher = at_rest(), patient = at_rest(Settings { ..usual, swing_gap: 15s })
