@@ -1,5 +1,7 @@
 // Readings and settings are decimals, such as 20.7 and 0.3, which a float can't hold exactly.
-import stepwatch { Settings, Watcher }
+import random
+import stepwatch { Finding, Response, Sample, Settings, Watcher }
+import ./findings_model { ailing_stream, kind_of, random_settings }
 import ./helpers { at_rest, feed, response_to, sample, usual }
 
 const tenths = Settings { ..usual, step_threshold: 0.1, tolerance: 0.3 }
@@ -33,4 +35,52 @@ test "a value that has gone just 90% of its way has risen" {
   _ = feed(edit watcher, 20.0, [20.0])
   response = feed(edit watcher, 21.0, [20.0, 20.1, 20.9, 20.9, 20.9, 20.9])[0]
   expect response.delay == 1s and response.rise_time == 1s
+}
+
+// These two give all that doesn't depend on the units.
+fn describe(response: Response) -> Text {
+  times = [response.delay, response.rise_time].map(time => time?.ms() else -1)
+  "{response.step.direction()} from {response.step.at}: {response.outcome} after "
+    + "{response.elapsed}, {times}, has overshoot: {response.overshoot is not none}"
+}
+
+fn describe_finding(finding: Finding) -> Text {
+  match finding {
+    :sluggish(details) => "{details}"
+    :leftover_error(details) => "{kind_of(finding)} since {details.since}"
+    :hunting(details) => "{details.swings} swings since {details.since}"
+  }
+}
+
+// The models check streams of whole numbers, where nothing rounds and ties with each limit are
+// common. So the same stream in other units has a known answer, at its limits and just past them.
+fn expect_same_in_other_units(seed: Int) {
+  var rng = random.new(seed)
+  settings = random_settings(edit rng)
+  unit = F64(10.pow(rng.between(1, 6)))
+  furthest = 10.pow(rng.between(0, 13))
+  zero = F64(rng.between(-furthest, furthest))
+
+  var whole = Watcher.new(settings)
+  var decimal = Watcher.new(Settings {
+    ..settings,
+    step_threshold: settings.step_threshold / unit,
+    tolerance: settings.tolerance / unit,
+  })
+
+  for next in ailing_stream(edit rng) {
+    target = (zero + next.target) / unit
+    ended = decimal.observe(Sample { at: next.at, target, value: (zero + next.value) / unit })
+    expect ended.map(describe) == whole.observe(next).map(describe)
+    expect decimal.current.map(describe) == whole.current.map(describe)
+    expect decimal.findings().map(describe_finding) == whole.findings().map(describe_finding)
+  }
+}
+
+test "a stream is graded the same in any decimal unit, and from any zero" {
+  for seed in 0..1000 { expect_same_in_other_units(seed) }
+}
+
+test "any ailing stream is graded the same in other units" (seed: Int) {
+  expect_same_in_other_units(seed)
 }

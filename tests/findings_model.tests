@@ -122,7 +122,7 @@ fn is_above(sample: Sample) -> Bool { sample.value > sample.target }
 type Health = prompt | slow | stuck | offset | swinging
 
 // A system whose health changes now and then, and whose target steps often, seldom or only drifts.
-fn ailing_stream(edit rng: random.Rng) -> List<Sample> {
+pub fn ailing_stream(edit rng: random.Rng) -> List<Sample> {
   var stream = List<Sample>(), now = 0, target = 0, value = 0
   for phase in 0..6 {
     health = if phase == 0 { Health.prompt } else { Health.all[rng.below(Health.all.size)] }
@@ -153,7 +153,7 @@ fn ailing_stream(edit rng: random.Rng) -> List<Sample> {
 }
 
 // Every setting varies, so that code which ignores one is noticed.
-fn random_settings(edit rng: random.Rng) -> Settings {
+pub fn random_settings(edit rng: random.Rng) -> Settings {
   Settings {
     step_threshold: F64(rng.between(1, 4)),
     tolerance: F64(rng.below(3)),
@@ -184,7 +184,7 @@ fn expect_same_findings(seed: Int) -> List<Finding> {
   found
 }
 
-fn kind_of(finding: Finding) -> Text {
+pub fn kind_of(finding: Finding) -> Text {
   match finding {
     :sluggish(details) => match details.symptom {
       :longer_delay(_) => "{details.direction}: delay"
