@@ -23,6 +23,9 @@
 - Every time is that of a sample. Nothing is interpolated, and nothing happens between samples, so a
   response stays in progress if the stream stops.
 - The band includes its edges, and follows the target through moves that are too small to be steps.
+- A reading that's exactly at a limit in decimal is at that limit, be it the band, the tolerance, the
+  step threshold, or 10% or 90% of the way. To allow for rounding, a difference between two readings
+  is only trusted to 1e-15 of their sizes added together.
 - The value is taken to have stayed in the band between two samples that are both in it, however far
   apart they are.
 - The sample that shows a step can't settle the response before it. That response is interrupted,

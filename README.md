@@ -113,8 +113,9 @@ after you retune the system.
 - **Refusals.** A sample is refused for just the reasons above, and then changes nothing.
 
 The proofs are about the samples, and not what the value did between them. They use floats as the
-code does, so they don't bound a mean's rounding error. They say nothing of a call that panics: the
-settings' ranges, and counts that could overflow, are checked at run time.
+code does, so they don't bound a mean's rounding error, and each limit on a reading has an allowance
+for rounding, in about its 15th digit. They say nothing of a call that panics: the settings' ranges,
+and counts that could overflow, are checked at run time.
 
 ## What's only tested
 - The values of a response's delay, rise time, overshoot and leftover error, and the exact sample at
@@ -125,5 +126,7 @@ settings' ranges, and counts that could overflow, are checked at run time.
   slow model checks the findings after every sample of random streams, under random settings. In other
   random runs, a value that hardly moves or just copies a wandering target must never be hunting,
   and a prompt one never at fault.
+- That the allowance for rounding is enough, so that 20.7 is within 0.3 of 21. Random streams must be
+  graded the same in whole numbers and in decimals.
 - That the averages stay finite, on generated samples and settings.
 - The defaults, which reason a refusal gives, and the wording of messages, by examples.

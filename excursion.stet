@@ -1,5 +1,5 @@
 // Finds leftover error, whether a step left it or a disturbance brought it later.
-import ./rounding { rounded }
+import ./rounding { differ_by_over, rounded }
 import ./sample { Sample }
 import ./settings { Settings }
 
@@ -7,13 +7,8 @@ internal type Side = above | below
 
 // Returns the side of the target that the value is on, or none if it's within the tolerance.
 internal fn Side.of(sample: Sample, tolerance: F64) -> Side? {
-  if sample.error() > tolerance {
-    :above
-  } else if sample.error() < -tolerance {
-    :below
-  } else {
-    none
-  }
+  if not differ_by_over(sample.value, sample.target, tolerance) { return none }
+  if sample.error() > 0.0 { :above } else { :below }
 }
 
 // The value has stayed off target on one side. `error` is the latest value minus the target.

@@ -1,6 +1,6 @@
 // Finds hunting, which is swinging around a target that hasn't moved.
 import ./excursion { Side }
-import ./rounding { rounded }
+import ./rounding { differ_by_over, rounded }
 import ./sample { Sample }
 import ./settings { Settings }
 
@@ -44,7 +44,10 @@ internal fn SwingCounter.after(
   var counter = previous else fresh
   counter.lowest_target = min(counter.lowest_target, sample.target)
   counter.highest_target = max(counter.highest_target, sample.target)
-  if counter.highest_target - counter.lowest_target > settings.tolerance { counter = fresh }
+  if differ_by_over(counter.highest_target, counter.lowest_target, settings.tolerance) {
+    counter = fresh
+  }
+
   counter.follow(sample, settings)
   counter
 }

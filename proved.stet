@@ -1,7 +1,8 @@
 // Laws about whole streams. This file is only here for its proofs, and users can't import it.
 import ./excursion { Side }
 import ./stepwatch {
-  Direction, Finding, Hunting, Response, Sample, Settings, Watcher, is_acceptable, jump_direction,
+  Direction, Finding, Hunting, Response, Sample, Settings, Watcher, is_acceptable, is_apart,
+  jump_direction,
 }
 
 // After any stream, each of the target's jumps has been counted once, under one of the four
@@ -172,7 +173,7 @@ spec fn is_last_entry(samples: [Sample], entry: Int, band: F64) -> Bool {
 }
 
 spec fn is_in_band(sample: Sample, band: F64) -> Bool {
-  (sample.value - sample.target).abs() <= band
+  not is_apart(sample.value, sample.target, band)
 }
 
 // Returns the findings after a stream. Any hunting among them is around a target that hasn't moved.
@@ -219,8 +220,11 @@ pub fn find_hunting(settings: Settings, samples: [Sample]) -> List<Finding> {
     spec before = watcher.swings
     watcher.observe(sample)
     spec has_stayed = before is some(counter)
-      and max(counter.highest_target, sample.target) - min(counter.lowest_target, sample.target)
-        <= settings.tolerance
+      and not is_apart(
+        max(counter.highest_target, sample.target),
+        min(counter.lowest_target, sample.target),
+        settings.tolerance,
+      )
     spec has_swung = before?.last_side != watcher.swings?.last_side
     spec calm = if has_stayed { calm } else { at }
     spec first = if has_swung and watcher.swings?.run?.swings == 1 { at } else { first }
@@ -254,8 +258,11 @@ spec fn is_hunting(
 spec fn stays_put(samples: [Sample], start: Int, end: Int, settings: Settings) -> Bool {
   0 <= start < end <= samples.size
     and (every at in start..end { not is_step(samples, at, settings) })
-    and highest_target(samples[start..end]) - lowest_target(samples[start..end])
-      <= settings.tolerance
+    and not is_apart(
+      highest_target(samples[start..end]),
+      lowest_target(samples[start..end]),
+      settings.tolerance,
+    )
 }
 
 spec fn lowest_target(samples: [Sample]) -> F64 {
@@ -287,14 +294,8 @@ spec fn last_side(samples: [Sample], settings: Settings) -> Side? {
 }
 
 spec fn side_of(sample: Sample, settings: Settings) -> Side? {
-  error = sample.value - sample.target
-  if error > settings.tolerance {
-    :above
-  } else if error < -settings.tolerance {
-    :below
-  } else {
-    none
-  }
+  if not is_apart(sample.value, sample.target, settings.tolerance) { return none }
+  if sample.value - sample.target > 0.0 { :above } else { :below }
 }
 
 // Returns the findings after a stream. They have a leftover error just when the value has been off

@@ -1,4 +1,5 @@
 // Follows the value's response to one step, a sample at a time.
+import ./rounding { differ_by_over, slack }
 import ./sample { Sample }
 import ./settings { Settings }
 import ./step { Step }
@@ -54,10 +55,10 @@ internal fn Response.best_settling_time(self) -> Duration {
 // Takes a sample that belongs to this response, beginning with the one that showed its step.
 internal fn Response.follow(edit self, sample: Sample, settings: Settings) {
   @elapsed = sample.at - @step.at
-  if @step.distance() > @band { @measure_approach(sample) }
+  if @step.distance() > @band + slack(@step.to, @step.start_value) { @measure_approach(sample) }
   @leftover_error = sample.error()
 
-  is_in_band = sample.error().abs() <= @band
+  is_in_band = not differ_by_over(sample.value, sample.target, @band)
   @in_band_since = if is_in_band { @in_band_since else sample.at } else { none }
 
   if @is_out_of_time(settings.timeout) {
@@ -70,7 +71,8 @@ internal fn Response.follow(edit self, sample: Sample, settings: Settings) {
 fn Response.measure_approach(edit self, sample: Sample) {
   direction = @step.direction()
   distance = @step.distance()
-  traveled = direction.advance(@step.start_value, sample.value)
+  traveled =
+    direction.advance(@step.start_value, sample.value) + slack(@step.start_value, sample.value)
   if @delay is none and traveled >= rise_start * distance { @delay = @elapsed }
   if @delay is some(delay) and @rise_time is none and traveled >= rise_end * distance {
     @rise_time = @elapsed - delay

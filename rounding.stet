@@ -1,3 +1,15 @@
+// Allows for the rounding in floats, and rounds numbers for messages.
+
+// How far rounding may have moved the difference between two readings, or a limit that it's close
+// to. Readings often land exactly on a limit, but 21.0 - 20.7 comes out as 0.3000000000000007. So
+// every comparison of such a difference with a limit allows this much.
+internal fn slack(a: F64, b: F64) -> F64 { 1e-15 * (a.abs() + b.abs()) }
+
+// Whether two readings really differ by more than the limit.
+internal fn differ_by_over(a: F64, b: F64, limit: F64) -> Bool {
+  (a - b).abs() > limit + slack(a, b)
+}
+
 // Rounds a number to three digits for a message, whatever units it's in.
 internal fn rounded(number: F64) -> F64 {
   (digits, exponent) = number.decimal_digits() else return number

@@ -1,4 +1,5 @@
 // Recognizes the steps in a target.
+import ./rounding { differ_by_over }
 import ./sample { Sample }
 
 pub type Direction = up | down
@@ -16,7 +17,7 @@ internal fn Step.between(previous: Sample, sample: Sample, threshold: F64) -> St
     start_value: previous.value,
   }
 
-  if step.size() > threshold { step } else { none }
+  if differ_by_over(step.to, step.from, threshold) { step } else { none }
 }
 
 pub fn Step.direction(self) -> Direction {

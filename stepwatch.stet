@@ -243,8 +243,13 @@ internal spec fn jump_direction(
   settings: Settings,
 ) -> Direction? {
   before = try previous
-  if not ((sample.target - before.target).abs() > settings.step_threshold) { return none }
+  if not is_apart(sample.target, before.target, settings.step_threshold) { return none }
   if sample.target > before.target { :up } else { :down }
+}
+
+// Two readings differ by more than the limit, and by more than rounding could have added to it.
+internal spec fn is_apart(a: F64, b: F64, limit: F64) -> Bool {
+  (a - b).abs() > limit + 1e-15 * (a.abs() + b.abs())
 }
 
 // A summary has no steps and no measurements yet, and its trends have this window.
