@@ -3,12 +3,29 @@
 ## Open questions about the spec
 - **What is "sluggish"?** The spec gives no limit. We compare the latest steps with the first ones in
   the same direction. Steps of all sizes share one summary, so a run of unusually large steps can
-  look sluggish on a system that moves at a fixed top speed.
+  look sluggish on a system that moves at a fixed top speed. Steps no larger than the band can settle
+  in 0s without the value moving, and so set a baseline that no real step meets. They could be left
+  out of the settling times.
+- **Should a system that has never settled be reported, if its steps come faster than the timeout?**
+  We report nothing, even for a value that's dead from the start: no response times out, there's no
+  baseline, and each step restarts the wait for leftover error. That wait could run on across steps,
+  but then a value that follows a long staircase well would be reported too.
+- **What happened while no samples came?** We assume little. If a value enters the band and the next
+  sample shows a step, hours later, the response is interrupted, so a source that only sends changes
+  may never settle. An outage during a response times it out, and its length can enter the delay or
+  rise time, and their baselines. A setting for the longest silence could tell the two apart.
+- **Should a sample that's dated far in the future be refused?** We believe it, and then refuse every
+  earlier one. The only way out is a new watcher, which loses the baselines, as a restart does, since
+  a watcher can't be saved. The same setting could refuse it.
 - **Which averages are "the settling averages"?** We keep an interrupted response out of settling
   time, overshoot and leftover error. A delay or rise time that it had completed still counts.
-- **Is a ramp a step?** We say no. Only a jump between two samples in a row is one.
+- **Is a ramp a step?** We say no. Only a jump between two samples in a row is one. So a target that
+  steps away and then ramps back to a dead value counts as settled. It could count as interrupted.
 - **Is ringing after a step hunting?** We say no, since the target has just moved. Swings count
-  once the response has settled or timed out.
+  once the response has settled or timed out. So ringing that's dying away inside a large step's wider
+  band can be hunting. Swings could be judged by that band until the next step.
+- **Can a stray from long ago begin a swing?** We say yes, so it can supply one of the
+  `hunting_swings`. It could be forgotten after `swing_gap`.
 
 ## Rules that must always hold
 1. Every recognized step is counted exactly once: as settled, interrupted, timed out or in progress.
@@ -32,10 +49,8 @@
   unless its time had already run out, in which case it has timed out.
 - A sample outside the band at exactly the timeout times the response out, even if the next sample
   has the same time and is inside.
-- Samples may share a time. One that's dated far in the future is believed, and earlier ones are then
-  refused.
+- Samples may share a time.
 - The value's way is measured from where it was just before the step, and not from the old target.
-  Overshoot is a fraction of that way or of the step's size, whichever is longer.
 - In a wide band, a value can settle before it has gone 90% of its way. It then has no rise time.
 - A time that's exactly at its limit isn't sluggish. To allow for rounding, it has to be over by more
   than one part in ten billion.

@@ -45,7 +45,10 @@ demo/main.stet watches a simulated room for ten days, as its heating wears out. 
 | `findings()` | List what's wrong now. Each `Finding` can be matched or printed |
 
 `observe` fails with `BadSample` if a sample is older than the last one, or has a NaN or a number
-beyond ±1e100, which could overflow the averages. You can go on with the next sample.
+beyond ±1e100, which could overflow the averages. You can go on with the next sample. Check your
+clock, though: a sample that's dated in the future is believed, and those before its time are refused.
+
+Send samples at a steady rate, even when nothing changes, since it takes a sample to end a hold.
 
 | Setting | Default | Meaning |
 |-|-|-|
@@ -68,7 +71,7 @@ is true if it was interrupted or is in progress.
 |-|-|-|
 | `delay` | From the step until the value has gone 10% of its way | Ended responses that got that far |
 | `rise_time` | From 10% to 90% of its way | Ended responses that got that far |
-| `overshoot` | The furthest past the target, as a fraction of the step | Settled and timed out |
+| `overshoot` | The furthest past the target, as a fraction of the step, or of the value's way if that's longer | Settled and timed out |
 | `settling_time` | From the step to the last entry into the band | Settled |
 | `leftover_error` | The value minus the target, in the response's last sample | Settled and timed out |
 
@@ -88,6 +91,9 @@ after you retune the system.
   the timeout, with no step in that time.
 - **Hunting:** the value keeps swinging from beyond the tolerance on one side to beyond it on the
   other, while the target stays put and no response is in progress.
+
+If a system's steps always come faster than the timeout, and it has never settled, there may be no
+findings however bad it is. So also watch the `interrupted` counts.
 
 ## What's proved
 - **Counts.** Every step in a stream is counted exactly once, in its own direction, as settled,
