@@ -32,3 +32,12 @@ pub fn response_to(target: F64, values: [F64], settings: Settings = usual) -> Re
   expect feed(edit watcher, target, values[..values.size - 1]).is_empty()
   feed(edit watcher, target, values.last_items(1)).first() else panic("the response hasn't ended")
 }
+
+// A room's thermostat, which is sampled by the minute.
+pub const room = Settings { step_threshold: 0.25, tolerance: 0.5, hold: 2m, timeout: 30m }
+
+pub fn minute(n: Int) -> Moment { second(n * 60) }
+
+pub fn reading(at: Int, target: F64, value: F64) -> Sample { sample(at * 60, target, value) }
+
+pub fn report(watcher: Watcher) -> List<Text> { watcher.findings().map(finding => "{finding}") }

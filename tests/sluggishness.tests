@@ -1,5 +1,5 @@
 import stepwatch { Sample, Settings, Watcher }
-import ./helpers { at_rest, feed, usual }
+import ./helpers { at_rest, feed, report, usual }
 
 const short_memory = Settings { ..usual, window: 2 }
 
@@ -9,8 +9,6 @@ fn cycle(edit watcher: Watcher, delay: Size = 0, rise: Size = 0, tail: Size = 0)
   _ = feed(edit watcher, 100.0, approach + List.filled(4, 100.0))
   _ = feed(edit watcher, 0.0, [0.0; 4])
 }
-
-fn report(watcher: Watcher) -> List<Text> { watcher.findings().map(finding => "{finding}") }
 
 test "a longer delay is reported for its own direction, until it recovers" {
   var watcher = at_rest(short_memory)
