@@ -1,8 +1,11 @@
-// Checks the measures against textbook systems, and the findings against what can't be faults.
+// Checks the measures against textbook systems, and the findings against what must and can't be
+// faults.
 import math { pi }
 import random
 import stepwatch { Response, Sample, Settings, Watcher }
+import ./findings_model { random_settings }
 import ./helpers { at_rest, sample, usual }
+import ./model { tick }
 
 const two_percent = Settings {
   step_threshold: 0.1,
@@ -93,5 +96,23 @@ test "a value that follows every step in one sample is never at fault" (targets:
       value = F64(target)
       at += 1
     }
+  }
+}
+
+// The steps come at any pace, and every target is further from the value than the widest band.
+test "a dead value that's far from its targets is reported within two timeouts" (seed: Int) {
+  var rng = random.new(seed), now = Moment.epoch(), target = 100
+  settings = random_settings(edit rng)
+  step_chance = [0.05, 0.3, 1.0][rng.below(3)]
+  var watcher = Watcher.new(settings), first_step: Moment? = none
+  for _ in 0..100 {
+    watcher.observe(Sample { at: now, target: F64(target), value: 0.0 })
+    first_step = first_step else watcher.current?.step.at
+    if first_step is some(start) and now - start >= 2 * settings.timeout {
+      expect not watcher.findings().is_empty()
+    }
+
+    now += rng.below(3) * tick
+    if rng.chance(step_chance) { target = rng.between(80, 120) }
   }
 }
