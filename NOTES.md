@@ -6,10 +6,6 @@
   look sluggish on a system that moves at a fixed top speed. Steps no larger than the band can settle
   in 0s without the value moving, and so set a baseline that no real step meets. They could be left
   out of the settling times.
-- **Should a system that has never settled be reported, if its steps come faster than the timeout?**
-  We report nothing, even for a value that's dead from the start: no response times out, there's no
-  baseline, and each step restarts the wait for leftover error. That wait could run on across steps,
-  but then a value that follows a long staircase well would be reported too.
 - **What happened while no samples came?** We assume little. If a value enters the band and the next
   sample shows a step, hours later, the response is interrupted, so a source that only sends changes
   may never settle. An outage during a response times it out, and its length can enter the delay or
@@ -35,6 +31,8 @@
 4. A response only enters the summary of its own step's direction.
 5. Hunting is only reported around a target that hasn't moved.
 6. A sample that's refused changes nothing.
+7. A value is only called stuck if it has stayed within the tolerance of one reading since the time
+   that the finding gives.
 
 ## Other rules
 - Every time is that of a sample. Nothing is interpolated, and nothing happens between samples, so a
@@ -63,3 +61,7 @@
   `tolerance` apart, even with no step.
 - `swing_gap` limits the wait between swings, and not how long the first one takes. A value that was
   last off target above, however long ago, has swung when it goes off target below.
+- A still spell begins at the first sample, and lasts while each value is within `tolerance` of that
+  sample's. The first sample that's further off begins the next. "Stuck" is about the current spell.
+- A step belongs to a spell if it's shown by the spell's first sample or a later one. Where samples
+  share a time, their order decides.

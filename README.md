@@ -2,8 +2,8 @@
 Tells you when a thermostat, a motor or an autoscaler starts to follow its target less well. Stream
 it the target and the measured value, with times. It recognizes each step in the target, measures the
 response as it unfolds, keeps separate summaries for upward and downward steps, and reports
-sluggishness, leftover error and hunting. It reads no clock and no files, and its memory doesn't grow
-with the stream.
+sluggishness, leftover error, hunting and a value that's stuck. It reads no clock and no files, and
+its memory doesn't grow with the stream.
 
 Add it to your program with `stet add PATH/TO/stepwatch control/stepwatch`.
 
@@ -91,9 +91,13 @@ after you retune the system.
   the timeout, with no step in that time.
 - **Hunting:** the value keeps swinging from beyond the tolerance on one side to beyond it on the
   other, while the target stays put and no response is in progress.
+- **Stuck:** the value has stayed within the tolerance of one reading, and the responses to the steps
+  since then that were interrupted outside their band add up to at least the timeout, counting both
+  directions. The finding gives that reading's time, and lasts until the value moves further off. It's
+  listed last.
 
-If a system's steps always come faster than the timeout, and it has never settled, there may be no
-findings however bad it is. So also watch the `interrupted` counts.
+A value that moves, but never settles between quick steps, can still go unreported however bad it
+is. So also watch the `interrupted` counts.
 
 ## What's proved
 - **Counts.** Every step in a stream is counted exactly once, in its own direction, as settled,

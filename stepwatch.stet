@@ -10,6 +10,7 @@ import ./sample as samples
 import ./settings as setup
 import ./sluggishness
 import ./step as steps
+import ./stuck { StillSpell }
 import ./summary as summaries
 import ./trend as trends
 
@@ -35,9 +36,14 @@ pub type Symptom = sluggishness.Symptom
 pub type Slowdown = sluggishness.Slowdown
 pub type LeftoverError = excursions.LeftoverError
 pub type Hunting = hunting.Hunting
+pub type Stuck = stuck.Stuck
 
 // Something that's wrong with how the value follows the target.
-pub type Finding = sluggish(Sluggishness) | leftover_error(LeftoverError) | hunting(Hunting)
+pub type Finding =
+  | sluggish(Sluggishness)
+  | leftover_error(LeftoverError)
+  | hunting(Hunting)
+  | stuck(Stuck)
 
 Finding is Shown {
   fn text(self) -> Text {
@@ -45,6 +51,7 @@ Finding is Shown {
       :sluggish(details) => "{details}"
       :leftover_error(details) => "{details}"
       :hunting(details) => "{details}"
+      :stuck(details) => "{details}"
     }
   }
 }
@@ -58,9 +65,10 @@ pub type Watcher {
   pub readonly current: Response? = none,
   pub readonly up: Summary,
   pub readonly down: Summary,
-  // The laws in proved.stet read these two.
+  // The laws in proved.stet read these.
   internal readonly excursion: Excursion? = none,
   internal readonly swings: SwingCounter? = none,
+  internal readonly spell: StillSpell? = none,
 }
   // The only step that's counted as in progress is the current one.
   claim @up.in_progress == if @current?.step.direction() == :up { 1 } else { 0 }
@@ -119,6 +127,7 @@ pub fn Watcher.findings(self) -> List<Finding> {
   }
 
   if @swings?.hunting(@settings) is some(details) { found.push(:hunting(details)) }
+  if @spell?.stuck(@settings) is some(details) { found.push(:stuck(details)) }
   found
 }
 
@@ -162,6 +171,10 @@ pub fn Watcher.observe(edit self, sample: Sample) -> ignorable Response? fails B
   @latest = sample
   ended = if step is some(new_step) { @switch_to(new_step, sample) } else { @follow(sample) }
   @excursion = Excursion.after(@excursion, sample, @settings.tolerance)
+
+  var spell = StillSpell.after(@spell, sample, @settings.tolerance)
+  if step is not none { spell.count_step(ended) }
+  @spell = spell
 
   // Swings during a response are its ringing, and not hunting, since the target has just moved.
   if @current is none { @swings = SwingCounter.after(@swings, sample, @settings) }

@@ -49,6 +49,7 @@ fn describe_finding(finding: Finding) -> Text {
     :sluggish(details) => "{details}"
     :leftover_error(details) => "{kind_of(finding)} since {details.since}"
     :hunting(details) => "{details.swings} swings since {details.since}"
+    :stuck(details) => "{details}"
   }
 }
 

@@ -1,8 +1,8 @@
 // Compares the findings, after every sample, with a slow model that rereads the whole stream.
 import random
 import stepwatch {
-  Direction, Finding, Hunting, LeftoverError, Sample, Settings, Slowdown, Sluggishness, Symptom,
-  Watcher,
+  Direction, Finding, Hunting, LeftoverError, Sample, Settings, Slowdown, Sluggishness, Stuck,
+  Symptom, Watcher,
 }
 import ./model { Grade, mean, model_grades, step_positions, tick }
 
@@ -22,8 +22,9 @@ fn model_findings(stream: [Sample], settings: Settings) -> List<Finding> {
   }
 
   // Swings count from the sample that ends the last response.
-  calm = if grades.last() is some(grade) { grade.ended_by else return found } else { 0 }
+  calm = if grades.last() is some(grade) { grade.ended_by else stream.size } else { 0 }
   if model_hunting(stream[calm..], settings) is some(details) { found.push(:hunting(details)) }
+  if model_stuck(stream, grades, settings) is some(details) { found.push(:stuck(details)) }
   found
 }
 
@@ -119,6 +120,20 @@ fn model_hunting(samples: [Sample], settings: Settings) -> Hunting? {
 
 fn is_above(sample: Sample) -> Bool { sample.value > sample.target }
 
+fn model_stuck(stream: [Sample], grades: [Grade], settings: Settings) -> Stuck? {
+  var first = 0
+  for i, sample in stream {
+    if (sample.value - stream[first].value).abs() > settings.tolerance { first = i }
+  }
+
+  steps_in_spell = step_positions(stream, settings).count(position => position >= first)
+  unanswered = grades.last_items(steps_in_spell)
+    .filter(it => { it.outcome == :interrupted and it.in_band_since is none })
+
+  if unanswered.sum(it => it.elapsed.micros()) < settings.timeout.micros() { return none }
+  Stuck { since: stream[first].at }
+}
+
 type Health = prompt | slow | stuck | offset | swinging
 
 // A system whose health changes now and then, and whose target steps often, seldom or only drifts.
@@ -195,6 +210,7 @@ pub fn kind_of(finding: Finding) -> Text {
     }
     :leftover_error(details) => if details.error > 0.0 { "above" } else { "below" }
     :hunting(_) => "hunting"
+    :stuck(_) => "stuck"
   }
 }
 
@@ -204,7 +220,7 @@ test "the findings agree with the model on streams that reach every kind" {
     for kind in Set.of(expect_same_findings(seed).map(kind_of)) { streams_with.increment(kind) }
   }
 
-  expect streams_with.size == 13
+  expect streams_with.size == 14
   for _, streams in streams_with { expect streams >= 20 }
 }
 

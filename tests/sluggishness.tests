@@ -1,5 +1,5 @@
-import stepwatch { Sample, Settings, Watcher }
-import ./helpers { at_rest, feed, report, usual }
+import stepwatch { Finding, Sample, Settings, Stuck, Watcher }
+import ./helpers { at_rest, feed, report, second, usual }
 
 const short_memory = Settings { ..usual, window: 2 }
 
@@ -134,7 +134,12 @@ test "a timeout doesn't excuse the responses that were overdue before it" {
 
 test "a response that's interrupted early, or during its hold, isn't sluggish" {
   var watcher = with_baseline()
-  values = each(List.filled(3, 0.0), [0.0, 0.0, 100.0, 100.0, 100.0])
+  (values, findings) = each(
+    // This value never moves, so it's stuck instead.
+    (List.filled(3, 0.0), List.filled(1, Finding.stuck(Stuck { since: second(16) }))),
+    ([0.0, 0.0, 100.0, 100.0, 100.0], []),
+  )
+
   for _ in 0..5 { cut_short(edit watcher, values) }
-  expect watcher.up.interrupted == 5 and watcher.findings().is_empty()
+  expect watcher.up.interrupted == 5 and watcher.findings() == findings
 }

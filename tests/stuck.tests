@@ -1,5 +1,5 @@
-import stepwatch { Watcher }
-import ./helpers { reading, report, room }
+import stepwatch { Stuck, Watcher }
+import ./helpers { at_rest, minute, reading, report, room, sample, second }
 
 const stuck_from_the_start = "stuck: the value has hardly moved since 1970-01-01T00:00:00.000Z"
 
@@ -40,4 +40,40 @@ test "a value that climbs a staircase one step behind isn't stuck" {
   }
 
   expect watcher.up.steps == 60 and watcher.up.interrupted == 59
+}
+
+test "stuck is listed last, and outlasts a response that settles" {
+  var watcher = dead_room(5.0, 60)
+  for at in 61..=63 { watcher.observe(reading(at, 5.0, 5.0)) }
+  expect watcher.down.settled == 1 and report(watcher) == [stuck_from_the_start]
+
+  for at in 64..=94 { watcher.observe(reading(at, 21.0, 5.0)) }
+  expect watcher.findings()[..] is [:sluggish(_), :leftover_error(_), :stuck(_)]
+}
+
+test "a value that creeps is measured from its spell's first reading" {
+  var watcher = dead_room(5.0, 60)
+  watcher.observe(reading(61, 23.0, 5.3))
+  watcher.observe(reading(62, 23.0, 5.6))
+  expect report(watcher) == []
+
+  for at in [63, 78, 93] { watcher.observe(reading(at, F64(at), 5.6)) }
+  expect watcher.findings() == [:stuck(Stuck { since: minute(62) })]
+}
+
+test "a response that timed out, or was interrupted in its band, doesn't make a value stuck" {
+  var watcher = at_rest()
+  watcher.observe(sample(0, each(2.0, 100.0), 0.0))
+  watcher.observe(sample(60, 50.0, 0.0))
+  expect not watcher.findings().any(it => it is :stuck(_))
+}
+
+test "a step counts from the spell's first sample on, and not from just before it at the same time" {
+  (value_at_step, is_stuck) = each((10.0, true), (0.0, false))
+  var watcher = at_rest()
+  watcher.observe(sample(0, 100.0, value_at_step))
+  watcher.observe(sample(0, 100.0, 10.0))
+  watcher.observe(sample(5, 50.0, 10.0))
+  watcher.observe(sample(10, 100.0, 10.0))
+  expect watcher.findings() == if is_stuck { [:stuck(Stuck { since: second(0) })] } else { [] }
 }
