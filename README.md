@@ -120,6 +120,8 @@ is. So also watch the `interrupted` counts.
   `hunting_swings`, and the value really made them, all after the last step and while the highest
   and lowest targets were within `tolerance` of each other.
 - **Leftover error** is reported just when the rule above says, and its `error` is the latest one.
+- **Stuck.** A value is only called stuck if it has stayed within the tolerance of one reading since
+  the time that the finding gives, and that's at least a timeout ago. The finding is listed last.
 - **Refusals.** A sample is refused for just the reasons above, and then changes nothing.
 
 The proofs are about the samples, and not what the value did between them. They use floats as the
@@ -136,6 +138,9 @@ and counts that could overflow, are checked at run time.
   slow model checks the findings after every sample of random streams, under random settings. In other
   random runs, a value that hardly moves or just copies a wandering target must never be hunting,
   and a prompt one never at fault.
+- That a value is called stuck just when its interrupted responses add up to the timeout, by the same
+  model. In random runs, a dead value that's far from its targets must get some finding within two
+  timeouts.
 - That the allowance for rounding is enough, so that 20.7 is within 0.3 of 21. Random streams must be
   graded the same in whole numbers and in decimals.
 - That the averages stay finite, on generated samples and settings.

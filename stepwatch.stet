@@ -103,6 +103,12 @@ pub fn Watcher.findings(self) -> List<Finding> {
     if finding is :hunting(details) { identical(@swings?.hunting(@settings), some(details)) }
   }
 
+  claim every at, finding in result {
+    if finding is :stuck(details) {
+      at == result.size - 1 and identical(@spell?.stuck(@settings), some(details))
+    }
+  }
+
   spec leftover = if @latest is some(sample) {
     @excursion?.leftover_error(sample, @settings)
   } else {
