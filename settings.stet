@@ -35,6 +35,8 @@ pub data Settings {
   hunting_swings: SwingCount = 4,
   // A longer wait than this for the next swing ends a run of them. It defaults to the timeout.
   swing_gap: Span? = none,
+  // A longer wait than this for the next sample is a break in the stream. If it's none, no wait is.
+  longest_silence: Span? = none,
 }
 
 // Sampled times often land exactly on the limit, and rounding mustn't push them over it. The mean

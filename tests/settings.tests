@@ -12,6 +12,7 @@ test "the defaults are those in the README" {
     sluggish_margin: 0s,
     hunting_swings: 4,
     swing_gap: none,
+    longest_silence: none,
   }
 }
 
