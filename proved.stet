@@ -2,7 +2,7 @@
 import ./excursion { Side }
 import ./stepwatch {
   Direction, Finding, Hunting, Response, Sample, Settings, Watcher, is_acceptable, is_apart,
-  jump_direction,
+  is_outage, jump_direction,
 }
 
 // After any stream, each of the target's jumps has been counted once, under one of the four
@@ -51,6 +51,14 @@ pub fn respond(edit watcher: Watcher, samples: [Sample]) -> (Response, Size)? {
       and response.step.at == samples[0].at
       and identical(response.band, band)
       and has_no_step(samples[..used - 1], settings)
+  }
+
+  // None of its times spans a break. They're all within the stretch of samples that it was given.
+  claim if succeeds and result is some((response, used)) {
+    given = if is_break(samples, used - 1, settings) { used - 1 } else { used }
+    has_no_break(samples[..given], settings)
+      and response.elapsed == samples[given - 1].at - samples[0].at
+      and has_times_within_elapsed(response)
   }
 
   // If it settled, it's dated from its last entry into the band, which came in time, and it had
@@ -163,6 +171,21 @@ spec fn is_step(samples: [Sample], at: Int, settings: Settings) -> Bool {
 // The target doesn't jump between any two of these samples.
 spec fn has_no_step(samples: [Sample], settings: Settings) -> Bool {
   every at in 1..samples.size { not is_step(samples, at, settings) }
+}
+
+spec fn is_break(samples: [Sample], at: Int, settings: Settings) -> Bool {
+  1 <= at < samples.size and is_outage(samples[at - 1], samples[at], settings)
+}
+
+spec fn has_no_break(samples: [Sample], settings: Settings) -> Bool {
+  every at in 1..samples.size { not is_break(samples, at, settings) }
+}
+
+spec fn has_times_within_elapsed(response: Response) -> Bool {
+  delay = response.delay else 0s
+  0s <= delay <= response.elapsed
+    and 0s <= (response.rise_time else 0s) <= response.elapsed - delay
+    and 0s <= (response.settling_time() else 0s) <= response.elapsed
 }
 
 // The samples from `entry` on are all in the band, and the one before, if any, isn't.

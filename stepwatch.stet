@@ -255,6 +255,13 @@ internal spec fn is_acceptable(previous: Sample?, sample: Sample) -> Bool {
     and if previous is some(latest) { latest.at <= sample.at }
 }
 
+// The wait between two samples in a row was long enough to break the stream.
+internal spec fn is_outage(previous: Sample?, sample: Sample, settings: Settings) -> Bool {
+  previous is some(before)
+    and settings.longest_silence is some(longest)
+    and sample.at - before.at > longest
+}
+
 // Which way the target stepped between two samples, or none if it didn't.
 internal spec fn jump_direction(
   previous: Sample?,
