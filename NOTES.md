@@ -6,10 +6,6 @@
   look sluggish on a system that moves at a fixed top speed. Steps no larger than the band can settle
   in 0s without the value moving, and so set a baseline that no real step meets. They could be left
   out of the settling times.
-- **What happened while no samples came?** We assume little. If a value enters the band and the next
-  sample shows a step, hours later, the response is interrupted, so a source that only sends changes
-  may never settle. An outage during a response times it out, and its length can enter the delay or
-  rise time, and their baselines. A setting for the longest silence could tell the two apart.
 - **Should a sample that's dated far in the future be refused?** We believe it, and then refuse every
   earlier one. The only way out is a new watcher, which loses the baselines, as a restart does, since
   a watcher can't be saved. The same setting could refuse it.
@@ -30,19 +26,22 @@
 3. Settling is dated from the last entry into the tolerance band.
 4. A response only enters the summary of its own step's direction.
 5. Hunting is only reported around a target that hasn't moved.
-6. A sample that's refused changes nothing.
+6. A sample that's refused changes nothing, so it neither makes a break nor ends a silence.
 7. A value is only called stuck if it has stayed within the tolerance of one reading since the time
    that the finding gives.
+8. No response's times span a break.
 
 ## Other rules
 - Every time is that of a sample. Nothing is interpolated, and nothing happens between samples, so a
-  response stays in progress if the stream stops.
+  response stays in progress if the stream stops. A silence is only a break once a sample ends it.
 - The band includes its edges, and follows the target through moves that are too small to be steps.
 - A reading that's exactly at a limit in decimal is at that limit, be it the band, the tolerance, the
   step threshold, or 10% or 90% of the way. To allow for rounding, a difference between two readings
   is only trusted to 1e-15 of their sizes added together.
 - The value is taken to have stayed in the band between two samples that are both in it, however far
-  apart they are.
+  apart they are, unless there's a break between them.
+- It takes a sample to end a hold. If a value enters the band and the next sample shows a step, hours
+  later, the response is interrupted, so a source that only sends changes may never settle.
 - The sample that shows a step can't settle the response before it. That response is interrupted,
   unless its time had already run out, in which case it has timed out.
 - A sample outside the band at exactly the timeout times the response out, even if the next sample

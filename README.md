@@ -62,6 +62,16 @@ Send samples at a steady rate, even when nothing changes, since it takes a sampl
 | `sluggish_margin` | 0s | That margin. Set it to the time between samples, or one late sample can make a quick system look sluggish |
 | `hunting_swings` | 4 | How many swings in a row are hunting |
 | `swing_gap` | `timeout` | The longest wait between two swings in a row |
+| `longest_silence` | none | A longer wait between two samples is a break. Set it above the time between samples, so that an outage isn't blamed on the system |
+
+## Breaks
+There's a break between two accepted samples in a row that are more than `longest_silence` apart.
+
+- A response in progress ends as interrupted, as measured at the last sample before the break. The
+  call that made the break returns it, and it counts like any other interrupted response.
+- The sample after a break is like a stream's first, so it shows no step.
+- Leftover error, hunting and the wait for a stuck value start afresh. The summaries are kept, with
+  their baselines and any sluggishness.
 
 ## What's measured
 A response's `outcome` is `settled`, `interrupted`, `timed_out` or `in_progress`. `is_unfinished()`
@@ -88,7 +98,7 @@ after you retune the system.
   its baseline. Or, since the last response that settled, one has timed out, or a window's worth were
   interrupted when they were already sluggish.
 - **Leftover error:** the value has been beyond the tolerance on one side of the target for as long as
-  the timeout, with no step in that time.
+  the timeout, with no step or break in that time.
 - **Hunting:** the value keeps swinging from beyond the tolerance on one side to beyond it on the
   other, while the target stays put and no response is in progress.
 - **Stuck:** the value has stayed within the tolerance of one reading, and the responses to the steps
@@ -106,10 +116,12 @@ is. So also watch the `interrupted` counts.
   more.
 - **Settling.** If a response settles, its settling time runs to the last entry into the band, that
   entry came by the timeout, and every sample from then until the hold had passed was in the band. A
-  value that holds the band like that does settle, by the end of the hold, unless a step comes first
-  or a sample at the timeout itself was outside.
-- **Interruption.** A response is marked as interrupted and unfinished just when the next step finds
-  it in the band, however late, or finds it outside before its timeout.
+  value that holds the band like that does settle, by the end of the hold, unless a step or a break
+  comes first, or a sample at the timeout itself was outside.
+- **Interruption.** A response is marked as interrupted and unfinished just when a break comes, or
+  the next step finds it in the band, however late, or finds it outside before its timeout.
+- **Breaks.** No response's times span a break. One that a break interrupts keeps its measures as they
+  were, and the sample after a break shows no step. No finding but sluggishness reaches back past one.
 - **Timeouts.** No response times out early, or is still in progress after a sample that's as late as
   the timeout plus the hold.
 - **Averages.** A response that ends adds its own measures, once each, to its own direction's trends,
@@ -117,8 +129,8 @@ is. So also watch the `interrupted` counts.
   settling times, and with its own time. A trend's `mean()`, `baseline` and `recent()` are the means of
   all its measurements, of the first window and of the last, which is all that it keeps.
 - **Hunting** is never reported during a response. The swings that it reports are at least
-  `hunting_swings`, and the value really made them, all after the last step and while the highest
-  and lowest targets were within `tolerance` of each other.
+  `hunting_swings`, and the value really made them, all after the last step or break, and while the
+  highest and lowest targets were within `tolerance` of each other.
 - **Leftover error** is reported just when the rule above says, and its `error` is the latest one.
 - **Stuck.** A value is only called stuck if it has stayed within the tolerance of one reading since
   the time that the finding gives, and that's at least a timeout ago. The finding is listed last.

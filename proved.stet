@@ -53,12 +53,11 @@ pub fn respond(edit watcher: Watcher, samples: [Sample]) -> (Response, Size)? {
       and has_no_step(samples[..used - 1], settings)
   }
 
-  // None of its times spans a break. They're all within the stretch of samples that it was given.
+  // None of its times spans a break. They're all within `elapsed`, as Response claims.
   claim if succeeds and result is some((response, used)) {
     given = if is_break(samples, used - 1, settings) { used - 1 } else { used }
     has_no_break(samples[..given], settings)
       and response.elapsed == samples[given - 1].at - samples[0].at
-      and has_times_within_elapsed(response)
   }
 
   // If it settled, it's dated from its last entry into the band, which came in time, and it had
@@ -99,12 +98,14 @@ pub fn respond(edit watcher: Watcher, samples: [Sample]) -> (Response, Size)? {
     }
   }
 
-  // It's interrupted just when a step finds it in the band, or with time left to get there.
+  // It's interrupted just when a break comes, or a step finds it in the band or with time left to
+  // get there.
   claim if succeeds and result is some((response, used)) {
     (response.outcome is :interrupted)
-      == (is_step(samples, used - 1, settings)
-        and (is_in_band(samples[used - 2], band)
-          or samples[used - 1].at - samples[0].at < settings.timeout))
+      == (is_break(samples, used - 1, settings)
+        or (is_step(samples, used - 1, settings)
+          and (is_in_band(samples[used - 2], band)
+            or samples[used - 1].at - samples[0].at < settings.timeout)))
   }
 
   watcher.observe(samples[0])
@@ -112,11 +113,13 @@ pub fn respond(edit watcher: Watcher, samples: [Sample]) -> (Response, Size)? {
   for at in 1..samples.size {
     invariant identical(watcher.latest, some(samples[at - 1]))
     invariant identical(watcher.settings, settings) and has_no_step(samples[..at], settings)
+    invariant has_no_break(samples[..at], settings)
     invariant 0 <= entry <= at and is_last_entry(samples[..at], entry, band)
     invariant watcher.current is some(response)
       and response.step.at == samples[0].at
       and identical(response.band, band)
       and response.in_band_since == samples[..at].get(entry)?.at
+      and response.elapsed == samples[at - 1].at - samples[0].at
     invariant every first in 0..at {
       every end in first..at { not holds_in_time(samples[..end + 1], first, band, settings) }
     }
@@ -147,11 +150,12 @@ spec fn band_for(jump: F64, settings: Settings) -> F64 {
   max(settings.tolerance, settings.relative_tolerance * jump.abs())
 }
 
-// With no other step, the value makes its last entry into the band by the timeout, and stays for
-// the hold. Samples may share a time, so it also mustn't be seen outside at the timeout itself.
+// With no break or other step, the value makes its last entry into the band by the timeout, and
+// stays for the hold. Samples may share a time, so it also mustn't be seen outside at the timeout.
 spec fn holds_in_time(samples: [Sample], entry: Int, band: F64, settings: Settings) -> Bool {
   0 <= entry < samples.size
     and has_no_step(samples, settings)
+    and has_no_break(samples, settings)
     and is_last_entry(samples, entry, band)
     and samples[entry].at - samples[0].at <= settings.timeout
     and (every at in 0..entry { samples[at].at - samples[0].at < settings.timeout })
@@ -179,13 +183,6 @@ spec fn is_break(samples: [Sample], at: Int, settings: Settings) -> Bool {
 
 spec fn has_no_break(samples: [Sample], settings: Settings) -> Bool {
   every at in 1..samples.size { not is_break(samples, at, settings) }
-}
-
-spec fn has_times_within_elapsed(response: Response) -> Bool {
-  delay = response.delay else 0s
-  0s <= delay <= response.elapsed
-    and 0s <= (response.rise_time else 0s) <= response.elapsed - delay
-    and 0s <= (response.settling_time() else 0s) <= response.elapsed
 }
 
 // The samples from `entry` on are all in the band, and the one before, if any, isn't.
@@ -243,6 +240,7 @@ pub fn find_hunting(settings: Settings, samples: [Sample]) -> List<Finding> {
     spec before = watcher.swings
     watcher.observe(sample)
     spec has_stayed = before is some(counter)
+      and not is_break(samples, at, settings)
       and not is_apart(
         max(counter.highest_target, sample.target),
         min(counter.lowest_target, sample.target),
@@ -277,10 +275,12 @@ spec fn is_hunting(
       == count_swings(samples[calm..], settings) - count_swings(samples[calm..first], settings)
 }
 
-// None of these samples shows a step, and their targets are all within the tolerance of each other.
+// None of these samples shows a step, no break comes between them, and their targets are all within
+// the tolerance of each other.
 spec fn stays_put(samples: [Sample], start: Int, end: Int, settings: Settings) -> Bool {
   0 <= start < end <= samples.size
     and (every at in start..end { not is_step(samples, at, settings) })
+    and (every at in start + 1..end { not is_break(samples, at, settings) })
     and not is_apart(
       highest_target(samples[start..end]),
       lowest_target(samples[start..end]),
@@ -322,7 +322,7 @@ spec fn side_of(sample: Sample, settings: Settings) -> Side? {
 }
 
 // Returns the findings after a stream. They have a leftover error just when the value has been off
-// target on one side for as long as the timeout, with no step in that time.
+// target on one side for as long as the timeout, with no step or break in that time.
 pub fn find_leftover_error(settings: Settings, samples: [Sample]) -> List<Finding> {
   claim if are_acceptable(none, samples) { succeeds }
   claim if succeeds and (any start in 0..samples.size { is_left_over(samples, start, settings) }) {
@@ -357,6 +357,7 @@ pub fn find_leftover_error(settings: Settings, samples: [Sample]) -> List<Findin
         and excursion.since == samples[began].at
         and (began == 0
           or is_step(samples, began, settings)
+          or is_break(samples, began, settings)
           or side_of(samples[began - 1], settings) != excursion.side)
         and every later in began..at { excursion.since <= samples[later].at }
     }
@@ -364,6 +365,7 @@ pub fn find_leftover_error(settings: Settings, samples: [Sample]) -> List<Findin
     spec goes_on = watcher.excursion is some(excursion)
       and excursion.side == side_of(sample, settings)
       and not is_step(samples, at, settings)
+      and not is_break(samples, at, settings)
     spec began = if goes_on { began } else { at }
     watcher.observe(sample)
   }
@@ -376,13 +378,15 @@ spec fn is_left_over(samples: [Sample], start: Int, settings: Settings) -> Bool 
     and samples[samples.size - 1].at - samples[start].at >= settings.timeout
 }
 
-// These samples are all beyond the tolerance on the same side, with no step after the first.
+// These samples are all beyond the tolerance on the same side, with no step or break after the
+// first.
 spec fn stays_off(samples: [Sample], start: Int, end: Int, settings: Settings) -> Bool {
   0 <= start < end <= samples.size
     and side_of(samples[start], settings) is not none
     and every at in start + 1..end {
       side_of(samples[at], settings) == side_of(samples[start], settings)
         and not is_step(samples, at, settings)
+        and not is_break(samples, at, settings)
     }
 }
 
@@ -420,6 +424,7 @@ pub fn find_stuck(settings: Settings, samples: [Sample]) -> List<Finding> {
 
     spec goes_on = watcher.spell is some(spell)
       and not is_apart(sample.value, spell.first.value, settings.tolerance)
+      and not is_break(samples, at, settings)
     spec began = if goes_on { began } else { at }
     watcher.observe(sample)
   }
@@ -427,9 +432,10 @@ pub fn find_stuck(settings: Settings, samples: [Sample]) -> List<Finding> {
   watcher.findings()
 }
 
-// The values of these samples are all within the tolerance of the first one's.
+// The values of these samples are all within the tolerance of the first one's, with no break.
 spec fn stays_still(samples: [Sample], start: Int, end: Int, settings: Settings) -> Bool {
   0 <= start < end <= samples.size and every at in start + 1..end {
     not is_apart(samples[at].value, samples[start].value, settings.tolerance)
+      and not is_break(samples, at, settings)
   }
 }

@@ -31,6 +31,11 @@ pub type Response {
   // The value minus the target, in the last sample that belonged to this response.
   pub readonly leftover_error: F64,
 }
+  // All of its times are within `elapsed`.
+  claim 0s <= (@delay else 0s) <= @elapsed
+  claim if @rise_time is some(time) { @delay is some(delay) and 0s <= time <= @elapsed - delay }
+  claim if @in_band_since is some(entry) { 0s <= entry - @step.at <= @elapsed }
+  claim if @outcome is :settled(time) { 0s <= time <= @elapsed }
 
 internal fn Response.new(step: Step, settings: Settings) -> Response {
   band = max(settings.tolerance, settings.relative_tolerance * step.size())
@@ -54,6 +59,8 @@ internal fn Response.best_settling_time(self) -> Duration {
 
 // Takes a sample that belongs to this response, beginning with the one that showed its step.
 internal fn Response.follow(edit self, sample: Sample, settings: Settings) {
+  proved require sample.at - @step.at >= @elapsed
+
   @elapsed = sample.at - @step.at
   if @step.distance() > @band + slack(@step.to, @step.start_value) { @measure_approach(sample) }
   @leftover_error = sample.error()
@@ -86,9 +93,14 @@ fn Response.measure_approach(edit self, sample: Sample) {
 // Ends the response because the next step has come. That step's sample is about another target, so
 // it can't show that this response settled.
 internal fn Response.cut_off(edit self, now: Moment, timeout: Duration) {
+  proved require now - @step.at >= @elapsed
+
   @elapsed = now - @step.at
   @outcome = if @is_out_of_time(timeout) { :timed_out } else { :interrupted }
 }
+
+// Ends the response as it stood at its last sample, because the stream broke off there.
+internal fn Response.break_off(edit self) { @outcome = :interrupted }
 
 // A value that entered the band in time may finish its hold after the timeout.
 fn Response.is_out_of_time(self, timeout: Duration) -> Bool {

@@ -59,7 +59,7 @@ Finding is Shown {
 // Watches one target and one value.
 pub type Watcher {
   pub readonly settings: Settings,
-  // The last sample that was accepted.
+  // The last sample that was accepted, unless a break has come since.
   pub readonly latest: Sample? = none,
   // The response that's in progress, as measured so far.
   pub readonly current: Response? = none,
@@ -78,8 +78,17 @@ pub type Watcher {
     entry - response.step.at <= @settings.timeout
   }
 
+  claim if @current is some(response) {
+    @latest is some(sample) and response.elapsed <= sample.at - response.step.at
+  }
+
   // Nothing counts swings during a response.
   claim @current is none or @swings is none
+
+  // Only the summaries outlast a break.
+  claim if @latest is none {
+    @current is none and @excursion is none and @swings is none and @spell is none
+  }
 
 pub fn Watcher.new(settings: Settings) -> Watcher {
   claim identical(result.settings, settings) and result.latest is none
@@ -144,6 +153,7 @@ pub fn Watcher.observe(edit self, sample: Sample) -> ignorable Response? fails B
   claim identical(@settings, old @settings)
 
   spec jump = jump_direction(old @latest, sample, old @settings)
+  spec is_break = is_outage(old @latest, sample, old @settings)
 
   claim if succeeds {
     every direction: Direction {
@@ -151,8 +161,8 @@ pub fn Watcher.observe(edit self, sample: Sample) -> ignorable Response? fails B
     }
   }
 
-  // No response outlives the next step or settles on it, and none is interrupted by anything else.
-  // One that's in the band got there in time, so it's interrupted however late the step comes.
+  // No response outlives the next step or settles on it. One that's in the band got there in time,
+  // so it's interrupted however late the step comes.
   claim if succeeds and jump is not none and old @current is some(response) {
     result is some(ended)
       and identical(ended.step, response.step)
@@ -165,7 +175,9 @@ pub fn Watcher.observe(edit self, sample: Sample) -> ignorable Response? fails B
           }
   }
 
-  claim if succeeds and result?.outcome == :interrupted { jump is not none }
+  // The only other thing that interrupts a response is a break.
+  claim if succeeds and is_break { @current is none and is_broken_off(old @current, result) }
+  claim if succeeds and result?.outcome == :interrupted { jump is not none or is_break }
 
   // A response that has finished its hold is never left in progress.
   claim if succeeds and @current?.in_band_since is some(entry) {
@@ -173,6 +185,7 @@ pub fn Watcher.observe(edit self, sample: Sample) -> ignorable Response? fails B
   }
 
   if sample.refusal(@latest) is some(reason) { fail reason }
+  broken_off = if @is_after_outage(sample) { @declare_break() } else { none }
   step = @step_to(sample)
   @latest = sample
   ended = if step is some(new_step) { @switch_to(new_step, sample) } else { @follow(sample) }
@@ -184,7 +197,24 @@ pub fn Watcher.observe(edit self, sample: Sample) -> ignorable Response? fails B
 
   // Swings during a response are its ringing, and not hunting, since the target has just moved.
   if @current is none { @swings = SwingCounter.after(@swings, sample, @settings) }
+  broken_off else ended
+}
+
+// Breaks the stream, so that the next sample is like its first, and returns the response that this
+// interrupted, if any. The summaries are kept.
+fn Watcher.declare_break(edit self) -> Response? {
+  ended = @break_off()
+  @latest = none
+  @excursion = none
+  @swings = none
+  @spell = none
   ended
+}
+
+fn Watcher.is_after_outage(self, sample: Sample) -> Bool {
+  @settings.longest_silence is some(longest)
+    and @latest is some(latest)
+    and sample.at - latest.at > longest
 }
 
 fn Watcher.step_to(self, sample: Sample) -> Step? {
@@ -193,7 +223,7 @@ fn Watcher.step_to(self, sample: Sample) -> Step? {
 
 // Starts on the response to a new step, and returns the one that it cut off, if any.
 fn Watcher.switch_to(edit self, step: Step, sample: Sample) -> Response? {
-  proved require sample.at == step.at
+  proved require @latest?.at == sample.at, sample.at == step.at
 
   ended = @cut_off(sample.at)
   @begin(step, sample)
@@ -202,6 +232,8 @@ fn Watcher.switch_to(edit self, step: Step, sample: Sample) -> Response? {
 
 // Gives a sample to the response in progress, and returns that response if it has now ended.
 fn Watcher.follow(edit self, sample: Sample) -> Response? {
+  proved require @latest?.at == sample.at
+
   var response = copy try @current
   response.follow(sample, @settings)
   if response.outcome is not :in_progress { return @close(response) }
@@ -211,8 +243,17 @@ fn Watcher.follow(edit self, sample: Sample) -> Response? {
 
 // Ends the response in progress, if there is one, to make way for the next step.
 fn Watcher.cut_off(edit self, now: Moment) -> Response? {
+  proved require @latest?.at == now
+
   var response = copy try @current
   response.cut_off(now, @settings.timeout)
+  @close(response)
+}
+
+// Ends the response in progress, if there is one, at its last sample.
+fn Watcher.break_off(edit self) -> Response? {
+  var response = copy try @current
+  response.break_off()
   @close(response)
 }
 
@@ -231,7 +272,7 @@ fn Watcher.close(edit self, ended: Response) -> Response {
 }
 
 fn Watcher.begin(edit self, step: Step, sample: Sample) {
-  proved require @current is none, sample.at == step.at
+  proved require @current is none, @latest?.at == sample.at, sample.at == step.at
 
   // Neither the hold nor the timeout is zero, so a response can't end on its first sample.
   var response = Response.new(step, @settings)
@@ -262,13 +303,14 @@ internal spec fn is_outage(previous: Sample?, sample: Sample, settings: Settings
     and sample.at - before.at > longest
 }
 
-// Which way the target stepped between two samples, or none if it didn't.
+// Which way the target stepped between two samples, or none if it didn't or they span a break.
 internal spec fn jump_direction(
   previous: Sample?,
   sample: Sample,
   settings: Settings,
 ) -> Direction? {
   before = try previous
+  if is_outage(previous, sample, settings) { return none }
   if not is_apart(sample.target, before.target, settings.step_threshold) { return none }
   if sample.target > before.target { :up } else { :down }
 }
@@ -276,6 +318,18 @@ internal spec fn jump_direction(
 // Two readings differ by more than the limit, and by more than rounding could have added to it.
 internal spec fn is_apart(a: F64, b: F64, limit: F64) -> Bool {
   (a - b).abs() > limit + 1e-15 * (a.abs() + b.abs())
+}
+
+// The response that was in progress, if any, has been interrupted with its measures as they were.
+spec fn is_broken_off(current: Response?, ended: Response?) -> Bool {
+  was = current else return ended is none
+  ended is some(now)
+    and now.outcome is :interrupted
+    and now.is_unfinished()
+    and identical((now.step, now.band), (was.step, was.band))
+    and (now.elapsed, now.in_band_since) == (was.elapsed, was.in_band_since)
+    and (now.delay, now.rise_time) == (was.delay, was.rise_time)
+    and identical((now.overshoot, now.leftover_error), (was.overshoot, was.leftover_error))
 }
 
 // A summary has no steps and no measurements yet, and its trends have this window.

@@ -1,5 +1,5 @@
-import stepwatch { Settings, Watcher }
-import ./helpers { reading, room }
+import stepwatch { Sample, Settings, Watcher }
+import ./helpers { minute, reading, room }
 
 const logged_room = Settings { ..room, longest_silence: 5m }
 
@@ -34,4 +34,19 @@ test "a jump in the target is a step after the longest silence, but not after a 
   watcher.observe(reading(0, 16.0, 16.0))
   watcher.observe(reading(at, 21.0, 16.0))
   expect watcher.up.steps == steps and watcher.up.in_progress == steps
+}
+
+test "a refused sample neither makes a break nor ends a silence" {
+  var watcher = warming_up(logged_room)
+  expect watcher.observe(reading(602, 21.0, F64.nan())) fails :bad_value
+  expect watcher.observe(reading(7, 21.0, 18.0)) is none and watcher.current is not none
+
+  expect watcher.observe(reading(10, F64.nan(), 19.0)) fails :bad_target
+  expect watcher.observe(reading(13, 21.0, 19.0))?.outcome == :interrupted
+}
+
+test "the least wait beyond the longest silence is a break" {
+  var watcher = warming_up(logged_room)
+  late = Sample { at: minute(7) + 1us, target: 21.0, value: 18.0 }
+  expect watcher.observe(late)?.outcome == :interrupted
 }

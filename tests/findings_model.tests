@@ -4,10 +4,10 @@ import stepwatch {
   Direction, Finding, Hunting, LeftoverError, Sample, Settings, Slowdown, Sluggishness, Stuck,
   Symptom, Watcher,
 }
-import ./model { Grade, mean, model_grades, step_positions, tick }
+import ./model { Grade, mean, model_grades, outage_positions, random_silence, step_positions, tick }
 
-fn model_findings(stream: [Sample], settings: Settings) -> List<Finding> {
-  grades = model_grades(stream, settings)
+fn model_findings(stream: [Sample], breaks: [Int], settings: Settings) -> List<Finding> {
+  grades = model_grades(stream, breaks, settings)
   var found = List<Finding>()
   for direction in Direction.all {
     ended = grades.filter(it => it.direction == direction and it.ended_by is not none)
@@ -16,7 +16,14 @@ fn model_findings(stream: [Sample], settings: Settings) -> List<Finding> {
     }
   }
 
-  last_step = step_positions(stream, settings).last() else 0
+  found + model_stretch_findings(stream[(breaks.max() else 0)..], settings)
+}
+
+// Judges the samples since the last break, as if they were the whole stream.
+fn model_stretch_findings(stream: [Sample], settings: Settings) -> List<Finding> {
+  grades = model_grades(stream, [], settings)
+  var found = List<Finding>()
+  last_step = step_positions(stream, [], settings).last() else 0
   if model_leftover_error(stream[last_step..], settings) is some(details) {
     found.push(:leftover_error(details))
   }
@@ -126,7 +133,7 @@ fn model_stuck(stream: [Sample], grades: [Grade], settings: Settings) -> Stuck? 
     if (sample.value - stream[first].value).abs() > settings.tolerance { first = i }
   }
 
-  steps_in_spell = step_positions(stream, settings).count(position => position >= first)
+  steps_in_spell = step_positions(stream, [], settings).count(position => position >= first)
   unanswered = grades.last_items(steps_in_spell)
     .filter(it => { it.outcome == :interrupted and it.in_band_since is none })
 
@@ -180,6 +187,7 @@ pub fn random_settings(edit rng: random.Rng) -> Settings {
     sluggish_margin: rng.below(3) * tick,
     hunting_swings: rng.between(2, 6),
     swing_gap: if rng.chance(0.5) { rng.between(1, 14) * tick } else { none },
+    longest_silence: random_silence(edit rng),
   }
 }
 
@@ -192,7 +200,8 @@ fn expect_same_findings(seed: Int) -> List<Finding> {
   expect watcher.findings().is_empty()
   for i, sample in stream {
     watcher.observe(sample)
-    expect watcher.findings() == model_findings(stream[..i + 1], settings)
+    seen = stream[..i + 1]
+    expect watcher.findings() == model_findings(seen, outage_positions(seen, settings), settings)
     found.append(watcher.findings())
   }
 

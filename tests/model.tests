@@ -1,6 +1,6 @@
 // Compares the watcher with a slow model, which keeps the whole stream and grades it afterward.
 import random
-import stepwatch { Direction, Outcome, Response, Sample, Settings, Step, Trend, Watcher }
+import stepwatch { Direction, Outcome, Response, Sample, Settings, Span, Step, Trend, Watcher }
 
 pub data Grade {
   step: Step,
@@ -37,29 +37,51 @@ fn grade_of(response: Response, ended_by: Int?) -> Grade {
   }
 }
 
-// Cuts the stream at each step, and grades the pieces.
-pub fn model_grades(stream: [Sample], settings: Settings) -> List<Grade> {
-  starts = step_positions(stream, settings)
-  List.filled_by(starts.size, n => {
-    model_grade(stream, starts[n], starts.get(n + 1) else stream.size, settings)
+// Cuts the stream at each step and each break, and grades the pieces that begin with a step. A
+// break is given as the position of the sample after it.
+pub fn model_grades(stream: [Sample], breaks: [Int], settings: Settings) -> List<Grade> {
+  starts = step_positions(stream, breaks, settings)
+  cuts = (starts + breaks).sorted()
+  starts.map(first => {
+    next = cuts.first_where(cut => cut > first) else stream.size
+    model_grade(stream, first, next, breaks.has(next), settings)
   })
 }
 
-pub fn step_positions(stream: [Sample], settings: Settings) -> List<Int> {
+pub fn outage_positions(stream: [Sample], settings: Settings) -> List<Int> {
+  longest = settings.longest_silence else return []
+  var ends = List<Int>()
+  for i in 1..stream.size {
+    if stream[i].at > stream[i - 1].at + longest { ends.push(i) }
+  }
+
+  ends
+}
+
+pub fn step_positions(stream: [Sample], breaks: [Int], settings: Settings) -> List<Int> {
   var starts = List<Int>()
   for i in 1..stream.size {
+    if breaks.has(i) { continue }
     if (stream[i].target - stream[i - 1].target).abs() > settings.step_threshold { starts.push(i) }
   }
 
   starts
 }
 
-fn model_grade(stream: [Sample], first: Int, next: Int, settings: Settings) -> Grade {
+fn model_grade(
+  stream: [Sample],
+  first: Int,
+  next: Int,
+  is_broken: Bool,
+  settings: Settings,
+) -> Grade {
   before = stream[first - 1]
   piece = stream[first..next]
   size = (piece[0].target - before.target).abs()
   band = max(settings.tolerance, settings.relative_tolerance * size)
-  (outcome, last) = model_outcome(piece, band, stream.get(next)?.at, settings)
+  next_step = if is_broken { none } else { stream.get(next)?.at }
+  (outcome, last) = model_outcome(piece, band, next_step, settings)
+  is_broken_off = is_broken and outcome == :in_progress
   samples = piece.first_items(last + 1)
 
   sign = if piece[0].target > before.target { 1.0 } else { -1.0 }
@@ -76,8 +98,14 @@ fn model_grade(stream: [Sample], first: Int, next: Int, settings: Settings) -> G
       start_value: before.value,
     },
     direction: if sign > 0.0 { :up } else { :down },
-    outcome,
-    ended_by: if outcome == :in_progress { none } else { first + last },
+    outcome: if is_broken_off { :interrupted } else { outcome },
+    ended_by: if is_broken_off {
+      next
+    } else if outcome == :in_progress {
+      none
+    } else {
+      first + last
+    },
     elapsed: stream[first + last].at - piece[0].at,
     band,
     in_band_since: last_entry(samples, band),
@@ -143,7 +171,7 @@ fn expect_agreement(stream: [Sample], settings: Settings) -> List<Grade> {
   }
 
   if watcher.current is some(response) { grades.push(grade_of(response, none)) }
-  expect grades == model_grades(stream, settings)
+  expect grades == model_grades(stream, outage_positions(stream, settings), settings)
 
   for direction in Direction.all {
     summary = watcher.summary(direction)
@@ -170,6 +198,12 @@ fn expect_agreement(stream: [Sample], settings: Settings) -> List<Grade> {
 // tick is a fraction of a second that a float can't hold, so that lost digits are noticed.
 pub const tick = 100ms
 
+// The random streams wait 0, 1, 2 or 12 ticks between samples, so these make many breaks, few or
+// none.
+pub fn random_silence(edit rng: random.Rng) -> Span? {
+  if rng.chance(0.5) { [1, 2, 12][rng.below(3)] * tick } else { none }
+}
+
 fn random_run(seed: Int) -> (List<Sample>, Settings) {
   var rng = random.new(seed), stream = List<Sample>(), now = 0, target = 0, value = 0
   for _ in 0..200 {
@@ -186,6 +220,7 @@ fn random_run(seed: Int) -> (List<Sample>, Settings) {
     hold: (1 + rng.below(5)) * tick,
     timeout: (1 + rng.below(10)) * tick,
     window: 1 + rng.below(4),
+    longest_silence: random_silence(edit rng),
   }
 
   (stream, settings)

@@ -102,7 +102,7 @@ test "a value that follows every step in one sample is never at fault" (targets:
 // The steps come at any pace, and every target is further from the value than the widest band.
 test "a dead value that's far from its targets is reported within two timeouts" (seed: Int) {
   var rng = random.new(seed), now = Moment.epoch(), target = 100
-  settings = random_settings(edit rng)
+  settings = Settings { ..random_settings(edit rng), longest_silence: none }
   step_chance = [0.05, 0.3, 1.0][rng.below(3)]
   var watcher = Watcher.new(settings), first_step: Moment? = none
   for _ in 0..100 {
