@@ -6,9 +6,6 @@
   look sluggish on a system that moves at a fixed top speed. Steps no larger than the band can settle
   in 0s without the value moving, and so set a baseline that no real step meets. They could be left
   out of the settling times.
-- **Should a sample that's dated far in the future be refused?** We believe it, and then refuse every
-  earlier one. The only way out is a new watcher, which loses the baselines, as a restart does, since
-  a watcher can't be saved. The same setting could refuse it.
 - **Which averages are "the settling averages"?** We keep an interrupted response out of settling
   time, overshoot and leftover error. A delay or rise time that it had completed still counts.
 - **Is a ramp a step?** We say no. Only a jump between two samples in a row is one. So a target that
@@ -20,7 +17,8 @@
   `hunting_swings`. It could be forgotten after `swing_gap`.
 
 ## Rules that must always hold
-1. Every recognized step is counted exactly once: as settled, interrupted, timed out or in progress.
+1. Every recognized step is counted exactly once, across any breaks: as settled, interrupted, timed
+   out or in progress.
 2. A response that another step interrupts is marked as unfinished, and never enters the settling
    averages.
 3. Settling is dated from the last entry into the tolerance band.
@@ -47,6 +45,9 @@
 - A sample outside the band at exactly the timeout times the response out, even if the next sample
   has the same time and is inside.
 - Samples may share a time.
+- After a declared break, `latest` is none until the next sample, as in a new watcher. Leftover error,
+  hunting and stuck are gone at once.
+- A watcher can't be saved, so a restart of the program loses its baselines.
 - The value's way is measured from where it was just before the step, and not from the old target.
 - In a wide band, a value can settle before it has gone 90% of its way. It then has no rise time.
 - A time that's exactly at its limit isn't sluggish. To allow for rounding, it has to be over by more

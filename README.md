@@ -40,13 +40,15 @@ demo/main.stet watches a simulated room for ten days, as its heating wears out. 
 | Use | To |
 |-|-|
 | `observe(sample)` | Give it the next sample, and get the `Response` that this ended, if any |
+| `declare_break()` | Break the stream, and get the `Response` that this interrupted, if any |
 | `current` | Read the response that's in progress, as measured so far |
 | `up`, `down`, `summary(direction)` | Read a direction's counts and trends |
 | `findings()` | List what's wrong now. Each `Finding` can be matched or printed |
 
 `observe` fails with `BadSample` if a sample is older than the last one, or has a NaN or a number
-beyond ±1e100, which could overflow the averages. You can go on with the next sample. Check your
-clock, though: a sample that's dated in the future is believed, and those before its time are refused.
+beyond ±1e100, which could overflow the averages. You can go on with the next sample. A sample
+that's dated in the future is believed, and those before its time are refused until you declare a
+break.
 
 Send samples at a steady rate, even when nothing changes, since it takes a sample to end a hold.
 
@@ -66,10 +68,12 @@ Send samples at a steady rate, even when nothing changes, since it takes a sampl
 
 ## Breaks
 There's a break between two accepted samples in a row that are more than `longest_silence` apart.
+You can also call `declare_break()` at any time, such as when you reset the clock.
 
 - A response in progress ends as interrupted, as measured at the last sample before the break. The
   call that made the break returns it, and it counts like any other interrupted response.
-- The sample after a break is like a stream's first, so it shows no step.
+- The sample after a break is like a stream's first, so it shows no step. After a declared break it
+  may have any time, even an earlier one.
 - Leftover error, hunting and the wait for a stuck value start afresh. The summaries are kept, with
   their baselines and any sluggishness.
 
@@ -110,8 +114,8 @@ A value that moves, but never settles between quick steps, can still go unreport
 is. So also watch the `interrupted` counts.
 
 ## What's proved
-- **Counts.** Every step in a stream is counted exactly once, in its own direction, as settled,
-  interrupted, timed out or in progress.
+- **Counts.** Every step in a stream is counted exactly once, across any breaks, in its own direction,
+  as settled, interrupted, timed out or in progress.
 - **The band** reaches as far as `tolerance`, or `relative_tolerance` times the step's size if that's
   more.
 - **Settling.** If a response settles, its settling time runs to the last entry into the band, that

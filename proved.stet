@@ -5,34 +5,50 @@ import ./stepwatch {
   is_outage, jump_direction,
 }
 
-// After any stream, each of the target's jumps has been counted once, under one of the four
-// outcomes, and the settling averages have one measurement for each response that settled.
-pub fn watch(settings: Settings, samples: [Sample], direction: Direction) -> Watcher {
-  claim if are_acceptable(none, samples) { succeeds }
+pub type Event = sample(Sample) | declared_break
+
+// After any stream, with any breaks, each of the target's jumps has been counted once, under one of
+// the four outcomes.
+pub fn watch(settings: Settings, events: [Event], direction: Direction) -> Watcher {
+  claim if (every at, event in events {
+    if event is :sample(sample) { is_acceptable(latest_sample(events[..at]), sample) }
+  }) {
+    succeeds
+  }
+
   claim if succeeds {
     result.summary(direction).settled
         + result.summary(direction).interrupted
         + result.summary(direction).timed_out
         + result.summary(direction).in_progress
-      == count_jumps(samples, settings, direction)
+      == count_jumps(events, settings, direction)
   }
 
   var watcher = Watcher.new(settings)
-  for at, sample in samples {
-    invariant identical(watcher.latest, samples[..at].last())
-    invariant watcher.summary(direction).steps == count_jumps(samples[..at], settings, direction)
+  for at, event in events {
+    invariant identical(watcher.latest, latest_sample(events[..at]))
+    invariant watcher.summary(direction).steps == count_jumps(events[..at], settings, direction)
 
-    watcher.observe(sample)
+    match event {
+      :sample(sample) => watcher.observe(sample)
+      :declared_break => watcher.declare_break()
+    }
   }
 
   watcher
 }
 
-spec fn count_jumps(samples: [Sample], settings: Settings, direction: Direction) -> Int {
-  last = samples.last() else return 0
-  earlier = samples[..samples.size - 1]
-  count_jumps(earlier, settings, direction)
-    + if jump_direction(earlier.last(), last, settings) == direction { 1 } else { 0 }
+// The sample that the next one follows. There's none after a declared break.
+spec fn latest_sample(events: [Event]) -> Sample? {
+  if events.last() is some(:sample(sample)) { sample } else { none }
+}
+
+spec fn count_jumps(events: [Event], settings: Settings, direction: Direction) -> Int {
+  last = events.last() else return 0
+  earlier = events[..events.size - 1]
+  is_jump = last is :sample(sample)
+    and jump_direction(latest_sample(earlier), sample, settings) == direction
+  count_jumps(earlier, settings, direction) + if is_jump { 1 } else { 0 }
 }
 
 // Feeds a watcher samples that begin with a step, and returns the response to that step once it
@@ -196,8 +212,15 @@ spec fn is_in_band(sample: Sample, band: F64) -> Bool {
   not is_apart(sample.value, sample.target, band)
 }
 
+// The laws about findings take a watcher with no latest sample, so each covers a new watcher's
+// stream, and the stream that follows a declared break.
+
 // Returns the findings after a stream. Any hunting among them is around a target that hasn't moved.
-pub fn find_hunting(settings: Settings, samples: [Sample]) -> List<Finding> {
+pub fn find_hunting(edit watcher: Watcher, samples: [Sample]) -> List<Finding> {
+  proved require watcher.latest is none
+
+  spec settings = old watcher.settings
+
   claim if are_acceptable(none, samples) { succeeds }
   claim if succeeds {
     every finding in result {
@@ -208,8 +231,6 @@ pub fn find_hunting(settings: Settings, samples: [Sample]) -> List<Finding> {
       }
     }
   }
-
-  var watcher = Watcher.new(settings)
 
   // Where the count of swings last started again, and where the current run of them began.
   spec var calm = 0
@@ -323,7 +344,11 @@ spec fn side_of(sample: Sample, settings: Settings) -> Side? {
 
 // Returns the findings after a stream. They have a leftover error just when the value has been off
 // target on one side for as long as the timeout, with no step or break in that time.
-pub fn find_leftover_error(settings: Settings, samples: [Sample]) -> List<Finding> {
+pub fn find_leftover_error(edit watcher: Watcher, samples: [Sample]) -> List<Finding> {
+  proved require watcher.latest is none
+
+  spec settings = old watcher.settings
+
   claim if are_acceptable(none, samples) { succeeds }
   claim if succeeds and (any start in 0..samples.size { is_left_over(samples, start, settings) }) {
     result.any(finding => finding is :leftover_error(_))
@@ -343,8 +368,6 @@ pub fn find_leftover_error(settings: Settings, samples: [Sample]) -> List<Findin
       }
     }
   }
-
-  var watcher = Watcher.new(settings)
 
   // Where the current excursion began.
   spec var began = 0
@@ -392,7 +415,11 @@ spec fn stays_off(samples: [Sample], start: Int, end: Int, settings: Settings) -
 
 // Returns the findings after a stream. A value that they call stuck has stayed within the tolerance
 // of one reading since the time that they give, which is at least a timeout ago.
-pub fn find_stuck(settings: Settings, samples: [Sample]) -> List<Finding> {
+pub fn find_stuck(edit watcher: Watcher, samples: [Sample]) -> List<Finding> {
+  proved require watcher.latest is none
+
+  spec settings = old watcher.settings
+
   claim if are_acceptable(none, samples) { succeeds }
   claim if succeeds {
     every finding in result {
@@ -405,8 +432,6 @@ pub fn find_stuck(settings: Settings, samples: [Sample]) -> List<Finding> {
       }
     }
   }
-
-  var watcher = Watcher.new(settings)
 
   // Where the current spell began.
   spec var began = 0

@@ -200,9 +200,15 @@ pub fn Watcher.observe(edit self, sample: Sample) -> ignorable Response? fails B
   broken_off else ended
 }
 
-// Breaks the stream, so that the next sample is like its first, and returns the response that this
-// interrupted, if any. The summaries are kept.
-fn Watcher.declare_break(edit self) -> Response? {
+// Breaks the stream, and returns the response that this interrupted, if any. The next sample is
+// like a stream's first, and may have any time. The summaries are kept.
+pub fn Watcher.declare_break(edit self) -> ignorable Response? {
+  claim @latest is none and identical(@settings, old @settings)
+  claim is_broken_off(old @current, result)
+  claim every direction: Direction {
+    is_updated((old self).summary(direction), @summary(direction), direction, none, result)
+  }
+
   ended = @break_off()
   @latest = none
   @excursion = none
@@ -344,8 +350,8 @@ spec fn is_blank(summary: Summary, window: Int) -> Bool {
   summary.steps == 0 and every trend in all { trend.count == 0 and trend.window == window }
 }
 
-// What one sample does to a direction's summary, given the step that it showed and the response
-// that it ended.
+// What a sample or a break does to a direction's summary, given the step that it showed and the
+// response that it ended.
 spec fn is_updated(
   was: Summary,
   now: Summary,

@@ -1,5 +1,5 @@
 import stepwatch { Sample, Settings, Watcher }
-import ./helpers { minute, reading, room }
+import ./helpers { at_rest, feed, minute, reading, report, room, sample, usual }
 
 const logged_room = Settings { ..room, longest_silence: 5m }
 
@@ -49,4 +49,41 @@ test "the least wait beyond the longest silence is a break" {
   var watcher = warming_up(logged_room)
   late = Sample { at: minute(7) + 1us, target: 21.0, value: 18.0 }
   expect watcher.observe(late)?.outcome == :interrupted
+}
+
+test "a declared break lets the stream go on after a sample that was dated in the future" {
+  var watcher = Watcher.new(room)
+  watcher.observe(reading(0, 16.0, 16.0))
+  watcher.observe(reading(1_000_000, 16.0, 16.0))
+  expect watcher.observe(reading(1, 16.0, 16.0)) fails :out_of_order(minute(1_000_000))
+  expect watcher.declare_break() is none
+
+  watcher.observe(reading(2, 16.0, 16.0))
+  watcher.observe(reading(3, 21.0, 16.0))
+  response = watcher.declare_break() else panic("no response")
+  expect response.outcome == :interrupted and response.elapsed == 0s
+  expect watcher.up.steps == 1 and watcher.up.interrupted == 1 and watcher.up.in_progress == 0
+
+  expect watcher.declare_break() is none and watcher.current is none
+  expect watcher.up.steps == 1 and watcher.up.interrupted == 1 and watcher.up.in_progress == 0
+  expect watcher.down.steps == 0
+}
+
+test "a break may come before the first sample" {
+  var watcher = Watcher.new(room)
+  expect watcher.declare_break() is none and watcher.findings().is_empty()
+  expect watcher.observe(reading(0, 21.0, 16.0)) is none and watcher.up.steps == 0
+}
+
+test "a break keeps the baselines and sluggishness, and starts the other findings afresh" {
+  var watcher = at_rest(Settings { ..usual, window: 1, longest_silence: 5s })
+  _ = feed(edit watcher, 100.0, [0.0, 100.0, 100.0, 100.0, 100.0])
+  for target in [50.0, 40.0] { _ = feed(edit watcher, target, [100.0; 5]) }
+  _ = feed(edit watcher, 30.0, [100.0; 11])
+  expect watcher.findings()[..] is [:sluggish(_), :leftover_error(_), :stuck(_)]
+
+  if each(true, false) { watcher.declare_break() }
+  watcher.observe(sample(60, 30.0, 100.0))
+  expect report(watcher) == ["sluggish on downward steps: the last one to run its course timed out"]
+  expect watcher.up.settling_time.baseline == 1.0
 }

@@ -4,7 +4,9 @@ import stepwatch {
   Direction, Finding, Hunting, LeftoverError, Sample, Settings, Slowdown, Sluggishness, Stuck,
   Symptom, Watcher,
 }
-import ./model { Grade, mean, model_grades, outage_positions, random_silence, step_positions, tick }
+import ./model {
+  Grade, mean, model_grades, outage_positions, random_breaks, random_silence, step_positions, tick,
+}
 
 fn model_findings(stream: [Sample], breaks: [Int], settings: Settings) -> List<Finding> {
   grades = model_grades(stream, breaks, settings)
@@ -195,14 +197,20 @@ pub fn random_settings(edit rng: random.Rng) -> Settings {
 fn expect_same_findings(seed: Int) -> List<Finding> {
   var rng = random.new(seed), found = List<Finding>()
   settings = random_settings(edit rng)
-  stream = ailing_stream(edit rng)
+  var stream = ailing_stream(edit rng)
+  declared = random_breaks(edit rng, edit stream)
   var watcher = Watcher.new(settings)
   expect watcher.findings().is_empty()
   for i, sample in stream {
     watcher.observe(sample)
     seen = stream[..i + 1]
-    expect watcher.findings() == model_findings(seen, outage_positions(seen, settings), settings)
+    breaks = declared.filter(position => position <= i) + outage_positions(seen, settings)
+    expect watcher.findings() == model_findings(seen, breaks, settings)
     found.append(watcher.findings())
+    if declared.has(i + 1) {
+      watcher.declare_break()
+      expect watcher.findings() == model_findings(seen, breaks + [i + 1], settings)
+    }
   }
 
   found

@@ -164,14 +164,17 @@ pub fn mean(numbers: [F64]) -> F64? {
 fn seconds(time: Duration?) -> F64? { time?.float_seconds() }
 
 // Returns the grades, once it has checked that the watcher agrees with the model.
-fn expect_agreement(stream: [Sample], settings: Settings) -> List<Grade> {
+fn expect_agreement(stream: [Sample], declared: [Int], settings: Settings) -> List<Grade> {
   var watcher = Watcher.new(settings), grades = List<Grade>()
   for i, sample in stream {
     if watcher.observe(sample) is some(response) { grades.push(grade_of(response, i)) }
+    if declared.has(i + 1) and watcher.declare_break() is some(response) {
+      grades.push(grade_of(response, i + 1))
+    }
   }
 
   if watcher.current is some(response) { grades.push(grade_of(response, none)) }
-  expect grades == model_grades(stream, outage_positions(stream, settings), settings)
+  expect grades == model_grades(stream, declared + outage_positions(stream, settings), settings)
 
   for direction in Direction.all {
     summary = watcher.summary(direction)
@@ -204,7 +207,19 @@ pub fn random_silence(edit rng: random.Rng) -> Span? {
   if rng.chance(0.5) { [1, 2, 12][rng.below(3)] * tick } else { none }
 }
 
-fn random_run(seed: Int) -> (List<Sample>, Settings) {
+// Returns where to declare breaks, if anywhere, and sets the stream's clock forward or back at
+// each.
+pub fn random_breaks(edit rng: random.Rng, edit stream: List<Sample>) -> List<Int> {
+  breaks = List.filled_by(rng.below(2) * rng.below(6), _ => rng.between(1, stream.size))
+  for position in breaks {
+    shift = rng.below(2) * rng.between(-30, 30) * tick
+    for edit sample in stream[position..] { sample.at += shift }
+  }
+
+  breaks
+}
+
+fn random_run(seed: Int) -> (List<Sample>, List<Int>, Settings) {
   var rng = random.new(seed), stream = List<Sample>(), now = 0, target = 0, value = 0
   for _ in 0..200 {
     now += if rng.chance(0.02) { 12 } else { rng.below(3) }
@@ -223,14 +238,15 @@ fn random_run(seed: Int) -> (List<Sample>, Settings) {
     longest_silence: random_silence(edit rng),
   }
 
-  (stream, settings)
+  declared = random_breaks(edit rng, edit stream)
+  (stream, declared, settings)
 }
 
 test "the watcher agrees with the model on streams that reach every outcome" {
   var outcomes = List<Outcome>()
   for seed in 0..500 {
-    (stream, settings) = random_run(seed)
-    outcomes.append(expect_agreement(stream, settings).map(it => it.outcome))
+    (stream, declared, settings) = random_run(seed)
+    outcomes.append(expect_agreement(stream, declared, settings).map(it => it.outcome))
   }
 
   expect outcomes.count(it => it is :settled(_)) > 1000
