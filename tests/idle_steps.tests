@@ -1,0 +1,31 @@
+// Steps that the value never answered, because it didn't have to or the target came back to it.
+import stepwatch { Response, Watcher }
+import ./helpers { reading, report, room }
+
+test "steps that are no larger than the band don't set the settling time's baseline" {
+  var watcher = Watcher.new(room)
+  for at in 0..=50 {
+    watcher.observe(reading(at, if (at + 4) / 5 % 2 == 0 { 20.0 } else { 20.5 }, 20.0))
+  }
+
+  for n, value in [20.0, 21.0, 22.0, 23.0, 24.0, 24.0, 24.0] {
+    watcher.observe(reading(51 + n, 24.0, value))
+  }
+
+  expect report(watcher) == []
+  expect watcher.up.steps == 6 and watcher.up.settled == 6
+  trend = watcher.up.settling_time
+  expect trend.count == 1 and trend.mean() == 240.0 and trend.baseline is none
+}
+
+test "a target that ramps back to a dead value adds no settling time to the trend" {
+  var watcher = Watcher.new(room), ended = List<Response>()
+  watcher.observe(reading(0, 16.0, 16.0))
+  for n in 0..=20 {
+    if watcher.observe(reading(1 + n, 21.0 - 0.25 * F64(n), 16.0)) is some(it) { ended.push(it) }
+  }
+
+  [response] = ended else panic("one response should have ended")
+  expect response.settling_time() == 1080s and response.delay is none
+  expect watcher.up.settled == 1 and watcher.up.settling_time.count == 0
+}
