@@ -363,12 +363,13 @@ spec fn is_updated(
   outcome = own?.outcome
   finished = if outcome == :interrupted { none } else { own }
   settling_time = if outcome is some(:settled(time)) { time.float_seconds() } else { none }
+  is_answered = own?.delay is not none
 
   now.steps == was.steps + one_if(jump == direction)
     and now.settled == was.settled + one_if(settling_time is not none)
     and now.interrupted == was.interrupted + one_if(outcome == :interrupted)
     and now.timed_out == was.timed_out + one_if(outcome == :timed_out)
-    and gains(was.settling_time, now.settling_time, settling_time)
+    and gains(was.settling_time, now.settling_time, if is_answered { settling_time } else { none })
     and gains(was.overshoot, now.overshoot, finished?.overshoot)
     and gains(was.leftover_error, now.leftover_error, finished?.leftover_error)
     and gains(was.delay, now.delay, own?.delay?.float_seconds())

@@ -26,7 +26,7 @@ pub type Summary {
   pub readonly overdue: Size = 0,
 }
   claim @steps == @settled + @interrupted + @timed_out + @in_progress
-  claim @settling_time.count == @settled
+  claim @settling_time.count <= min(@settled, @delay.count)
   claim @leftover_error.count == @settled + @timed_out
 
 internal fn Summary.new(window: Window) -> Summary {

@@ -1,5 +1,7 @@
 // Steps that the value never answered, because it didn't have to or the target came back to it.
-import stepwatch { Response, Watcher }
+import random
+import stepwatch { Response, Sample, Watcher }
+import ./findings_model { ailing_stream, random_settings }
 import ./helpers { reading, report, room }
 
 test "steps that are no larger than the band don't set the settling time's baseline" {
@@ -28,4 +30,13 @@ test "a target that ramps back to a dead value adds no settling time to the tren
   [response] = ended else panic("one response should have ended")
   expect response.settling_time() == 1080s and response.delay is none
   expect watcher.up.settled == 1 and watcher.up.settling_time.count == 0
+}
+
+test "a value that never moves puts no time in any trend, whatever the target does" (seed: Int) {
+  var rng = random.new(seed)
+  var watcher = Watcher.new(random_settings(edit rng))
+  for next in ailing_stream(edit rng) { watcher.observe(Sample { ..next, value: 0.0 }) }
+  for summary in [watcher.up, watcher.down] {
+    expect summary.delay.count + summary.rise_time.count + summary.settling_time.count == 0
+  }
 }
