@@ -3,9 +3,7 @@
 ## Open questions about the spec
 - **What is "sluggish"?** The spec gives no limit. We compare the latest steps with the first ones in
   the same direction. Steps of all sizes share one summary, so a run of unusually large steps can
-  look sluggish on a system that moves at a fixed top speed. Steps no larger than the band can settle
-  in 0s without the value moving, and so set a baseline that no real step meets. They could be left
-  out of the settling times.
+  look sluggish on a system that moves at a fixed top speed.
 - **Which averages are "the settling averages"?** We keep an interrupted response out of settling
   time, overshoot and leftover error. A delay or rise time that it had completed still counts.
 - **Is a ramp a step?** We say no. Only a jump between two samples in a row is one. So a target that

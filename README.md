@@ -86,10 +86,12 @@ is true if it was interrupted or is in progress.
 | `delay` | From the step until the value has gone 10% of its way | Ended responses that got that far |
 | `rise_time` | From 10% to 90% of its way | Ended responses that got that far |
 | `overshoot` | The furthest past the target, as a fraction of the step, or of the value's way if that's longer | Settled and timed out |
-| `settling_time` | From the step to the last entry into the band | Settled |
+| `settling_time` | From the step to the last entry into the band | Settled, with a delay that isn't none |
 | `leftover_error` | The value minus the target, in the response's last sample | Settled and timed out |
 
-If the value began in the band or past it, the first three are none.
+If the value began in the band or past it, the first three are none. A response that settles with no
+delay, such as one to a step that's no larger than the band, still counts as settled and has its own
+settling time. It only stays out of that time's trend.
 
 A `Summary` counts its `steps` and each outcome, and has a `Trend` for each measure, with times in
 seconds. A trend has the `mean()` of all its measurements, the `baseline` mean of the first window of
@@ -129,9 +131,9 @@ is. So also watch the `interrupted` counts.
 - **Timeouts.** No response times out early, or is still in progress after a sample that's as late as
   the timeout plus the hold.
 - **Averages.** A response that ends adds its own measures, once each, to its own direction's trends,
-  as the table above says, and nothing else changes them. So only a settled response enters the
-  settling times, and with its own time. A trend's `mean()`, `baseline` and `recent()` are the means of
-  all its measurements, of the first window and of the last, which is all that it keeps.
+  as the table above says, and nothing else changes them. So only a settled response that has a delay
+  enters the settling times, and with its own time. A trend's `mean()`, `baseline` and `recent()` are
+  the means of all its measurements, of the first window and of the last, which is all that it keeps.
 - **Hunting** is never reported during a response. The swings that it reports are at least
   `hunting_swings`, and the value really made them, all after the last step or break, and while the
   highest and lowest targets were within `tolerance` of each other.

@@ -14,7 +14,7 @@ pub type Summary {
   // In seconds, from each response that got that far before it ended.
   pub readonly delay: Trend,
   pub readonly rise_time: Trend,
-  // In seconds, from the responses that settled.
+  // In seconds, from the responses that settled and had a delay.
   pub readonly settling_time: Trend,
   // From the responses that settled or timed out.
   pub readonly overshoot: Trend,
@@ -52,7 +52,9 @@ internal fn Summary.fold(edit self, response: Response, settings: Settings) {
   match response.outcome {
     :settled(time) => {
       @settled += 1
-      @settling_time.add(time.float_seconds())
+
+      // With no delay, the value was never seen to answer, so the time says nothing of its speed.
+      if response.delay is not none { @settling_time.add(time.float_seconds()) }
       @is_timing_out = false
       @overdue = 0
     }

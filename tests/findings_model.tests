@@ -5,7 +5,8 @@ import stepwatch {
   Symptom, Watcher,
 }
 import ./model {
-  Grade, mean, model_grades, outage_positions, random_breaks, random_silence, step_positions, tick,
+  Grade, answered_times, mean, model_grades, outage_positions, random_breaks, random_silence,
+  step_positions, tick,
 }
 
 fn model_findings(stream: [Sample], breaks: [Int], settings: Settings) -> List<Finding> {
@@ -41,7 +42,7 @@ fn model_stretch_findings(stream: [Sample], settings: Settings) -> List<Finding>
 fn model_symptoms(grades: [Grade], settings: Settings) -> List<Symptom> {
   delays = grades.filter_map(it => it.delay)
   rises = grades.filter_map(it => it.rise_time)
-  settlings = grades.filter_map(it => it.settling_time())
+  settlings = answered_times(grades)
 
   var found = List<Symptom>()
   if model_slowdown(delays, settings) is some(by) { found.push(:longer_delay(by)) }

@@ -2,7 +2,7 @@
 import random
 import stepwatch { Response, Sample, Watcher }
 import ./findings_model { ailing_stream, random_settings }
-import ./helpers { reading, report, room }
+import ./helpers { at_rest, feed, reading, report, room }
 
 test "steps that are no larger than the band don't set the settling time's baseline" {
   var watcher = Watcher.new(room)
@@ -39,4 +39,21 @@ test "a value that never moves puts no time in any trend, whatever the target do
   for summary in [watcher.up, watcher.down] {
     expect summary.delay.count + summary.rise_time.count + summary.settling_time.count == 0
   }
+}
+
+test "a response that settles with no delay counts as settled in every other way" {
+  var watcher = at_rest()
+  _ = feed(edit watcher, 100.0, [0.0; 11])
+  _ = feed(edit watcher, 0.0, [0.0; 4])
+  expect watcher.up.is_timing_out
+
+  expect feed(edit watcher, 2.0, [0.0; 4])[0].settling_time() == 0s
+  expect watcher.up.settled == 1 and watcher.up.settling_time.count == 0
+  expect watcher.up.leftover_error.latest.last() == -2.0 and watcher.findings().is_empty()
+}
+
+test "a delay of zero is still a delay" {
+  var watcher = at_rest()
+  expect feed(edit watcher, 100.0, [100.0; 4])[0].delay == 0s
+  expect watcher.up.settling_time.mean() == 0.0
 }

@@ -21,6 +21,11 @@ pub fn Grade.settling_time(self) -> Duration? {
   if @outcome is :settled(time) { time } else { none }
 }
 
+// The settling times that belong in a trend.
+pub fn answered_times(grades: [Grade]) -> List<Duration> {
+  grades.filter(it => it.delay is not none).filter_map(it => it.settling_time())
+}
+
 fn grade_of(response: Response, ended_by: Int?) -> Grade {
   Grade {
     step: response.step,
@@ -181,15 +186,15 @@ fn expect_agreement(stream: [Sample], declared: [Int], settings: Settings) -> Li
     all = grades.filter(it => it.direction == direction)
     ended = all.filter(it => it.outcome != :in_progress)
     finished = ended.filter(it => it.outcome != :interrupted)
-    settling = all.filter_map(it => seconds(it.settling_time()))
+    settled = all.count(it => it.outcome is :settled(_))
     expect summary.steps == all.size and summary.in_progress == all.size - ended.size
-    expect summary.interrupted == ended.size - finished.size and summary.settled == settling.size
-    expect summary.timed_out == finished.size - settling.size
+    expect summary.interrupted == ended.size - finished.size and summary.settled == settled
+    expect summary.timed_out == finished.size - settled
 
     window = settings.window
     expect_trend(summary.delay, ended.filter_map(it => seconds(it.delay)), window)
     expect_trend(summary.rise_time, ended.filter_map(it => seconds(it.rise_time)), window)
-    expect_trend(summary.settling_time, settling, window)
+    expect_trend(summary.settling_time, answered_times(all).filter_map(it => seconds(it)), window)
     expect_trend(summary.overshoot, finished.filter_map(it => it.overshoot), window)
     expect_trend(summary.leftover_error, finished.map(it => it.leftover_error), window)
   }
