@@ -1,5 +1,5 @@
 import stepwatch { Hunting, Settings, Watcher }
-import ./helpers { at_rest, feed, sample, second, usual }
+import ./helpers { at_rest, feed, minute, reading, room, sample, second, usual }
 
 fn hunting(watcher: Watcher) -> Hunting? {
   for finding in watcher.findings() {
@@ -119,4 +119,33 @@ test "the amplitude is rounded in a message" {
   _ = feed(edit watcher, 0.0, square_wave(0.0, 10.0 / 3.0, 5))
   expect watcher.findings().map(finding => "{finding}")
     == ["hunting: 4 swings of up to 3.33, with a period of 2s"]
+}
+
+// Returns a watcher that has just seen a step from 0 to 100 at minute 1, whose band is 10.
+fn after_large_step() -> Watcher {
+  var watcher = Watcher.new(Settings { ..room, relative_tolerance: 0.1 })
+  watcher.observe(reading(0, 0.0, 0.0))
+  watcher.observe(reading(1, 100.0, 0.0))
+  watcher
+}
+
+test "ringing that's dying away inside a large step's band isn't hunting" {
+  var watcher = after_large_step()
+  for n, value in [109.0, 92.0, 107.0, 94.0, 105.0, 96.0, 103.0, 98.0, 101.0, 100.0] {
+    watcher.observe(reading(2 + n, 100.0, value))
+    expect watcher.findings() == []
+  }
+
+  expect watcher.up.settling_time.mean() == 60.0
+}
+
+test "swings inside a large step's band count from the timeout on" {
+  var watcher = after_large_step()
+  for n, value in square_wave(100.0, 5.0, 33) {
+    watcher.observe(reading(2 + n, 100.0, value))
+    expect watcher.findings() == []
+  }
+
+  watcher.observe(reading(35, 100.0, 95.0))
+  expect hunting(watcher) == Hunting { swings: 4, since: minute(32), amplitude: 5.0, period: 2m }
 }
