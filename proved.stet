@@ -1,7 +1,7 @@
 // Laws about whole streams. This file is only here for its proofs, and users can't import it.
 import ./excursion { Side }
 import ./stepwatch {
-  Direction, Finding, Hunting, Response, Sample, Settings, Watcher, is_acceptable, is_apart,
+  Direction, Finding, Hunting, Response, Sample, Settings, Step, Watcher, is_acceptable, is_apart,
   is_outage, jump_direction,
 }
 
@@ -235,7 +235,9 @@ pub fn find_hunting(edit watcher: Watcher, samples: [Sample]) -> List<Finding> {
   // Where the count of swings last started again, and where the current run of them began.
   spec var calm = 0
   spec var first = 0
+  spec var step: Step? = none
   for at, sample in samples {
+    invariant identical(step, latest_step(samples[..at], settings))
     invariant identical(watcher.latest, samples[..at].last())
     invariant identical(watcher.settings, settings)
     invariant if watcher.swings is some(counter) {
@@ -247,15 +249,15 @@ pub fn find_hunting(edit watcher: Watcher, samples: [Sample]) -> List<Finding> {
     }
 
     invariant if watcher.swings is some(counter) {
-      counter.last_side == last_side(samples[calm..at], settings)
+      counter.last_side == last_side(samples[calm..at], step, settings)
     }
 
     invariant if watcher.swings?.run is some(run) {
       calm <= first < at
         and run.first_swing == samples[first].at
         and run.swings
-          == count_swings(samples[calm..at], settings)
-            - count_swings(samples[calm..first], settings)
+          == count_swings(samples[calm..at], step, settings)
+            - count_swings(samples[calm..first], step, settings)
     }
 
     spec before = watcher.swings
@@ -268,6 +270,7 @@ pub fn find_hunting(edit watcher: Watcher, samples: [Sample]) -> List<Finding> {
         settings.tolerance,
       )
     spec has_swung = before?.last_side != watcher.swings?.last_side
+    spec step = latest_step(samples[..at + 1], settings)
     spec calm = if has_stayed { calm } else { at }
     spec first = if has_swung and watcher.swings?.run?.swings == 1 { at } else { first }
   }
@@ -288,12 +291,14 @@ spec fn is_hunting(
   first: Int,
   settings: Settings,
 ) -> Bool {
+  step = latest_step(samples, settings)
   0 <= calm <= first < samples.size
     and stays_put(samples, calm, samples.size, settings)
     and hunting.since == samples[first].at
     and hunting.swings >= settings.hunting_swings
     and hunting.swings
-      == count_swings(samples[calm..], settings) - count_swings(samples[calm..first], settings)
+      == count_swings(samples[calm..], step, settings)
+        - count_swings(samples[calm..first], step, settings)
 }
 
 // None of these samples shows a step, no break comes between them, and their targets are all within
@@ -321,24 +326,43 @@ spec fn highest_target(samples: [Sample]) -> F64 {
   if earlier.is_empty() { last.target } else { max(highest_target(earlier), last.target) }
 }
 
-// How often the value went from beyond the tolerance on one side to beyond it on the other.
-spec fn count_swings(samples: [Sample], settings: Settings) -> Int {
+// The latest step, unless a break has come since.
+spec fn latest_step(samples: [Sample], settings: Settings) -> Step? {
+  last = try samples.last()
+  earlier = samples[..samples.size - 1]
+  before = try earlier.last()
+  if is_outage(before, last, settings) { return none }
+  if jump_direction(before, last, settings) is none { return latest_step(earlier, settings) }
+  Step { at: last.at, from: before.target, to: last.target, start_value: before.value }
+}
+
+// How often the value went from off target on one side to off target on the other, after this step.
+spec fn count_swings(samples: [Sample], step: Step?, settings: Settings) -> Int {
   last = samples.last() else return 0
   earlier = samples[..samples.size - 1]
-  is_swing = side_of(last, settings) is some(to)
-    and last_side(earlier, settings) is some(from)
+  is_swing = swing_side(last, step, settings) is some(to)
+    and last_side(earlier, step, settings) is some(from)
     and from != to
-  count_swings(earlier, settings) + if is_swing { 1 } else { 0 }
+  count_swings(earlier, step, settings) + if is_swing { 1 } else { 0 }
 }
 
-// The side that the value was on when it was last beyond the tolerance.
-spec fn last_side(samples: [Sample], settings: Settings) -> Side? {
+// The side that the value was on when it was last off target.
+spec fn last_side(samples: [Sample], step: Step?, settings: Settings) -> Side? {
   last = try samples.last()
-  side_of(last, settings) else last_side(samples[..samples.size - 1], settings)
+  swing_side(last, step, settings) else last_side(samples[..samples.size - 1], step, settings)
 }
 
-spec fn side_of(sample: Sample, settings: Settings) -> Side? {
-  if not is_apart(sample.value, sample.target, settings.tolerance) { return none }
+// Until a step's timeout, a value has to leave its band to be off target.
+spec fn swing_side(sample: Sample, step: Step?, settings: Settings) -> Side? {
+  if step is some(jump) and sample.at - jump.at < settings.timeout {
+    return side_of(sample, band_for(jump.to - jump.from, settings))
+  }
+
+  side_of(sample, settings.tolerance)
+}
+
+spec fn side_of(sample: Sample, limit: F64) -> Side? {
+  if not is_apart(sample.value, sample.target, limit) { return none }
   if sample.value - sample.target > 0.0 { :above } else { :below }
 }
 
@@ -374,19 +398,19 @@ pub fn find_leftover_error(edit watcher: Watcher, samples: [Sample]) -> List<Fin
   for at, sample in samples {
     invariant identical(watcher.latest, samples[..at].last())
     invariant watcher.excursion?.side
-      == if at == 0 { none } else { side_of(samples[at - 1], settings) }
+      == if at == 0 { none } else { side_of(samples[at - 1], settings.tolerance) }
     invariant if watcher.excursion is some(excursion) {
       stays_off(samples, began, at, settings)
         and excursion.since == samples[began].at
         and (began == 0
           or is_step(samples, began, settings)
           or is_break(samples, began, settings)
-          or side_of(samples[began - 1], settings) != excursion.side)
+          or side_of(samples[began - 1], settings.tolerance) != excursion.side)
         and every later in began..at { excursion.since <= samples[later].at }
     }
 
     spec goes_on = watcher.excursion is some(excursion)
-      and excursion.side == side_of(sample, settings)
+      and excursion.side == side_of(sample, settings.tolerance)
       and not is_step(samples, at, settings)
       and not is_break(samples, at, settings)
     spec began = if goes_on { began } else { at }
@@ -405,9 +429,9 @@ spec fn is_left_over(samples: [Sample], start: Int, settings: Settings) -> Bool 
 // first.
 spec fn stays_off(samples: [Sample], start: Int, end: Int, settings: Settings) -> Bool {
   0 <= start < end <= samples.size
-    and side_of(samples[start], settings) is not none
+    and side_of(samples[start], settings.tolerance) is not none
     and every at in start + 1..end {
-      side_of(samples[at], settings) == side_of(samples[start], settings)
+      side_of(samples[at], settings.tolerance) == side_of(samples[start], settings.tolerance)
         and not is_step(samples, at, settings)
         and not is_break(samples, at, settings)
     }

@@ -87,6 +87,19 @@ test "a value that copies the target a few samples late is never hunting" (seed:
   }
 }
 
+// The value does anything at all inside the band, and then keeps within the tolerance.
+test "ringing inside a step's band that's over by the timeout is never hunting" (seed: Int) {
+  var rng = random.new(seed)
+  var watcher = at_rest(Settings { ..usual, relative_tolerance: 0.125, hunting_swings: 2 })
+  band = rng.between(2, 20)
+  target = [-8, 8][rng.below(2)] * band
+  for at in 0..30 {
+    reach = if at * 1s < usual.timeout { band } else { 2 }
+    watcher.observe(sample(at, F64(target), F64(target + rng.between(-reach, reach))))
+    expect not is_hunting(watcher)
+  }
+}
+
 test "a value that follows every step in one sample is never at fault" (targets: List<i16>) {
   var watcher = at_rest(Settings { ..usual, window: 1, sluggish_margin: 1s }), value = 0.0, at = 0
   for target in targets {
