@@ -8,9 +8,6 @@
   time, overshoot and leftover error. A delay or rise time that it had completed still counts.
 - **Is a ramp a step?** We say no. Only a jump between two samples in a row is one. So a target that
   steps away and then ramps back to a dead value counts as settled. It could count as interrupted.
-- **Is ringing after a step hunting?** We say no, since the target has just moved. Swings count
-  once the response has settled or timed out. So ringing that's dying away inside a large step's wider
-  band can be hunting. Swings could be judged by that band until the next step.
 - **Can a stray from long ago begin a swing?** We say yes, so it can supply one of the
   `hunting_swings`. It could be forgotten after `swing_gap`.
 
@@ -54,7 +51,10 @@
   whatever kept the value out of the band.
 - Interrupted responses are only judged against a baseline. Until a direction has one, they show in
   its counts and make no finding.
-- Leftover error and hunting use `tolerance` alone, and not the wider band of a large step.
+- Leftover error and the still spell use `tolerance` alone, and not the wider band of a large step.
+- Swings count once the response has settled or timed out. A sample inside the latest step's band is on
+  target for them while less than the timeout has passed since that step. From exactly the timeout on,
+  or after a break, `tolerance` alone applies.
 - The count of swings starts again when the highest and lowest targets since it began are more than
   `tolerance` apart, even with no step.
 - `swing_gap` limits the wait between swings, and not how long the first one takes. A value that was

@@ -106,7 +106,8 @@ after you retune the system.
 - **Leftover error:** the value has been beyond the tolerance on one side of the target for as long as
   the timeout, with no step or break in that time.
 - **Hunting:** the value keeps swinging from beyond the tolerance on one side to beyond it on the
-  other, while the target stays put and no response is in progress.
+  other, while the target stays put and no response is in progress. Until the timeout has passed
+  since the latest step, or a break comes, it has to swing beyond that step's band, which may be wider.
 - **Stuck:** the value has stayed within the tolerance of one reading, and the responses to the steps
   since then that were interrupted outside their band add up to at least the timeout, counting both
   directions. The finding gives that reading's time, and lasts until the value moves further off. It's

@@ -3,9 +3,9 @@ import ./excursion { Side }
 import ./rounding { differ_by_over, rounded }
 import ./sample { Sample }
 import ./settings { Settings }
+import ./step { Step }
 
-// A run of swings. In each, the value went from beyond the tolerance on one side of the target to
-// beyond it on the other.
+// A run of swings. In each, the value went from off target on one side to off target on the other.
 pub data Hunting {
   swings: Int,
   // The time of the first swing.
@@ -38,6 +38,7 @@ internal data Run { swings: Size, first_swing: Moment, last_swing: Moment, ampli
 internal fn SwingCounter.after(
   previous: SwingCounter?,
   sample: Sample,
+  latest_step: Step?,
   settings: Settings,
 ) -> SwingCounter {
   fresh = SwingCounter { lowest_target: sample.target, highest_target: sample.target }
@@ -48,15 +49,22 @@ internal fn SwingCounter.after(
     counter = fresh
   }
 
-  counter.follow(sample, settings)
+  counter.follow(sample, latest_step, settings)
   counter
 }
 
-fn SwingCounter.follow(edit self, sample: Sample, settings: Settings) {
+// How far from the target the value may be and still be on it. A response that has settled may go
+// on ringing inside its band, so it has until its timeout for that to die away.
+fn leeway(now: Moment, latest_step: Step?, settings: Settings) -> F64 {
+  if latest_step is some(step) and now - step.at < settings.timeout { return step.band(settings) }
+  settings.tolerance
+}
+
+fn SwingCounter.follow(edit self, sample: Sample, latest_step: Step?, settings: Settings) {
   longest_gap = settings.swing_gap else settings.timeout
   if @run is some(run) and sample.at - run.last_swing > longest_gap { @run = none }
 
-  side = Side.of(sample, settings.tolerance) else return
+  side = Side.of(sample, leeway(sample.at, latest_step, settings)) else return
   if @last_side is some(last_side) and last_side != side {
     @run = Run {
       swings: (@run?.swings else 0) + 1,

@@ -238,6 +238,7 @@ pub fn find_hunting(edit watcher: Watcher, samples: [Sample]) -> List<Finding> {
   spec var step: Step? = none
   for at, sample in samples {
     invariant identical(step, latest_step(samples[..at], settings))
+    invariant identical(watcher.latest_step, step)
     invariant identical(watcher.latest, samples[..at].last())
     invariant identical(watcher.settings, settings)
     invariant if watcher.swings is some(counter) {

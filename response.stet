@@ -38,8 +38,7 @@ pub type Response {
   claim if @outcome is :settled(time) { 0s <= time <= @elapsed }
 
 internal fn Response.new(step: Step, settings: Settings) -> Response {
-  band = max(settings.tolerance, settings.relative_tolerance * step.size())
-  Response { step, band, leftover_error: step.start_value - step.to }
+  Response { step, band: step.band(settings), leftover_error: step.start_value - step.to }
 }
 
 // Only a response that has settled has a settling time.

@@ -1,6 +1,7 @@
 // Recognizes the steps in a target.
 import ./rounding { differ_by_over }
 import ./sample { Sample }
+import ./settings { Settings }
 
 pub type Direction = up | down
 
@@ -26,6 +27,11 @@ pub fn Step.direction(self) -> Direction {
 
 // How far the target moved, in either direction.
 pub fn Step.size(self) -> F64 { (@to - @from).abs() }
+
+// How far the value may be from the target, on either side, and be in this step's tolerance band.
+internal fn Step.band(self, settings: Settings) -> F64 {
+  max(settings.tolerance, settings.relative_tolerance * @size())
+}
 
 // How far `to` lies beyond `from` in this direction. It's negative if it lies behind.
 internal fn Direction.advance(self, from: F64, to: F64) -> F64 {

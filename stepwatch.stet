@@ -66,6 +66,7 @@ pub type Watcher {
   pub readonly up: Summary,
   pub readonly down: Summary,
   // The laws in proved.stet read these.
+  internal readonly latest_step: Step? = none,
   internal readonly excursion: Excursion? = none,
   internal readonly swings: SwingCounter? = none,
   internal readonly spell: StillSpell? = none,
@@ -87,7 +88,11 @@ pub type Watcher {
 
   // Only the summaries outlast a break.
   claim if @latest is none {
-    @current is none and @excursion is none and @swings is none and @spell is none
+    @current is none
+      and @latest_step is none
+      and @excursion is none
+      and @swings is none
+      and @spell is none
   }
 
 pub fn Watcher.new(settings: Settings) -> Watcher {
@@ -196,7 +201,10 @@ pub fn Watcher.observe(edit self, sample: Sample) -> ignorable Response? fails B
   @spell = spell
 
   // Swings during a response are its ringing, and not hunting, since the target has just moved.
-  if @current is none { @swings = SwingCounter.after(@swings, sample, @settings) }
+  if @current is none {
+    @swings = SwingCounter.after(@swings, sample, @latest_step, @settings)
+  }
+
   broken_off else ended
 }
 
@@ -211,6 +219,7 @@ pub fn Watcher.declare_break(edit self) -> ignorable Response? {
 
   ended = @break_off()
   @latest = none
+  @latest_step = none
   @excursion = none
   @swings = none
   @spell = none
@@ -284,6 +293,7 @@ fn Watcher.begin(edit self, step: Step, sample: Sample) {
   var response = Response.new(step, @settings)
   response.follow(sample, @settings)
   @current = response
+  @latest_step = step
   match step.direction() {
     :up => @up.count_step()
     :down => @down.count_step()

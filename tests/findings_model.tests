@@ -33,7 +33,10 @@ fn model_stretch_findings(stream: [Sample], settings: Settings) -> List<Finding>
 
   // Swings count from the sample that ends the last response.
   calm = if grades.last() is some(grade) { grade.ended_by else stream.size } else { 0 }
-  if model_hunting(stream[calm..], settings) is some(details) { found.push(:hunting(details)) }
+  if model_hunting(stream[calm..], grades.last(), settings) is some(details) {
+    found.push(:hunting(details))
+  }
+
   if model_stuck(stream, grades, settings) is some(details) { found.push(:stuck(details)) }
   found
 }
@@ -95,8 +98,8 @@ fn model_leftover_error(samples: [Sample], settings: Settings) -> LeftoverError?
   LeftoverError { since, error: latest.value - latest.target }
 }
 
-// Judges the samples since the last response.
-fn model_hunting(samples: [Sample], settings: Settings) -> Hunting? {
+// Judges the samples since the last response, if there was one.
+fn model_hunting(samples: [Sample], last: Grade?, settings: Settings) -> Hunting? {
   var moved = 0
   for i, sample in samples {
     if samples[moved..i].any(it => (sample.target - it.target).abs() > settings.tolerance) {
@@ -104,7 +107,13 @@ fn model_hunting(samples: [Sample], settings: Settings) -> Hunting? {
     }
   }
 
-  strays = samples[moved..].filter(it => (it.value - it.target).abs() > settings.tolerance)
+  strays = samples[moved..].filter(it => {
+    error = (it.value - it.target).abs()
+    is_ringing =
+      last is some(grade) and it.at < grade.step.at + settings.timeout and error <= grade.band
+    error > settings.tolerance and not is_ringing
+  })
+
   var swings = List<Int>()
   for i in 1..strays.size {
     if is_above(strays[i]) != is_above(strays[i - 1]) { swings.push(i) }

@@ -149,3 +149,21 @@ test "swings inside a large step's band count from the timeout on" {
   watcher.observe(reading(35, 100.0, 95.0))
   expect hunting(watcher) == Hunting { swings: 4, since: minute(32), amplitude: 5.0, period: 2m }
 }
+
+test "swings beyond a large step's band count before the timeout" {
+  var watcher = after_large_step()
+  for n, value in List.filled(3, 100.0) + square_wave(100.0, 11.0, 5) {
+    watcher.observe(reading(2 + n, 100.0, value))
+  }
+
+  expect hunting(watcher) == Hunting { swings: 4, since: minute(6), amplitude: 11.0, period: 2m }
+}
+
+test "a large step's band outlasts a drift in the target, but not a break" {
+  is_broken = each(false, true)
+  var watcher = after_large_step()
+  for n in 0..6 { watcher.observe(reading(2 + n, 100.0 + F64(n) / 4.0, 100.0)) }
+  if is_broken { watcher.declare_break() }
+  for n, value in square_wave(101.25, 5.0, 5) { watcher.observe(reading(8 + n, 101.25, value)) }
+  expect hunting(watcher)?.swings == if is_broken { 4 } else { none }
+}
