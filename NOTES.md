@@ -1,21 +1,15 @@
 # Notes
 
 ## Open questions about the spec
-- **What is "sluggish"?** The spec gives no limit. We compare the latest steps with the first ones in
-  the same direction. Steps of all sizes share one summary, so a run of unusually large steps can
-  look sluggish on a system that moves at a fixed top speed.
-- **Which averages are "the settling averages"?** We keep an interrupted response out of settling
-  time, overshoot and leftover error. A delay or rise time that it had completed still counts.
-- **Is a ramp a step?** We say no. Only a jump between two samples in a row is one. So a target that
-  steps away and then ramps back to a dead value counts as settled. It could count as interrupted.
-- **Can a stray from long ago begin a swing?** We say yes, so it can supply one of the
-  `hunting_swings`. It could be forgotten after `swing_gap`.
+- **Does a step belong to a still spell if it has the same time as the spell's first sample, but came
+  just before it?** We say no: where samples share a time, their order decides. Going by the time
+  alone would count that step's response too, and could call the value stuck one step sooner.
 
 ## Rules that must always hold
 1. Every recognized step is counted exactly once, across any breaks: as settled, interrupted, timed
    out or in progress.
-2. A response that another step interrupts is marked as unfinished, and never enters the settling
-   averages.
+2. A response that another step or a break interrupts is marked as unfinished, and never enters the
+   settling averages.
 3. Settling is dated from the last entry into the tolerance band.
 4. A response only enters the summary of its own step's direction.
 5. Hunting is only reported around a target that hasn't moved.
@@ -25,6 +19,12 @@
 8. No response's times span a break.
 
 ## Other rules
+- The settling averages are settling time, overshoot and leftover error. A delay or rise time that an
+  interrupted response had completed still counts.
+- A ramp isn't a step. Only a jump between two samples in a row is one. So a target that steps away
+  and then ramps back to a dead value counts as settled.
+- For now, steps of all sizes share one summary. So a run of unusually large steps can look sluggish
+  on a system that moves at a fixed top speed.
 - Every time is that of a sample. Nothing is interpolated, and nothing happens between samples, so a
   response stays in progress if the stream stops. A silence is only a break once a sample ends it.
 - The band includes its edges, and follows the target through moves that are too small to be steps.
@@ -49,8 +49,8 @@
   than one part in ten billion.
 - A direction is sluggish from a response that times out until the next one in it that settles,
   whatever kept the value out of the band.
-- Interrupted responses are only judged against a baseline. Until a direction has one, they show in
-  its counts and make no finding.
+- Interrupted responses are only sluggish against a baseline. Until a direction has one, the only
+  finding that they can make is stuck.
 - Leftover error and the still spell use `tolerance` alone, and not the wider band of a large step.
 - Swings count once the response has settled or timed out. A sample inside the latest step's band is on
   target for them while less than the timeout has passed since that step. From exactly the timeout on,
@@ -58,8 +58,7 @@
 - The count of swings starts again when the highest and lowest targets since it began are more than
   `tolerance` apart, even with no step.
 - `swing_gap` limits the wait between swings, and not how long the first one takes. A value that was
-  last off target above, however long ago, has swung when it goes off target below.
+  last off target above, however long ago, has swung when it goes off target below. So an old stray
+  can supply one of the `hunting_swings`.
 - A still spell begins at the first sample, and lasts while each value is within `tolerance` of that
   sample's. The first sample that's further off begins the next. "Stuck" is about the current spell.
-- A step belongs to a spell if it's shown by the spell's first sample or a later one. Where samples
-  share a time, their order decides.

@@ -137,7 +137,8 @@ is. So also watch the `interrupted` counts.
   the means of all its measurements, of the first window and of the last, which is all that it keeps.
 - **Hunting** is never reported during a response. The swings that it reports are at least
   `hunting_swings`, and the value really made them, all after the last step or break, and while the
-  highest and lowest targets were within `tolerance` of each other.
+  highest and lowest targets were within `tolerance` of each other. Until the latest step's timeout,
+  only a sample outside that step's band can begin or end one.
 - **Leftover error** is reported just when the rule above says, and its `error` is the latest one.
 - **Stuck.** A value is only called stuck if it has stayed within the tolerance of one reading since
   the time that the finding gives, and that's at least a timeout ago. The finding is listed last.
@@ -153,10 +154,10 @@ and counts that could overflow, are checked at run time.
   which it times out. These are compared with a slow model on random streams, and the times and the
   overshoot with textbook systems too.
 - All of sluggishness. For hunting: that it's reported whenever it should be, that a run ends after
-  `swing_gap`, that an ended response's ringing is left out, and its start, amplitude and period. A
-  slow model checks the findings after every sample of random streams, under random settings. In other
-  random runs, a value that hardly moves or just copies a wandering target must never be hunting,
-  and a prompt one never at fault.
+  `swing_gap`, that swings made during a response are left out once it has ended, and its start,
+  amplitude and period. A slow model checks the findings after every sample and break of random
+  streams, under random settings. In other random runs, a value that hardly moves, just copies a
+  wandering target or rings down inside its band must never be hunting, and a prompt one never at fault.
 - That a value is called stuck just when its interrupted responses add up to the timeout, by the same
   model. In random runs, a dead value that's far from its targets must get some finding within two
   timeouts.
