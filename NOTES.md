@@ -1,9 +1,7 @@
 # Notes
 
 ## Open questions about the spec
-- **Does a step belong to a still spell if it has the same time as the spell's first sample, but came
-  just before it?** We say no: where samples share a time, their order decides. Going by the time
-  alone would count that step's response too, and could call the value stuck one step sooner.
+None.
 
 ## Rules that must always hold
 1. Every recognized step is counted exactly once, across any breaks: as settled, interrupted, timed
@@ -11,26 +9,39 @@
 2. A response that another step or a break interrupts is marked as unfinished, and never enters the
    settling averages.
 3. Settling is dated from the last entry into the tolerance band.
-4. A response only enters the summary of its own step's direction.
+4. A response only enters the summaries of its own step's direction and size class.
 5. Hunting is only reported around a target that hasn't moved.
 6. A sample that's refused changes nothing, so it neither makes a break nor ends a silence.
 7. A value is only called stuck if it has stayed within the tolerance of one reading since the time
    that the finding gives.
 8. No response's times span a break.
+9. Every recognized step is counted in exactly one size class, so the classes' counts always add up
+   to their direction's, outcome by outcome.
+10. A time is only reported as having grown against a baseline of its own direction and class.
+11. Size limits never change a response's measures or outcome, or leftover error, hunting or stuck.
+    With no limits, a direction's one class has just the direction's summary, and is judged by it.
 
 ## Other rules
 - The settling averages are settling time, overshoot and leftover error. A delay or rise time that an
   interrupted response had completed still counts.
 - A ramp isn't a step. Only a jump between two samples in a row is one. So a target that steps away
   and then ramps back to a dead value counts as settled.
-- For now, steps of all sizes share one summary. So a run of unusually large steps can look sluggish
-  on a system that moves at a fixed top speed.
+- A step's size class goes by the value's way, and is fixed when the step is recognized. A way at a
+  limit is in the smaller class, and one of zero or less is in the first.
+- Delay, rise time and settling time are judged within each class. Such a finding lasts until that
+  class's own recent mean recovers, so for good if the class gets no more steps.
+- Timing out and falling behind are judged for the whole direction. An interrupted response is overdue
+  by its class's baseline for settling time, or by its direction's while the class has none.
+- A class's summary has its own `is_timing_out` and `overdue`, which go by that class's responses
+  alone. They make no finding.
+- With no limits, a response and a time that has grown still tell their class, which has no bounds.
+- A message gives a class's bounds in full, though it rounds the times.
 - Every time is that of a sample. Nothing is interpolated, and nothing happens between samples, so a
   response stays in progress if the stream stops. A silence is only a break once a sample ends it.
 - The band includes its edges, and follows the target through moves that are too small to be steps.
 - A reading that's exactly at a limit in decimal is at that limit, be it the band, the tolerance, the
-  step threshold, or 10% or 90% of the way. To allow for rounding, a difference between two readings
-  is only trusted to 1e-15 of their sizes added together.
+  step threshold, a size limit, or 10% or 90% of the way. To allow for rounding, a difference between
+  two readings is only trusted to 1e-15 of their sizes added together.
 - The value is taken to have stayed in the band between two samples that are both in it, however far
   apart they are, unless there's a break between them.
 - It takes a sample to end a hold. If a value enters the band and the next sample shows a step, hours
@@ -62,3 +73,5 @@
   can supply one of the `hunting_swings`.
 - A still spell begins at the first sample, and lasts while each value is within `tolerance` of that
   sample's. The first sample that's further off begins the next. "Stuck" is about the current spell.
+- Where samples share a time, their order says whether a step is in a still spell. One that came just
+  before the spell's first sample isn't, even at the same time.
