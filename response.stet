@@ -2,6 +2,7 @@
 import ./rounding { differ_by_over, slack }
 import ./sample { Sample }
 import ./settings { Settings }
+import ./size_class { SizeClass }
 import ./step { Step }
 
 // The rise is the part of the value's way between these two fractions.
@@ -15,6 +16,7 @@ pub type Outcome = in_progress | settled(Duration) | interrupted | timed_out
 // `rise_time` and `overshoot` stay none.
 pub type Response {
   pub readonly step: Step,
+  pub readonly size_class: SizeClass,
   pub readonly outcome: Outcome = :in_progress,
   // The time from the step to the sample that ended the response, or else to the latest one.
   pub readonly elapsed: Duration = 0s,
@@ -38,7 +40,12 @@ pub type Response {
   claim if @outcome is :settled(time) { 0s <= time <= @elapsed }
 
 internal fn Response.new(step: Step, settings: Settings) -> Response {
-  Response { step, band: step.band(settings), leftover_error: step.start_value - step.to }
+  Response {
+    step,
+    size_class: SizeClass.of_step(step, settings.size_limits),
+    band: step.band(settings),
+    leftover_error: step.start_value - step.to,
+  }
 }
 
 // Only a response that has settled has a settling time.

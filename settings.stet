@@ -12,6 +12,13 @@ pub type Margin = Duration where it >= 0s
 pub type Window = Int where it >= 1
 pub type SwingCount = Int where it >= 2
 pub type Factor = F64 where 1.0 <= it <= largest_number
+pub type SizeLimits = List<F64> where are_rising_limits(it)
+
+fn are_rising_limits(limits: [F64]) -> Bool {
+  every at, limit in limits {
+    0.0 < limit <= largest_number and (at == 0 or limits[at - 1] < limit)
+  }
+}
 
 pub data Settings {
   // A step is a change of more than this in the target, from one sample to the next.
@@ -37,6 +44,8 @@ pub data Settings {
   swing_gap: Span? = none,
   // A longer wait than this for the next sample is a break in the stream. If it's none, no wait is.
   longest_silence: Span? = none,
+  // The limits between size classes, by how far the value has to go. With none, there's one class.
+  size_limits: SizeLimits = [],
 }
 
 // Sampled times often land exactly on the limit, and rounding mustn't push them over it. The mean

@@ -8,6 +8,7 @@ import ./hunting { SwingCounter }
 import ./response as responses
 import ./sample as samples
 import ./settings as setup
+import ./size_class as size_classes
 import ./sluggishness
 import ./step as steps
 import ./stuck { StillSpell }
@@ -23,10 +24,12 @@ pub type Window = setup.Window
 pub type Margin = setup.Margin
 pub type Factor = setup.Factor
 pub type SwingCount = setup.SwingCount
+pub type SizeLimits = setup.SizeLimits
 pub type Sample = samples.Sample
 pub type BadSample = samples.BadSample
 pub type Step = steps.Step
 pub type Direction = steps.Direction
+pub type SizeClass = size_classes.SizeClass
 pub type Response = responses.Response
 pub type Outcome = responses.Outcome
 pub type Summary = summaries.Summary

@@ -3,6 +3,7 @@ import random
 import stepwatch { Finding, Response, Sample, Settings, Watcher }
 import ./findings_model { ailing_stream, kind_of, random_settings }
 import ./helpers { at_rest, feed, response_to, sample, usual }
+import ./model { random_limits }
 
 const tenths = Settings { ..usual, step_threshold: 0.1, tolerance: 0.3 }
 
@@ -40,8 +41,9 @@ test "a value that has gone just 90% of its way has risen" {
 // These two give all that doesn't depend on the units.
 fn describe(response: Response) -> Text {
   times = [response.delay, response.rise_time].map(time => time?.ms() else -1)
-  "{response.step.direction()} from {response.step.at}: {response.outcome} after "
-    + "{response.elapsed}, {times}, has overshoot: {response.overshoot is not none}"
+  "{response.step.direction()} in class {response.size_class.index} from {response.step.at}: "
+    + "{response.outcome} after {response.elapsed}, {times}, "
+    + "has overshoot: {response.overshoot is not none}"
 }
 
 fn describe_finding(finding: Finding) -> Text {
@@ -55,9 +57,10 @@ fn describe_finding(finding: Finding) -> Text {
 
 // The models check streams of whole numbers, where nothing rounds and ties with each limit are
 // common. So the same stream in other units has a known answer, at its limits and just past them.
-fn expect_same_in_other_units(seed: Int) {
+fn expect_same_in_other_units(seed: Int, has_limits: Bool) {
   var rng = random.new(seed)
-  settings = random_settings(edit rng)
+  var settings = random_settings(edit rng)
+  if has_limits { settings.size_limits = random_limits(edit rng) }
   unit = F64(10.pow(rng.between(1, 6)))
   furthest = 10.pow(rng.between(0, 13))
   zero = F64(rng.between(-furthest, furthest))
@@ -67,6 +70,7 @@ fn expect_same_in_other_units(seed: Int) {
     ..settings,
     step_threshold: settings.step_threshold / unit,
     tolerance: settings.tolerance / unit,
+    size_limits: settings.size_limits.map(limit => limit / unit),
   })
 
   for next in ailing_stream(edit rng) {
@@ -79,9 +83,10 @@ fn expect_same_in_other_units(seed: Int) {
 }
 
 test "a stream is graded the same in any decimal unit, and from any zero" {
-  for seed in 0..1000 { expect_same_in_other_units(seed) }
+  has_limits = each(false, true)
+  for seed in 0..1000 { expect_same_in_other_units(seed, has_limits) }
 }
 
 test "any ailing stream is graded the same in other units" (seed: Int) {
-  expect_same_in_other_units(seed)
+  expect_same_in_other_units(seed, each(false, true))
 }

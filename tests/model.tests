@@ -1,10 +1,13 @@
 // Compares the watcher with a slow model, which keeps the whole stream and grades it afterward.
 import random
-import stepwatch { Direction, Outcome, Response, Sample, Settings, Span, Step, Trend, Watcher }
+import stepwatch {
+  Direction, Outcome, Response, Sample, Settings, SizeClass, SizeLimits, Span, Step, Trend, Watcher,
+}
 
 pub data Grade {
   step: Step,
   direction: Direction,
+  size_class: SizeClass,
   outcome: Outcome,
   // The position in the stream of the sample that ended the response.
   ended_by: Int?,
@@ -30,6 +33,7 @@ fn grade_of(response: Response, ended_by: Int?) -> Grade {
   Grade {
     step: response.step,
     direction: response.step.direction(),
+    size_class: response.size_class,
     outcome: response.outcome,
     ended_by,
     elapsed: response.elapsed,
@@ -103,6 +107,7 @@ fn model_grade(
       start_value: before.value,
     },
     direction: if sign > 0.0 { :up } else { :down },
+    size_class: model_class(way, settings),
     outcome: if is_broken_off { :interrupted } else { outcome },
     ended_by: if is_broken_off {
       next
@@ -119,6 +124,26 @@ fn model_grade(
     overshoot: peak.map(excess => max(excess, 0.0) / max(size, way)),
     leftover_error: samples[samples.size - 1].value - samples[samples.size - 1].target,
   }
+}
+
+// Smallest first.
+pub fn model_classes(settings: Settings) -> List<SizeClass> {
+  var classes: List<SizeClass> = [SizeClass { index: 0, over: none, up_to: none }]
+  for limit in settings.size_limits {
+    classes[classes.size - 1].up_to = limit
+    classes.push(SizeClass { index: classes.size, over: limit, up_to: none })
+  }
+
+  classes
+}
+
+fn model_class(way: F64, settings: Settings) -> SizeClass {
+  fitting = model_classes(settings).filter(it => {
+    (it.over else -F64.infinity()) < way <= (it.up_to else F64.infinity())
+  })
+
+  expect fitting.size == 1
+  fitting[0]
 }
 
 // Returns the outcome, and the position of the sample that showed it. That's one past the piece's
@@ -224,7 +249,16 @@ pub fn random_breaks(edit rng: random.Rng, edit stream: List<Sample>) -> List<In
   breaks
 }
 
-fn random_run(seed: Int) -> (List<Sample>, List<Int>, Settings) {
+// From one to four whole numbers, among the ways that the random streams have.
+pub fn random_limits(edit rng: random.Rng) -> SizeLimits {
+  var limit = 0
+  List.filled_by(rng.between(1, 4), _ => {
+    limit += rng.between(1, 10)
+    F64(limit)
+  })
+}
+
+fn random_run(seed: Int, has_limits: Bool) -> (List<Sample>, List<Int>, Settings) {
   var rng = random.new(seed), stream = List<Sample>(), now = 0, target = 0, value = 0
   for _ in 0..200 {
     now += if rng.chance(0.02) { 12 } else { rng.below(3) }
@@ -244,13 +278,15 @@ fn random_run(seed: Int) -> (List<Sample>, List<Int>, Settings) {
   }
 
   declared = random_breaks(edit rng, edit stream)
-  (stream, declared, settings)
+  size_limits = if has_limits { random_limits(edit rng) } else { [] }
+  (stream, declared, Settings { ..settings, size_limits })
 }
 
 test "the watcher agrees with the model on streams that reach every outcome" {
+  has_limits = each(false, true)
   var outcomes = List<Outcome>()
   for seed in 0..500 {
-    (stream, declared, settings) = random_run(seed)
+    (stream, declared, settings) = random_run(seed, has_limits)
     outcomes.append(expect_agreement(stream, declared, settings).map(it => it.outcome))
   }
 

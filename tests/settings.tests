@@ -1,5 +1,5 @@
 import stepwatch {
-  Factor, Fraction, Margin, Settings, Span, SwingCount, Threshold, Tolerance, Window,
+  Factor, Fraction, Margin, Settings, SizeLimits, Span, SwingCount, Threshold, Tolerance, Window,
 }
 import ./helpers { usual }
 
@@ -13,6 +13,7 @@ test "the defaults are those in the README" {
     hunting_swings: 4,
     swing_gap: none,
     longest_silence: none,
+    size_limits: [],
   }
 }
 
@@ -34,4 +35,15 @@ test "a setting can't be outside its range" {
   bad = each(F64.nan(), F64.infinity(), 1.1e100)
   expect Threshold.of(bad) is none and Tolerance.of(bad) is none
   expect Fraction.of(bad) is none and Factor.of(bad) is none
+}
+
+test "size limits have to be in range, and each larger than the one before" {
+  accepted: List<List<F64>> = [[], [2.0, 5.0], [5e-324, 1e100]]
+  for limits in accepted { expect SizeLimits.of(limits) is not none }
+
+  refused: List<List<F64>> = [[5.0, 2.0], [2.0, 2.0], [1.0, 3.0, 2.0], [1.0, F64.nan(), 2.0]]
+  for limits in refused { expect SizeLimits.of(limits) is none }
+  for limit in [0.0, -1.0, 2e100, F64.nan(), F64.infinity()] {
+    expect SizeLimits.of([limit]) is none
+  }
 }

@@ -1,0 +1,22 @@
+// Sorts steps into classes by how far the value had to go.
+import ./rounding { slack }
+import ./settings { SizeLimits }
+import ./step { Step }
+
+// The steps whose way is more than `over`, and at most `up_to`. The first class has no lower bound
+// and the last no upper one, so the defaults are the only class that there is with no limits.
+pub data SizeClass {
+  // Its position among the classes, from 0 for the smallest.
+  index: Size = 0,
+  over: F64? = none,
+  up_to: F64? = none,
+}
+
+internal fn SizeClass.at(index: Size, limits: SizeLimits) -> SizeClass {
+  SizeClass { index, over: limits.get(index - 1), up_to: limits.get(index) }
+}
+
+internal fn SizeClass.of_step(step: Step, limits: SizeLimits) -> SizeClass {
+  allowance = slack(step.to, step.start_value)
+  SizeClass.at(limits.partition_point(limit => step.distance() > limit + allowance), limits)
+}
