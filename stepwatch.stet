@@ -33,6 +33,7 @@ pub type SizeClass = size_classes.SizeClass
 pub type Response = responses.Response
 pub type Outcome = responses.Outcome
 pub type Summary = summaries.Summary
+pub type ClassSummary = summaries.ClassSummary
 pub type Trend = trends.Trend
 pub type Sluggishness = sluggishness.Sluggishness
 pub type Symptom = sluggishness.Symptom
@@ -68,6 +69,8 @@ pub type Watcher {
   pub readonly current: Response? = none,
   pub readonly up: Summary,
   pub readonly down: Summary,
+  up_classes: List<ClassSummary>,
+  down_classes: List<ClassSummary>,
   // The laws in proved.stet read these.
   internal readonly latest_step: Step? = none,
   internal readonly excursion: Excursion? = none,
@@ -102,7 +105,13 @@ pub fn Watcher.new(settings: Settings) -> Watcher {
   claim identical(result.settings, settings) and result.latest is none
   claim every direction: Direction { is_blank(result.summary(direction), settings.window) }
 
-  Watcher { settings, up: Summary.new(settings.window), down: Summary.new(settings.window) }
+  Watcher {
+    settings,
+    up: Summary.new(settings.window),
+    down: Summary.new(settings.window),
+    up_classes: ClassSummary.all_new(settings),
+    down_classes: ClassSummary.all_new(settings),
+  }
 }
 
 // Returns `up` or `down`.
@@ -110,6 +119,15 @@ pub fn Watcher.summary(self, direction: Direction) -> read Summary {
   match direction {
     :up => @up
     :down => @down
+  }
+}
+
+// Returns a direction's size classes with their summaries, smallest first, even those with no
+// steps.
+pub fn Watcher.classes(self, direction: Direction) -> [ClassSummary] {
+  match direction {
+    :up => @up_classes
+    :down => @down_classes
   }
 }
 
@@ -275,17 +293,17 @@ fn Watcher.break_off(edit self) -> Response? {
   @close(response)
 }
 
-// Moves the current response, which has now ended like this, into its summary.
+// Moves the current response, which has now ended like this, into its summaries.
 fn Watcher.close(edit self, ended: Response) -> Response {
   proved require @current?.step.direction() == ended.step.direction()
   proved require ended.outcome is not :in_progress
 
   @current = none
-  match ended.step.direction() {
-    :up => @up.fold(ended, @settings)
-    :down => @down.fold(ended, @settings)
-  }
-
+  is_up = ended.step.direction() == :up
+  edit overall = if is_up { @up } else { @down }
+  edit classes = if is_up { @up_classes } else { @down_classes }
+  overall.fold(ended, @settings)
+  classes[ended.size_class.index].summary.fold(ended, @settings)
   ended
 }
 
@@ -297,10 +315,12 @@ fn Watcher.begin(edit self, step: Step, sample: Sample) {
   response.follow(sample, @settings)
   @current = response
   @latest_step = step
-  match step.direction() {
-    :up => @up.count_step()
-    :down => @down.count_step()
-  }
+
+  is_up = step.direction() == :up
+  edit overall = if is_up { @up } else { @down }
+  edit classes = if is_up { @up_classes } else { @down_classes }
+  overall.count_step()
+  classes[response.size_class.index].summary.count_step()
 
   // These were measured from the old target.
   @excursion = none

@@ -1,6 +1,7 @@
-// Adds up the responses to the steps in one direction.
+// Adds up the responses to the steps in one direction, or in one of its size classes.
 import ./response { Response }
 import ./settings { Settings, Window }
+import ./size_class { SizeClass }
 import ./trend { Trend }
 
 pub type Summary {
@@ -37,6 +38,17 @@ internal fn Summary.new(window: Window) -> Summary {
     overshoot: Trend.new(window),
     leftover_error: Trend.new(window),
   }
+}
+
+// The summary of a direction's steps in one size class.
+pub data ClassSummary { size_class: SizeClass, summary: Summary }
+
+// Returns an empty summary for each class, smallest first.
+internal fn ClassSummary.all_new(settings: Settings) -> List<ClassSummary> {
+  List.filled_by(settings.size_limits.size + 1, index => ClassSummary {
+    size_class: SizeClass.at(index, settings.size_limits),
+    summary: Summary.new(settings.window),
+  })
 }
 
 internal fn Summary.count_step(edit self) {

@@ -1,4 +1,4 @@
-import stepwatch { Response, Sample, Settings, Watcher }
+import stepwatch { Response, Sample, Settings, Summary, Watcher }
 
 pub const usual = Settings { step_threshold: 1.0, tolerance: 2.0, hold: 3s, timeout: 10s }
 
@@ -41,3 +41,7 @@ pub fn minute(n: Int) -> Moment { second(n * 60) }
 pub fn reading(at: Int, target: F64, value: F64) -> Sample { sample(at * 60, target, value) }
 
 pub fn report(watcher: Watcher) -> List<Text> { watcher.findings().map(finding => "{finding}") }
+
+pub fn counts(summary: Summary) -> [Int; 5] {
+  [summary.steps, summary.settled, summary.interrupted, summary.timed_out, summary.in_progress]
+}

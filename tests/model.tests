@@ -1,7 +1,8 @@
 // Compares the watcher with a slow model, which keeps the whole stream and grades it afterward.
 import random
 import stepwatch {
-  Direction, Outcome, Response, Sample, Settings, SizeClass, SizeLimits, Span, Step, Trend, Watcher,
+  Direction, Outcome, Response, Sample, Settings, SizeClass, SizeLimits, Span, Step, Summary, Trend,
+  Watcher,
 }
 
 pub data Grade {
@@ -193,6 +194,21 @@ pub fn mean(numbers: [F64]) -> F64? {
 
 fn seconds(time: Duration?) -> F64? { time?.float_seconds() }
 
+fn expect_summary(summary: Summary, all: [Grade], window: Int) {
+  ended = all.filter(it => it.outcome != :in_progress)
+  finished = ended.filter(it => it.outcome != :interrupted)
+  settled = all.count(it => it.outcome is :settled(_))
+  expect summary.steps == all.size and summary.in_progress == all.size - ended.size
+  expect summary.interrupted == ended.size - finished.size and summary.settled == settled
+  expect summary.timed_out == finished.size - settled
+
+  expect_trend(summary.delay, ended.filter_map(it => seconds(it.delay)), window)
+  expect_trend(summary.rise_time, ended.filter_map(it => seconds(it.rise_time)), window)
+  expect_trend(summary.settling_time, answered_times(all).filter_map(it => seconds(it)), window)
+  expect_trend(summary.overshoot, finished.filter_map(it => it.overshoot), window)
+  expect_trend(summary.leftover_error, finished.map(it => it.leftover_error), window)
+}
+
 // Returns the grades, once it has checked that the watcher agrees with the model.
 fn expect_agreement(stream: [Sample], declared: [Int], settings: Settings) -> List<Grade> {
   var watcher = Watcher.new(settings), grades = List<Grade>()
@@ -207,21 +223,15 @@ fn expect_agreement(stream: [Sample], declared: [Int], settings: Settings) -> Li
   expect grades == model_grades(stream, declared + outage_positions(stream, settings), settings)
 
   for direction in Direction.all {
-    summary = watcher.summary(direction)
-    all = grades.filter(it => it.direction == direction)
-    ended = all.filter(it => it.outcome != :in_progress)
-    finished = ended.filter(it => it.outcome != :interrupted)
-    settled = all.count(it => it.outcome is :settled(_))
-    expect summary.steps == all.size and summary.in_progress == all.size - ended.size
-    expect summary.interrupted == ended.size - finished.size and summary.settled == settled
-    expect summary.timed_out == finished.size - settled
+    own = grades.filter(it => it.direction == direction)
+    expect_summary(watcher.summary(direction), own, settings.window)
 
-    window = settings.window
-    expect_trend(summary.delay, ended.filter_map(it => seconds(it.delay)), window)
-    expect_trend(summary.rise_time, ended.filter_map(it => seconds(it.rise_time)), window)
-    expect_trend(summary.settling_time, answered_times(all).filter_map(it => seconds(it)), window)
-    expect_trend(summary.overshoot, finished.filter_map(it => it.overshoot), window)
-    expect_trend(summary.leftover_error, finished.map(it => it.leftover_error), window)
+    classes = watcher.classes(direction)
+    expect classes.map(it => it.size_class) == model_classes(settings)
+    for class in classes {
+      in_class = own.filter(it => it.size_class == class.size_class)
+      expect_summary(class.summary, in_class, settings.window)
+    }
   }
 
   grades
@@ -303,7 +313,8 @@ test "any samples and settings give finite results" (stream: List<Sample>, setti
     expect watcher.findings().all(finding => not "{finding}".is_empty())
   }
 
-  for summary in [watcher.up, watcher.down] {
+  classes = watcher.classes(:up) + watcher.classes(:down)
+  for summary in classes.map(it => it.summary) + [watcher.up, watcher.down] {
     for trend in [
       summary.delay,
       summary.rise_time,

@@ -1,9 +1,4 @@
-import stepwatch { Summary }
-import ./helpers { at_rest, feed }
-
-fn counts(summary: Summary) -> [Int; 5] {
-  [summary.steps, summary.settled, summary.interrupted, summary.timed_out, summary.in_progress]
-}
+import ./helpers { at_rest, counts, feed }
 
 test "each step is counted once, in its own direction" {
   var watcher = at_rest()
