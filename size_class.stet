@@ -20,3 +20,17 @@ internal fn SizeClass.of_step(step: Step, limits: SizeLimits) -> SizeClass {
   allowance = slack(step.to, step.start_value)
   SizeClass.at(limits.partition_point(limit => step.distance() > limit + allowance), limits)
 }
+
+internal fn SizeClass.has_bounds(self) -> Bool { @over is not none or @up_to is not none }
+
+// The bounds aren't rounded, since two limits may be close together.
+SizeClass is Shown {
+  fn text(self) -> Text {
+    match (@over, @up_to) {
+      (none, none) => "any size"
+      (none, some(high)) => "up to {high}"
+      (some(low), some(high)) => "over {low} and up to {high}"
+      (some(low), none) => "over {low}"
+    }
+  }
+}

@@ -1,8 +1,9 @@
 // Decides whether the responses in one direction have become sluggish.
 import ./rounding { rounded }
 import ./settings { Settings }
+import ./size_class { SizeClass }
 import ./step { Direction }
-import ./summary { Summary }
+import ./summary { ClassSummary, Summary }
 import ./trend { Trend }
 
 pub data Sluggishness { direction: Direction, symptom: Symptom }
@@ -16,25 +17,48 @@ pub type Symptom =
   // Since the last response that settled, a window's worth were overdue when the next step came.
   | falling_behind
 
-// Two means of the same measure, in seconds.
-pub data Slowdown { baseline: F64, recent: F64 }
+// Two means of the same measure, in seconds, over the steps of one size class.
+pub data Slowdown { baseline: F64, recent: F64, size_class: SizeClass = SizeClass {} }
 
-internal fn symptoms(summary: Summary, settings: Settings) -> List<Symptom> {
+// The class whose time has grown, or none if the symptom is the whole direction's.
+pub fn Sluggishness.size_class(self) -> SizeClass? {
+  match @symptom {
+    :longer_delay(by) | :slower_rise(by) | :slower_settling(by) => by.size_class
+    :timing_out | :falling_behind => none
+  }
+}
+
+internal fn symptoms(
+  overall: Summary,
+  classes: [ClassSummary],
+  settings: Settings,
+) -> List<Symptom> {
   var found = List<Symptom>()
-  if slowdown(summary.delay, settings) is some(by) { found.push(:longer_delay(by)) }
-  if slowdown(summary.rise_time, settings) is some(by) { found.push(:slower_rise(by)) }
-  if slowdown(summary.settling_time, settings) is some(by) { found.push(:slower_settling(by)) }
+  for ClassSummary { size_class, summary } in classes {
+    if slowdown(summary.delay, size_class, settings) is some(by) { found.push(:longer_delay(by)) }
+    if slowdown(summary.rise_time, size_class, settings) is some(by) {
+      found.push(:slower_rise(by))
+    }
+
+    if slowdown(summary.settling_time, size_class, settings) is some(by) {
+      found.push(:slower_settling(by))
+    }
+  }
 
   // The slowest responses of all never reach the settling averages.
-  if summary.is_timing_out { found.push(:timing_out) }
-  if summary.overdue >= settings.window { found.push(:falling_behind) }
+  if overall.is_timing_out { found.push(:timing_out) }
+  if overall.overdue >= settings.window { found.push(:falling_behind) }
   found
 }
 
-fn slowdown(trend: Trend, settings: Settings) -> Slowdown? {
+fn slowdown(trend: Trend, size_class: SizeClass, settings: Settings) -> Slowdown? {
   baseline = try trend.baseline
   recent = try trend.recent()
-  if settings.is_sluggish(recent, baseline) { Slowdown { baseline, recent } } else { none }
+  if settings.is_sluggish(recent, baseline) {
+    Slowdown { baseline, recent, size_class }
+  } else {
+    none
+  }
 }
 
 Sluggishness is Shown {
@@ -47,7 +71,8 @@ Sluggishness is Shown {
       :falling_behind => "they keep being interrupted after they should have settled"
     }
 
-    "sluggish on {@direction}ward steps: {detail}"
+    bounds = if @size_class() is some(class) and class.has_bounds() { " of {class}" } else { "" }
+    "sluggish on {@direction}ward steps{bounds}: {detail}"
   }
 }
 

@@ -157,7 +157,7 @@ pub fn Watcher.findings(self) -> List<Finding> {
 
   var found = List<Finding>()
   for direction in Direction.all {
-    for symptom in sluggishness.symptoms(@summary(direction), @settings) {
+    for symptom in sluggishness.symptoms(@summary(direction), @classes(direction), @settings) {
       found.push(:sluggish(Sluggishness { direction, symptom }))
     }
   }

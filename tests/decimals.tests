@@ -48,7 +48,8 @@ fn describe(response: Response) -> Text {
 
 fn describe_finding(finding: Finding) -> Text {
   match finding {
-    :sluggish(details) => "{details}"
+    :sluggish(details) => "{kind_of(finding)} in class {details.size_class()?.index else -1}: "
+      + ("{details}".cut(':').1 else "")
     :leftover_error(details) => "{kind_of(finding)} since {details.since}"
     :hunting(details) => "{details.swings} swings since {details.since}"
     :stuck(details) => "{details}"

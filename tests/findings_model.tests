@@ -1,12 +1,12 @@
 // Compares the findings, after every sample, with a slow model that rereads the whole stream.
 import random
 import stepwatch {
-  Direction, Finding, Hunting, LeftoverError, Sample, Settings, Slowdown, Sluggishness, Stuck,
-  Symptom, Watcher,
+  Direction, Finding, Hunting, LeftoverError, Sample, Settings, SizeClass, Slowdown, Sluggishness,
+  Stuck, Symptom, Watcher,
 }
 import ./model {
-  Grade, answered_times, mean, model_grades, outage_positions, random_breaks, random_silence,
-  step_positions, tick,
+  Grade, answered_times, mean, model_classes, model_grades, outage_positions, random_breaks,
+  random_limits, random_silence, step_positions, tick,
 }
 
 fn model_findings(stream: [Sample], breaks: [Int], settings: Settings) -> List<Finding> {
@@ -43,14 +43,16 @@ fn model_stretch_findings(stream: [Sample], settings: Settings) -> List<Finding>
 
 // Judges one direction by its responses that have ended.
 fn model_symptoms(grades: [Grade], settings: Settings) -> List<Symptom> {
-  delays = grades.filter_map(it => it.delay)
-  rises = grades.filter_map(it => it.rise_time)
-  settlings = answered_times(grades)
-
   var found = List<Symptom>()
-  if model_slowdown(delays, settings) is some(by) { found.push(:longer_delay(by)) }
-  if model_slowdown(rises, settings) is some(by) { found.push(:slower_rise(by)) }
-  if model_slowdown(settlings, settings) is some(by) { found.push(:slower_settling(by)) }
+  for class in model_classes(settings) {
+    own = grades.filter(it => it.size_class == class)
+    delays = own.filter_map(it => it.delay)
+    rises = own.filter_map(it => it.rise_time)
+    settlings = answered_times(own)
+    if model_slowdown(delays, class, settings) is some(by) { found.push(:longer_delay(by)) }
+    if model_slowdown(rises, class, settings) is some(by) { found.push(:slower_rise(by)) }
+    if model_slowdown(settlings, class, settings) is some(by) { found.push(:slower_settling(by)) }
+  }
 
   last_settled = grades.find_last_where(it => it.outcome is :settled(_)) else -1
   unsettled = grades[last_settled + 1..]
@@ -58,19 +60,20 @@ fn model_symptoms(grades: [Grade], settings: Settings) -> List<Symptom> {
 
   overdue = unsettled.count(it => {
     soonest = it.in_band_since.map(entry => entry - it.step.at) else it.elapsed
-    it.outcome == :interrupted and is_too_slow([soonest], settlings, settings)
+    it.outcome == :interrupted and is_too_slow([soonest], answered_times(grades), settings)
   })
 
   if overdue >= settings.window { found.push(:falling_behind) }
   found
 }
 
-fn model_slowdown(times: [Duration], settings: Settings) -> Slowdown? {
+fn model_slowdown(times: [Duration], size_class: SizeClass, settings: Settings) -> Slowdown? {
   recent = times.last_items(settings.window)
   if not is_too_slow(recent, times, settings) { return none }
   Slowdown {
     baseline: try mean(times[..settings.window].map(time => time.float_seconds())),
     recent: try mean(recent.map(time => time.float_seconds())),
+    size_class,
   }
 }
 
@@ -204,9 +207,10 @@ pub fn random_settings(edit rng: random.Rng) -> Settings {
 }
 
 // Returns all that was found along the way, once it has checked that the model found the same.
-fn expect_same_findings(seed: Int) -> List<Finding> {
+fn expect_same_findings(seed: Int, has_limits: Bool) -> List<Finding> {
   var rng = random.new(seed), found = List<Finding>()
-  settings = random_settings(edit rng)
+  var settings = random_settings(edit rng)
+  if has_limits { settings.size_limits = random_limits(edit rng) }
   var stream = ailing_stream(edit rng)
   declared = random_breaks(edit rng, edit stream)
   var watcher = Watcher.new(settings)
@@ -242,9 +246,12 @@ pub fn kind_of(finding: Finding) -> Text {
 }
 
 test "the findings agree with the model on streams that reach every kind" {
+  has_limits = each(false, true)
   var streams_with = Map<Text, Int>()
   for seed in 0..1000 {
-    for kind in Set.of(expect_same_findings(seed).map(kind_of)) { streams_with.increment(kind) }
+    for kind in Set.of(expect_same_findings(seed, has_limits).map(kind_of)) {
+      streams_with.increment(kind)
+    }
   }
 
   expect streams_with.size == 14
@@ -252,5 +259,5 @@ test "the findings agree with the model on streams that reach every kind" {
 }
 
 test "the findings agree with the model on any ailing stream" (seed: Int) {
-  _ = expect_same_findings(seed)
+  _ = expect_same_findings(seed, each(false, true))
 }

@@ -38,6 +38,11 @@ test "with no limits, every step is in one class that has no bounds" {
     == SizeClass { index: 0, over: none, up_to: none }
 }
 
+test "a class prints as its bounds" {
+  expect [small, medium, large, SizeClass {}].map(it => "{it}")
+    == ["up to 2", "over 2 and up to 5", "over 5", "any size"]
+}
+
 test "a response keeps its class when the target drifts past a limit" {
   var watcher = Watcher.new(three_classes)
   watcher.observe(reading(0, 20.0, 20.0))

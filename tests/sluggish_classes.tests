@@ -1,0 +1,115 @@
+// Sluggishness where there are size limits.
+import stepwatch { Direction, Settings, SizeClass, Slowdown, Sluggishness, Watcher }
+import ./helpers { counts, reading, report, room }
+
+const two_classes = Settings { ..room, window: 2, size_limits: [3.0] }
+
+// A room with a top speed, and what was reported about it at each minute so far.
+type Room { watcher: Watcher, value: F64 = 20.0, reports: List<List<Text>> = [] }
+
+fn Room.new(settings: Settings) -> Room {
+  var heated = Room { watcher: Watcher.new(settings) }
+  heated.chase([20.0], minutes: 1)
+  heated
+}
+
+fn Room.chase(edit self, targets: [F64], minutes: Int = 20, speed: F64 = 1.0) {
+  for target in targets {
+    for _ in 0..minutes {
+      @watcher.observe(reading(@reports.size, target, @value))
+      @reports.push(report(@watcher))
+      @value += (target - @value).clamp(-speed, speed)
+    }
+  }
+}
+
+// Each minute at which the findings changed, with what they became.
+fn Room.changes(self) -> List<(Int, List<Text>)> {
+  var changes = List<(Int, List<Text>)>()
+  for at, found in @reports {
+    if found != (@reports.get(at - 1) else []) { changes.push((at, found)) }
+  }
+
+  changes
+}
+
+fn after_small_and_large_steps(settings: Settings = two_classes) -> Room {
+  var heated = Room.new(settings)
+  heated.chase([22.0, 20.0, 22.0, 20.0, 28.0, 20.0, 28.0, 20.0])
+  heated
+}
+
+test "large steps aren't sluggish beside small ones" {
+  heated = after_small_and_large_steps()
+  expect heated.changes() == []
+
+  direction = each(Direction.all)
+  classes = heated.watcher.classes(direction)
+  expect classes.map(it => counts(it.summary)) == [[2, 2, 0, 0, 0], [2, 2, 0, 0, 0]]
+  expect classes.filter_map(it => it.summary.settling_time.baseline) == [120.0, 480.0]
+
+  overall = heated.watcher.summary(direction)
+  expect overall.steps == 4
+  expect overall.settling_time.baseline == 120.0 and overall.settling_time.recent() == 480.0
+}
+
+test "with no limits, large steps share the small ones' baseline" {
+  heated = after_small_and_large_steps(Settings { ..two_classes, size_limits: [] })
+  expect heated.changes()[0].0 == 91
+  expect heated.reports[91][0]
+    == "sluggish on upward steps: the rise time has gone from 60s to 240s"
+}
+
+test "a class is sluggish until its own recent mean recovers" {
+  var heated = after_small_and_large_steps()
+  heated.chase([22.0, 20.0], speed: 0.25)
+  expect heated.watcher.findings()[0] == :sluggish(Sluggishness {
+    direction: :up,
+    symptom: :slower_rise(Slowdown {
+      baseline: 60.0,
+      recent: 240.0,
+      size_class: SizeClass { index: 0, up_to: 3.0 },
+    }),
+  })
+
+  heated.chase([28.0, 20.0, 28.0, 20.0, 22.0, 20.0, 22.0, 20.0])
+  up: List<Text> = [
+    "sluggish on upward steps of up to 3: the rise time has gone from 60s to 240s",
+    "sluggish on upward steps of up to 3: the settling time has gone from 120s to 240s",
+  ]
+  down = up.map(text => text.replace("upward", "downward"))
+  expect heated.changes() == [(169, up), (189, up + down), (325, down), (345, [])]
+}
+
+test "findings give their classes' bounds in full, and come in order" {
+  var heated = Room.new(Settings { ..room, window: 1, timeout: 20m, size_limits: [2.0, 5.0625] })
+  targets = [28.0, 20.0, 24.0, 20.0, 22.0, 20.0]
+  heated.chase(targets, speed: 2.0)
+  heated.chase(targets, speed: 0.5)
+  heated.chase([40.0], minutes: 21, speed: 0.25)
+
+  upward = report(heated.watcher).filter(text => text.starts_with("sluggish on upward"))
+  expect report(heated.watcher)[..upward.size] == upward
+  expect upward.map(text => text.trim_prefix("sluggish on upward steps")) == [
+    " of up to 2: the rise time has gone from 0s to 180s",
+    " of up to 2: the settling time has gone from 60s to 180s",
+    " of over 2 and up to 5.0625: the rise time has gone from 60s to 420s",
+    " of over 2 and up to 5.0625: the settling time has gone from 120s to 420s",
+    " of over 5.0625: the delay has gone from 60s to 480s",
+    " of over 5.0625: the rise time has gone from 180s to 780s",
+    " of over 5.0625: the settling time has gone from 240s to 900s",
+    ": the last one to run its course timed out",
+  ]
+}
+
+test "a timeout is the whole direction's, and a step of another class clears it" {
+  var heated = Room.new(Settings { ..room, size_limits: [3.0] })
+  heated.chase([28.0], minutes: 31, speed: 0.125)
+  heated.chase([20.0, 22.0])
+  for at in 32..=55 {
+    expect heated.reports[at]
+      == ["sluggish on upward steps: the last one to run its course timed out"]
+  }
+
+  expect heated.reports[56..].all(found => found.is_empty())
+}
