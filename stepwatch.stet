@@ -302,8 +302,12 @@ fn Watcher.close(edit self, ended: Response) -> Response {
   is_up = ended.step.direction() == :up
   edit overall = if is_up { @up } else { @down }
   edit classes = if is_up { @up_classes } else { @down_classes }
-  overall.fold(ended, @settings)
-  classes[ended.size_class.index].summary.fold(ended, @settings)
+  edit in_class = classes[ended.size_class.index].summary
+
+  // A failing system mustn't hide in a class where nothing settles, and which so has no baseline.
+  baseline = in_class.settling_time.baseline else overall.settling_time.baseline
+  overall.fold(ended, baseline, @settings)
+  in_class.fold(ended, baseline, @settings)
   ended
 }
 

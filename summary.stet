@@ -56,8 +56,9 @@ internal fn Summary.count_step(edit self) {
   @in_progress += 1
 }
 
-// Folds in the response to a step that was counted as in progress, and has now ended.
-internal fn Summary.fold(edit self, response: Response, settings: Settings) {
+// Folds in the response to a step that was counted as in progress, and has now ended. If it was
+// interrupted, it's judged against `baseline`, which is a settling time.
+internal fn Summary.fold(edit self, response: Response, baseline: F64?, settings: Settings) {
   proved require @in_progress > 0, response.outcome is not :in_progress
 
   @in_progress -= 1
@@ -72,7 +73,7 @@ internal fn Summary.fold(edit self, response: Response, settings: Settings) {
     }
     :interrupted => {
       @interrupted += 1
-      if is_overdue(response, @settling_time, settings) { @overdue += 1 }
+      if is_overdue(response, baseline, settings) { @overdue += 1 }
     }
     :timed_out => {
       @timed_out += 1
@@ -90,7 +91,7 @@ internal fn Summary.fold(edit self, response: Response, settings: Settings) {
   @leftover_error.add(response.leftover_error)
 }
 
-fn is_overdue(response: Response, settling_time: Trend, settings: Settings) -> Bool {
-  settling_time.baseline is some(baseline)
-    and settings.is_sluggish(response.best_settling_time().float_seconds(), baseline)
+fn is_overdue(response: Response, baseline: F64?, settings: Settings) -> Bool {
+  baseline is some(usual)
+    and settings.is_sluggish(response.best_settling_time().float_seconds(), usual)
 }

@@ -58,9 +58,12 @@ fn model_symptoms(grades: [Grade], settings: Settings) -> List<Symptom> {
   unsettled = grades[last_settled + 1..]
   if unsettled.any(it => it.outcome == :timed_out) { found.push(:timing_out) }
 
+  // Nothing has settled since these ended, so the baselines are still those that they met.
   overdue = unsettled.count(it => {
+    in_class = answered_times(grades.filter(other => other.size_class == it.size_class))
+    history = if in_class.size >= settings.window { in_class } else { answered_times(grades) }
     soonest = it.in_band_since.map(entry => entry - it.step.at) else it.elapsed
-    it.outcome == :interrupted and is_too_slow([soonest], answered_times(grades), settings)
+    it.outcome == :interrupted and is_too_slow([soonest], history, settings)
   })
 
   if overdue >= settings.window { found.push(:falling_behind) }

@@ -5,7 +5,7 @@ import random
 import stepwatch { Response, Sample, Settings, Watcher }
 import ./findings_model { random_settings }
 import ./helpers { at_rest, sample, usual }
-import ./model { tick }
+import ./model { random_limits, tick }
 
 const two_percent = Settings {
   step_threshold: 0.1,
@@ -115,7 +115,8 @@ test "a value that follows every step in one sample is never at fault" (targets:
 // The steps come at any pace, and every target is further from the value than the widest band.
 test "a dead value that's far from its targets is reported within two timeouts" (seed: Int) {
   var rng = random.new(seed), now = Moment.epoch(), target = 100
-  settings = Settings { ..random_settings(edit rng), longest_silence: none }
+  var settings = Settings { ..random_settings(edit rng), longest_silence: none }
+  if each(false, true) { settings.size_limits = random_limits(edit rng) }
   step_chance = [0.05, 0.3, 1.0][rng.below(3)]
   var watcher = Watcher.new(settings), first_step: Moment? = none
   for _ in 0..100 {
@@ -127,5 +128,30 @@ test "a dead value that's far from its targets is reported within two timeouts" 
 
     now += rng.below(3) * tick
     if rng.chance(step_chance) { target = rng.between(80, 120) }
+  }
+}
+
+// It takes as long as its way is, and no way in a class is over 1.5 times another.
+test "a sound system with a top speed is never at fault, in classes that are narrow enough" (
+  seed: Int,
+) {
+  var rng = random.new(seed), value = 0.0, at = 0
+  var watcher = at_rest(Settings {
+    ..usual,
+    tolerance: 0.0,
+    timeout: 60s,
+    window: rng.between(1, 3),
+    sluggish_margin: 1s,
+    size_limits: [3.0, 6.0, 10.0, 16.0, 25.0],
+  })
+
+  for _ in 0..40 {
+    target = value + F64([-1, 1][rng.below(2)] * rng.between(2, 39))
+    for _ in 0..45 {
+      watcher.observe(sample(at, target, value))
+      expect watcher.findings().is_empty()
+      value += (target - value).clamp(-1.0, 1.0)
+      at += 1
+    }
   }
 }

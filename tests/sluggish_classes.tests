@@ -113,3 +113,38 @@ test "a timeout is the whole direction's, and a step of another class clears it"
 
   expect heated.reports[56..].all(found => found.is_empty())
 }
+
+test "an interrupted response is judged by its own class's baseline" {
+  var heated = after_small_and_large_steps()
+  heated.chase([28.0, 20.0, 28.0, 20.0], minutes: 6)
+  watcher = heated.watcher
+  expect watcher.up.interrupted + watcher.down.interrupted == 3
+  expect watcher.up.overdue == 0 and watcher.down.overdue == 0
+  expect heated.changes() == []
+}
+
+test "while its class has no baseline, an interrupted response is judged by its direction's" {
+  var heated = Room.new(two_classes)
+  heated.chase([22.0, 20.0, 22.0, 20.0])
+  heated.chase([28.0, 20.0, 28.0, 20.0], minutes: 6)
+  expect heated.changes()[0].0 == 99
+  expect heated.reports[99]
+    == ["sluggish on upward steps: they keep being interrupted after they should have settled"]
+  expect heated.watcher.classes(:up).map(it => it.summary.overdue) == [0, 2]
+}
+
+test "overdue responses of different classes add up, until one of any class settles" {
+  var heated = Room.new(Settings { ..two_classes, size_limits: [3.0, 10.0] })
+  heated.chase([22.0, 20.0, 22.0, 20.0])
+  for target in [22.0, 28.0] {
+    heated.chase([target], minutes: 6, speed: 0.125)
+    heated.chase([20.0])
+  }
+
+  expect report(heated.watcher)
+    == ["sluggish on upward steps: they keep being interrupted after they should have settled"]
+
+  heated.chase([32.0])
+  expect report(heated.watcher) == []
+  expect heated.watcher.classes(:up).map(it => it.summary.overdue) == [1, 1, 0]
+}
