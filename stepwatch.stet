@@ -214,7 +214,12 @@ pub fn Watcher.observe(edit self, sample: Sample) -> ignorable Response? fails B
   broken_off = if @is_after_outage(sample) { @declare_break() } else { none }
   step = @step_to(sample)
   @latest = sample
-  ended = if step is some(new_step) { @switch_to(new_step, sample) } else { @follow(sample) }
+  ended = if step is some(new_step) {
+    @switch_to(new_step, sample)
+  } else {
+    @advance(:next_sample(sample))
+  }
+
   @excursion = Excursion.after(@excursion, sample, @settings.tolerance)
 
   var spell = StillSpell.after(@spell, sample, @settings.tolerance)
@@ -238,7 +243,7 @@ pub fn Watcher.declare_break(edit self) -> ignorable Response? {
     is_updated((old self).summary(direction), @summary(direction), direction, none, result)
   }
 
-  ended = @break_off()
+  ended = @advance(:stream_break)
   @latest = none
   @latest_step = none
   @excursion = none
@@ -261,53 +266,35 @@ fn Watcher.step_to(self, sample: Sample) -> Step? {
 fn Watcher.switch_to(edit self, step: Step, sample: Sample) -> Response? {
   proved require @latest?.at == sample.at, sample.at == step.at
 
-  ended = @cut_off(sample.at)
+  ended = @advance(:next_step(sample.at))
   @begin(step, sample)
   ended
 }
 
-// Gives a sample to the response in progress, and returns that response if it has now ended.
-fn Watcher.follow(edit self, sample: Sample) -> Response? {
-  proved require @latest?.at == sample.at
+// What can happen to the response in progress. The last two always end it.
+type Turn = next_sample(Sample) | next_step(Moment) | stream_break
 
-  var response = copy try @current
-  response.follow(sample, @settings)
-  if response.outcome is not :in_progress { return @close(response) }
-  @current = response
-  none
-}
+// Moves the response in progress on, if there is one. If it has now ended, this folds it into its
+// summaries and returns it. It's inline, and edits in place, because it runs for every sample.
+inline fn Watcher.advance(edit self, turn: Turn) -> Response? {
+  proved require if turn is :next_sample(sample) { @latest?.at == sample.at }
+  proved require if turn is :next_step(now) { @latest?.at == now }
 
-// Ends the response in progress, if there is one, to make way for the next step.
-fn Watcher.cut_off(edit self, now: Moment) -> Response? {
-  proved require @latest?.at == now
+  edit response = try @current
+  match turn {
+    :next_sample(sample) => response.follow(sample, @settings)
+    :next_step(now) => response.cut_off(now, @settings.timeout)
+    :stream_break => response.break_off()
+  }
 
-  var response = copy try @current
-  response.cut_off(now, @settings.timeout)
-  @close(response)
-}
-
-// Ends the response in progress, if there is one, at its last sample.
-fn Watcher.break_off(edit self) -> Response? {
-  var response = copy try @current
-  response.break_off()
-  @close(response)
-}
-
-// Moves the current response, which has now ended like this, into its summaries.
-fn Watcher.close(edit self, ended: Response) -> Response {
-  proved require @current?.step.direction() == ended.step.direction()
-  proved require ended.outcome is not :in_progress
-
+  if response.outcome is :in_progress { return none }
+  ended = copy response
   @current = none
-  is_up = ended.step.direction() == :up
-  edit overall = if is_up { @up } else { @down }
-  edit classes = if is_up { @up_classes } else { @down_classes }
-  edit in_class = classes[ended.size_class.index].summary
+  match ended.step.direction() {
+    :up => summaries.fold_into(edit @up, edit @up_classes, ended, @settings)
+    :down => summaries.fold_into(edit @down, edit @down_classes, ended, @settings)
+  }
 
-  // A failing system mustn't hide in a class where nothing settles, and which so has no baseline.
-  baseline = in_class.settling_time.baseline else overall.settling_time.baseline
-  overall.fold(ended, baseline, @settings)
-  in_class.fold(ended, baseline, @settings)
   ended
 }
 
@@ -319,12 +306,10 @@ fn Watcher.begin(edit self, step: Step, sample: Sample) {
   response.follow(sample, @settings)
   @current = response
   @latest_step = step
-
-  is_up = step.direction() == :up
-  edit overall = if is_up { @up } else { @down }
-  edit classes = if is_up { @up_classes } else { @down_classes }
-  overall.count_step()
-  classes[response.size_class.index].summary.count_step()
+  match step.direction() {
+    :up => summaries.count_in(edit @up, edit @up_classes, response.size_class)
+    :down => summaries.count_in(edit @down, edit @down_classes, response.size_class)
+  }
 
   // These were measured from the old target.
   @excursion = none

@@ -51,14 +51,35 @@ internal fn ClassSummary.all_new(settings: Settings) -> List<ClassSummary> {
   })
 }
 
-internal fn Summary.count_step(edit self) {
+// Counts a new step in its direction's summary and in its class's.
+internal fn count_in(edit overall: Summary, edit classes: List<ClassSummary>, class: SizeClass) {
+  overall.count_step()
+  classes[class.index].summary.count_step()
+}
+
+// Folds a response that has ended into its direction's summary and its class's.
+internal fn fold_into(
+  edit overall: Summary,
+  edit classes: List<ClassSummary>,
+  ended: Response,
+  settings: Settings,
+) {
+  edit own = classes[ended.size_class.index].summary
+
+  // A failing system mustn't hide in a class where nothing settles, and which so has no baseline.
+  baseline = own.settling_time.baseline else overall.settling_time.baseline
+  overall.fold(ended, baseline, settings)
+  own.fold(ended, baseline, settings)
+}
+
+fn Summary.count_step(edit self) {
   @steps += 1
   @in_progress += 1
 }
 
 // Folds in the response to a step that was counted as in progress, and has now ended. If it was
 // interrupted, it's judged against `baseline`, which is a settling time.
-internal fn Summary.fold(edit self, response: Response, baseline: F64?, settings: Settings) {
+fn Summary.fold(edit self, response: Response, baseline: F64?, settings: Settings) {
   proved require @in_progress > 0, response.outcome is not :in_progress
 
   @in_progress -= 1
