@@ -151,7 +151,25 @@ pub fn respond(edit watcher: Watcher, samples: [Sample]) -> (Response, Size)? {
       if is_last_entry(samples[..at + 1], first, band) { first == entry }
     }
 
-    if watcher.observe(samples[at]) is some(ended) { return (ended, at + 1) }
+    if watcher.observe(samples[at]) is some(ended) {
+      prove ended.step.at == samples[0].at
+      prove if ended.settling_time() is some(time) { time <= settings.timeout }
+      prove if not is_step(samples, at, settings) and not is_break(samples, at, settings) {
+        ended.in_band_since == samples[..at + 1].get(entry)?.at
+      }
+
+      prove if holds_in_time(samples[..at + 1], entry, band, settings) {
+        ended.settling_time() is not none
+      }
+
+      prove every first in 0..=at {
+        if holds_in_time(samples[..at + 1], first, band, settings) {
+          ended.settling_time() is not none
+        }
+      }
+
+      return (ended, at + 1)
+    }
 
     // The response goes on, so the hold from that entry hasn't passed.
     prove watcher.current?.in_band_since == samples[..at + 1].get(entry)?.at

@@ -12,7 +12,7 @@ import ./size_class as size_classes
 import ./sluggishness
 import ./step as steps
 import ./stuck { StillSpell }
-import ./summary as summaries
+import ./summary as summaries { adds_up, is_updated, one_if }
 import ./trend as trends
 
 pub type Settings = setup.Settings
@@ -89,6 +89,18 @@ pub type Watcher {
     @latest is some(sample) and response.elapsed <= sample.at - response.step.at
   }
 
+  // Each step is counted in one class, and the current one in the class that its way calls for.
+  claim are_classes(@up_classes, @settings) and are_classes(@down_classes, @settings)
+  claim adds_up(@up_classes, @up) and adds_up(@down_classes, @down)
+  claim if @current is some(response) { is_in_its_class(response, @settings.size_limits) }
+  claim every at, class in @up_classes {
+    class.summary.in_progress == one_if(in_class(@current, at)?.step.direction() == :up)
+  }
+
+  claim every at, class in @down_classes {
+    class.summary.in_progress == one_if(in_class(@current, at)?.step.direction() == :down)
+  }
+
   // Nothing counts swings during a response.
   claim @current is none or @swings is none
 
@@ -104,6 +116,9 @@ pub type Watcher {
 pub fn Watcher.new(settings: Settings) -> Watcher {
   claim identical(result.settings, settings) and result.latest is none
   claim every direction: Direction { is_blank(result.summary(direction), settings.window) }
+  claim every direction: Direction {
+    every class in result.classes(direction) { is_blank(class.summary, settings.window) }
+  }
 
   Watcher {
     settings,
@@ -182,9 +197,16 @@ pub fn Watcher.observe(edit self, sample: Sample) -> ignorable Response? fails B
   spec is_break = is_outage(old @latest, sample, old @settings)
 
   claim if succeeds {
-    every direction: Direction {
-      is_updated((old self).summary(direction), @summary(direction), direction, jump, result)
-    }
+    every direction: Direction { are_updated(old self, self, direction, jump, result) }
+  }
+
+  // A response's class is fixed when its step is recognized.
+  claim if succeeds and result is some(ended) {
+    identical(some(ended.size_class), old @current?.size_class)
+  }
+
+  claim if succeeds and jump is none and @current is some(response) {
+    identical(some(response.size_class), old @current?.size_class)
   }
 
   // No response outlives the next step or settles on it. One that's in the band got there in time,
@@ -201,6 +223,16 @@ pub fn Watcher.observe(edit self, sample: Sample) -> ignorable Response? fails B
           }
   }
 
+  // A response ends at the sample that shows it, unless a break came first, and never times out
+  // early.
+  claim if succeeds and not is_break and result is some(ended) {
+    ended.elapsed == sample.at - ended.step.at
+  }
+
+  claim if succeeds and result is some(ended) and ended.outcome is :timed_out {
+    ended.elapsed >= @settings.timeout
+  }
+
   // The only other thing that interrupts a response is a break.
   claim if succeeds and is_break { @current is none and is_broken_off(old @current, result) }
   claim if succeeds and result?.outcome == :interrupted { jump is not none or is_break }
@@ -208,6 +240,62 @@ pub fn Watcher.observe(edit self, sample: Sample) -> ignorable Response? fails B
   // A response that has finished its hold is never left in progress.
   claim if succeeds and @current?.in_band_since is some(entry) {
     sample.at - entry < @settings.hold
+  }
+
+  // The rest says just what becomes of each part, so that the laws needn't look at this code.
+  spec settings = old @settings
+  spec turn = if is_break {
+    Turn.stream_break
+  } else if jump is none {
+    Turn.next_sample(sample)
+  } else {
+    Turn.next_step(sample.at)
+  }
+
+  spec moved = after_turn(old @current, turn, settings)
+  spec is_afresh = is_break or jump is not none
+
+  claim if succeeds { identical(result, if_ended(moved)) }
+  claim if succeeds and jump is none {
+    identical(@current, if_in_progress(moved))
+      and identical(@latest_step, if is_break { none } else { old @latest_step })
+  }
+
+  claim if succeeds and jump is not none and old @latest is some(before) {
+    started = Step {
+      at: sample.at,
+      from: before.target,
+      to: sample.target,
+      start_value: before.value,
+    }
+
+    identical(@latest_step, some(started)) and identical(@current, begun(started, sample, settings))
+  }
+
+  claim if succeeds {
+    identical(
+      @excursion,
+      Excursion.after(if is_afresh { none } else { old @excursion }, sample, settings.tolerance),
+    )
+  }
+
+  claim if succeeds and @current is none {
+    identical(
+      @swings,
+      some(
+        SwingCounter.after(
+          if is_afresh { none } else { old @swings },
+          sample,
+          @latest_step,
+          settings,
+        )
+      ),
+    )
+  }
+
+  claim if succeeds {
+    still = StillSpell.after(if is_break { none } else { old @spell }, sample, settings.tolerance)
+    identical(@spell, some(if jump is none { still } else { with_step(still, result) }))
   }
 
   if sample.refusal(@latest) is some(reason) { fail reason }
@@ -239,9 +327,8 @@ pub fn Watcher.observe(edit self, sample: Sample) -> ignorable Response? fails B
 pub fn Watcher.declare_break(edit self) -> ignorable Response? {
   claim @latest is none and identical(@settings, old @settings)
   claim is_broken_off(old @current, result)
-  claim every direction: Direction {
-    is_updated((old self).summary(direction), @summary(direction), direction, none, result)
-  }
+  claim identical(result, after_turn(old @current, :stream_break, @settings))
+  claim every direction: Direction { are_updated(old self, self, direction, none, result) }
 
   ended = @advance(:stream_break)
   @latest = none
@@ -266,6 +353,14 @@ fn Watcher.step_to(self, sample: Sample) -> Step? {
 fn Watcher.switch_to(edit self, step: Step, sample: Sample) -> Response? {
   proved require @latest?.at == sample.at, sample.at == step.at
 
+  claim every direction: Direction {
+    are_updated(old self, self, direction, step.direction(), result)
+  }
+
+  claim identical(result, after_turn(old @current, :next_step(sample.at), @settings))
+  claim identical(@current, begun(step, sample, @settings)) and identical(@latest_step, some(step))
+  claim @excursion is none
+
   ended = @advance(:next_step(sample.at))
   @begin(step, sample)
   ended
@@ -279,6 +374,10 @@ type Turn = next_sample(Sample) | next_step(Moment) | stream_break
 inline fn Watcher.advance(edit self, turn: Turn) -> Response? {
   proved require if turn is :next_sample(sample) { @latest?.at == sample.at }
   proved require if turn is :next_step(now) { @latest?.at == now }
+
+  claim every direction: Direction { are_updated(old self, self, direction, none, result) }
+  claim identical(result, if_ended(after_turn(old @current, turn, @settings)))
+  claim identical(@current, if_in_progress(after_turn(old @current, turn, @settings)))
 
   edit response = try @current
   match turn {
@@ -300,6 +399,13 @@ inline fn Watcher.advance(edit self, turn: Turn) -> Response? {
 
 fn Watcher.begin(edit self, step: Step, sample: Sample) {
   proved require @current is none, @latest?.at == sample.at, sample.at == step.at
+
+  claim every direction: Direction {
+    are_updated(old self, self, direction, step.direction(), none)
+  }
+
+  claim identical(@current, begun(step, sample, @settings)) and identical(@latest_step, some(step))
+  claim @excursion is none
 
   // Neither the hold nor the timeout is zero, so a response can't end on its first sample.
   var response = Response.new(step, @settings)
@@ -354,10 +460,78 @@ spec fn is_broken_off(current: Response?, ended: Response?) -> Bool {
   ended is some(now)
     and now.outcome is :interrupted
     and now.is_unfinished()
-    and identical((now.step, now.band), (was.step, was.band))
+    and identical((now.step, now.size_class, now.band), (was.step, was.size_class, was.band))
     and (now.elapsed, now.in_band_since) == (was.elapsed, was.in_band_since)
     and (now.delay, now.rise_time) == (was.delay, was.rise_time)
     and identical((now.overshoot, now.leftover_error), (was.overshoot, was.leftover_error))
+}
+
+// What a turn makes of a response. A turn that's earlier than the response's last has no answer.
+spec fn after_turn(current: Response?, turn: Turn, settings: Settings) -> Response? {
+  var response = try current
+  match turn {
+    :next_sample(sample) => {
+      if sample.at - response.step.at < response.elapsed { return none }
+      response.follow(sample, settings)
+    }
+    :next_step(now) => {
+      if now - response.step.at < response.elapsed { return none }
+      response.cut_off(now, settings.timeout)
+    }
+    :stream_break => response.break_off()
+  }
+
+  response
+}
+
+spec fn begun(step: Step, sample: Sample, settings: Settings) -> Response? {
+  after_turn(Response.new(step, settings), :next_sample(sample), settings)
+}
+
+spec fn if_in_progress(response: Response?) -> Response? {
+  if response?.outcome == :in_progress { response } else { none }
+}
+
+spec fn if_ended(response: Response?) -> Response? {
+  if response?.outcome == :in_progress { none } else { response }
+}
+
+spec fn with_step(spell: StillSpell, ended: Response?) -> StillSpell {
+  var counted = spell
+  counted.count_step(ended)
+  counted
+}
+
+// The class is the one at this position, between these limits.
+spec fn has_bounds_of(class: SizeClass, at: Int, limits: [F64]) -> Bool {
+  class.index == at
+    and 0 <= at <= limits.size
+    and identical(class.over, if at == 0 { none } else { limits[at - 1] })
+    and identical(class.up_to, if at == limits.size { none } else { limits[at] })
+}
+
+spec fn are_classes(classes: [ClassSummary], settings: Settings) -> Bool {
+  classes.size == settings.size_limits.size + 1
+    and every at, class in classes { has_bounds_of(class.size_class, at, settings.size_limits) }
+}
+
+// The value's way is over the lower bound of the response's class, and not over the upper one.
+spec fn is_in_its_class(response: Response, limits: [F64]) -> Bool {
+  class = response.size_class
+  has_bounds_of(class, class.index, limits)
+    and (if class.over is some(limit) { is_longer(response.step, limit) })
+    and (if class.up_to is some(limit) { not is_longer(response.step, limit) })
+}
+
+// The value had further to go than the limit, and by more than rounding could have added to it.
+spec fn is_longer(step: Step, limit: F64) -> Bool {
+  way = if step.to > step.from { step.to - step.start_value } else { step.start_value - step.to }
+  way > limit + 1e-15 * (step.to.abs() + step.start_value.abs())
+}
+
+// The response, if it's in the class at this position.
+spec fn in_class(response: Response?, at: Int) -> Response? {
+  if response?.size_class.index == at { response } else { none }
 }
 
 // A summary has no steps and no measurements yet, and its trends have this window.
@@ -372,39 +546,26 @@ spec fn is_blank(summary: Summary, window: Int) -> Bool {
   summary.steps == 0 and every trend in all { trend.count == 0 and trend.window == window }
 }
 
-// What a sample or a break does to a direction's summary, given the step that it showed and the
-// response that it ended.
-spec fn is_updated(
-  was: Summary,
-  now: Summary,
+// A direction's summary takes in all of its steps and responses, and each class's just its own.
+spec fn are_updated(
+  was: Watcher,
+  now: Watcher,
   direction: Direction,
   jump: Direction?,
   ended: Response?,
 ) -> Bool {
-  own = if ended?.step.direction() == direction { ended } else { none }
-  outcome = own?.outcome
-  finished = if outcome == :interrupted { none } else { own }
-  settling_time = if outcome is some(:settled(time)) { time.float_seconds() } else { none }
-  is_answered = own?.delay is not none
-
-  now.steps == was.steps + one_if(jump == direction)
-    and now.settled == was.settled + one_if(settling_time is not none)
-    and now.interrupted == was.interrupted + one_if(outcome == :interrupted)
-    and now.timed_out == was.timed_out + one_if(outcome == :timed_out)
-    and gains(was.settling_time, now.settling_time, if is_answered { settling_time } else { none })
-    and gains(was.overshoot, now.overshoot, finished?.overshoot)
-    and gains(was.leftover_error, now.leftover_error, finished?.leftover_error)
-    and gains(was.delay, now.delay, own?.delay?.float_seconds())
-    and gains(was.rise_time, now.rise_time, own?.rise_time?.float_seconds())
-    and (own is not none or (now.is_timing_out, now.overdue) == (was.is_timing_out, was.overdue))
-}
-
-// A trend takes in just this measurement, or stays as it was if there's none.
-spec fn gains(was: Trend, now: Trend, measurement: F64?) -> Bool {
-  number = measurement else return identical(now, was)
-  identical(now.measurements, was.measurements + [number]) and now.window == was.window
-}
-
-spec fn one_if(condition: Bool) -> Int {
-  if condition { 1 } else { 0 }
+  opaque
+  before = was.classes(direction)
+  after = now.classes(direction)
+  is_updated(was.summary(direction), now.summary(direction), direction, jump, ended)
+    and after.size == before.size
+    and every at in 0..after.size {
+      is_updated(
+        before[at].summary,
+        after[at].summary,
+        direction,
+        if now.current?.size_class.index == at { jump } else { none },
+        in_class(ended, at),
+      )
+    }
 }

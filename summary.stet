@@ -2,6 +2,7 @@
 import ./response { Response }
 import ./settings { Settings, Window }
 import ./size_class { SizeClass }
+import ./step { Direction }
 import ./trend { Trend }
 
 pub type Summary {
@@ -53,6 +54,10 @@ internal fn ClassSummary.all_new(settings: Settings) -> List<ClassSummary> {
 
 // Counts a new step in its direction's summary and in its class's.
 internal fn count_in(edit overall: Summary, edit classes: List<ClassSummary>, class: SizeClass) {
+  proved require class.index < classes.size, adds_up(classes, overall)
+
+  claim adds_up(classes, overall)
+
   overall.count_step()
   classes[class.index].summary.count_step()
 }
@@ -64,6 +69,21 @@ internal fn fold_into(
   ended: Response,
   settings: Settings,
 ) {
+  proved require ended.size_class.index < classes.size, adds_up(classes, overall)
+  proved require overall.in_progress > 0, classes[ended.size_class.index].summary.in_progress > 0
+  proved require ended.outcome is not :in_progress
+
+  claim adds_up(classes, overall)
+  claim is_updated(old overall, overall, ended.step.direction(), none, ended)
+  claim is_only_change(old classes, classes, ended.size_class.index)
+  claim is_updated(
+    (old classes)[ended.size_class.index].summary,
+    classes[ended.size_class.index].summary,
+    ended.step.direction(),
+    none,
+    ended,
+  )
+
   edit own = classes[ended.size_class.index].summary
 
   // A failing system mustn't hide in a class where nothing settles, and which so has no baseline.
@@ -115,4 +135,60 @@ fn Summary.fold(edit self, response: Response, baseline: F64?, settings: Setting
 fn is_overdue(response: Response, baseline: F64?, settings: Settings) -> Bool {
   baseline is some(usual)
     and settings.is_sluggish(response.best_settling_time().float_seconds(), usual)
+}
+
+// The claims here and in stepwatch.stet use these definitions, which are never compiled.
+
+// Nothing has changed but the summary at this position.
+spec fn is_only_change(was: [ClassSummary], now: [ClassSummary], changed: Int) -> Bool {
+  now.size == was.size and every at, class in now {
+    identical(class.size_class, was[at].size_class)
+      and (at == changed or identical(class.summary, was[at].summary))
+  }
+}
+
+// The classes' counts add up to their direction's, outcome by outcome.
+internal spec fn adds_up(classes: [ClassSummary], overall: Summary) -> Bool {
+  classes.sum(class => class.summary.steps) == overall.steps
+    and classes.sum(class => class.summary.settled) == overall.settled
+    and classes.sum(class => class.summary.interrupted) == overall.interrupted
+    and classes.sum(class => class.summary.timed_out) == overall.timed_out
+    and classes.sum(class => class.summary.in_progress) == overall.in_progress
+}
+
+// What a sample or a break does to a summary in this direction, given the step that it showed and
+// the response that it ended.
+internal spec fn is_updated(
+  was: Summary,
+  now: Summary,
+  direction: Direction,
+  jump: Direction?,
+  ended: Response?,
+) -> Bool {
+  own = if ended?.step.direction() == direction { ended } else { none }
+  outcome = own?.outcome
+  finished = if outcome == :interrupted { none } else { own }
+  settling_time = if outcome is some(:settled(time)) { time.float_seconds() } else { none }
+  is_answered = own?.delay is not none
+
+  now.steps == was.steps + one_if(jump == direction)
+    and now.settled == was.settled + one_if(settling_time is not none)
+    and now.interrupted == was.interrupted + one_if(outcome == :interrupted)
+    and now.timed_out == was.timed_out + one_if(outcome == :timed_out)
+    and gains(was.settling_time, now.settling_time, if is_answered { settling_time } else { none })
+    and gains(was.overshoot, now.overshoot, finished?.overshoot)
+    and gains(was.leftover_error, now.leftover_error, finished?.leftover_error)
+    and gains(was.delay, now.delay, own?.delay?.float_seconds())
+    and gains(was.rise_time, now.rise_time, own?.rise_time?.float_seconds())
+    and (own is not none or (now.is_timing_out, now.overdue) == (was.is_timing_out, was.overdue))
+}
+
+// A trend takes in just this measurement, or stays as it was if there's none.
+spec fn gains(was: Trend, now: Trend, measurement: F64?) -> Bool {
+  number = measurement else return identical(now, was)
+  identical(now.measurements, was.measurements + [number]) and now.window == was.window
+}
+
+internal spec fn one_if(condition: Bool) -> Int {
+  if condition { 1 } else { 0 }
 }
