@@ -33,8 +33,12 @@ internal fn symptoms(
   classes: [ClassSummary],
   settings: Settings,
 ) -> List<Symptom> {
+  claim every symptom in result { is_founded(symptom, overall, classes, settings) }
+
   var found = List<Symptom>()
   for ClassSummary { size_class, summary } in classes {
+    invariant every symptom in found { is_founded(symptom, overall, classes, settings) }
+
     if slowdown(summary.delay, size_class, settings) is some(by) { found.push(:longer_delay(by)) }
     if slowdown(summary.rise_time, size_class, settings) is some(by) {
       found.push(:slower_rise(by))
@@ -78,4 +82,37 @@ Sluggishness is Shown {
 
 Slowdown is Shown {
   fn text(self) -> Text { "has gone from {rounded(@baseline)}s to {rounded(@recent)}s" }
+}
+
+// The claims here and in stepwatch.stet use these definitions, which are never compiled.
+
+// A time has grown in the class that the symptom names. The other symptoms are the direction's.
+internal spec fn is_founded(
+  symptom: Symptom,
+  overall: Summary,
+  classes: [ClassSummary],
+  settings: Settings,
+) -> Bool {
+  match symptom {
+    :longer_delay(by) => any class in classes {
+      has_grown(by, class.size_class, class.summary.delay, settings)
+    }
+    :slower_rise(by) => any class in classes {
+      has_grown(by, class.size_class, class.summary.rise_time, settings)
+    }
+    :slower_settling(by) => any class in classes {
+      has_grown(by, class.size_class, class.summary.settling_time, settings)
+    }
+    :timing_out => overall.is_timing_out
+    :falling_behind => overall.overdue >= settings.window
+  }
+}
+
+// The slowdown gives this class and this trend's two means, and the recent one is over its limit.
+spec fn has_grown(by: Slowdown, size_class: SizeClass, trend: Trend, settings: Settings) -> Bool {
+  limit = settings.sluggish_factor * by.baseline + settings.sluggish_margin.float_seconds()
+  identical(by.size_class, size_class)
+    and identical(some(by.baseline), trend.baseline)
+    and identical(some(by.recent), trend.recent())
+    and by.recent > limit * (1.0 + 1e-10)
 }

@@ -101,6 +101,11 @@ pub type Watcher {
     class.summary.in_progress == one_if(in_class(@current, at)?.step.direction() == :down)
   }
 
+  // With no limits, the one class is the whole direction.
+  claim if @settings.size_limits.is_empty() {
+    identical(@up_classes[0].summary, @up) and identical(@down_classes[0].summary, @down)
+  }
+
   // Nothing counts swings during a response.
   claim @current is none or @swings is none
 
@@ -156,6 +161,12 @@ pub fn Watcher.findings(self) -> List<Finding> {
   claim every at, finding in result {
     if finding is :stuck(details) {
       at == result.size - 1 and identical(@spell?.stuck(@settings), some(details))
+    }
+  }
+
+  claim every finding in result {
+    if finding is :sluggish(Sluggishness { direction, symptom }) {
+      sluggishness.is_founded(symptom, @summary(direction), @classes(direction), @settings)
     }
   }
 

@@ -84,6 +84,10 @@ internal fn fold_into(
     ended,
   )
 
+  claim if identical((old classes)[ended.size_class.index].summary, old overall) {
+    identical(classes[ended.size_class.index].summary, overall)
+  }
+
   edit own = classes[ended.size_class.index].summary
 
   // A failing system mustn't hide in a class where nothing settles, and which so has no baseline.
