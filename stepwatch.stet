@@ -158,6 +158,8 @@ pub fn Watcher.findings(self) -> List<Finding> {
     if finding is :hunting(details) { identical(@swings?.hunting(@settings), some(details)) }
   }
 
+  claim if @swings?.hunting(@settings) is not none { result.any(finding => finding is :hunting(_)) }
+  claim if @spell?.stuck(@settings) is not none { result.any(finding => finding is :stuck(_)) }
   claim every at, finding in result {
     if finding is :stuck(details) {
       at == result.size - 1 and identical(@spell?.stuck(@settings), some(details))
@@ -378,7 +380,7 @@ fn Watcher.switch_to(edit self, step: Step, sample: Sample) -> Response? {
 }
 
 // What can happen to the response in progress. The last two always end it.
-type Turn = next_sample(Sample) | next_step(Moment) | stream_break
+internal type Turn = next_sample(Sample) | next_step(Moment) | stream_break
 
 // Moves the response in progress on, if there is one. If it has now ended, this folds it into its
 // summaries and returns it. It's inline, and edits in place, because it runs for every sample.
@@ -478,7 +480,7 @@ spec fn is_broken_off(current: Response?, ended: Response?) -> Bool {
 }
 
 // What a turn makes of a response. A turn that's earlier than the response's last has no answer.
-spec fn after_turn(current: Response?, turn: Turn, settings: Settings) -> Response? {
+internal spec fn after_turn(current: Response?, turn: Turn, settings: Settings) -> Response? {
   var response = try current
   match turn {
     :next_sample(sample) => {
@@ -495,7 +497,7 @@ spec fn after_turn(current: Response?, turn: Turn, settings: Settings) -> Respon
   response
 }
 
-spec fn begun(step: Step, sample: Sample, settings: Settings) -> Response? {
+internal spec fn begun(step: Step, sample: Sample, settings: Settings) -> Response? {
   after_turn(Response.new(step, settings), :next_sample(sample), settings)
 }
 
