@@ -1,9 +1,9 @@
 # stepwatch
 Tells you when a thermostat, a motor or an autoscaler starts to follow its target less well. Stream
 it the target and the measured value, with times. It recognizes each step in the target, measures the
-response as it unfolds, keeps separate summaries for upward and downward steps, and reports
-sluggishness, leftover error, hunting and a value that's stuck. It reads no clock and no files, and
-its memory doesn't grow with the stream.
+response as it unfolds, keeps separate summaries for upward and downward steps and for steps of
+different sizes, and reports sluggishness, leftover error, hunting and a value that's stuck. It reads
+no clock and no files, and its memory doesn't grow with the stream.
 
 Add it to your program with `stet add PATH/TO/stepwatch control/stepwatch`.
 
@@ -43,6 +43,7 @@ demo/main.stet watches a simulated room for ten days, as its heating wears out. 
 | `declare_break()` | Break the stream, and get the `Response` that this interrupted, if any |
 | `current` | Read the response that's in progress, as measured so far |
 | `up`, `down`, `summary(direction)` | Read a direction's counts and trends |
+| `classes(direction)` | List its size classes, smallest first, each with its `size_class` and `summary` |
 | `findings()` | List what's wrong now. Each `Finding` can be matched or printed |
 
 `observe` fails with `BadSample` if a sample is older than the last one, or has a NaN or a number
@@ -65,6 +66,86 @@ Send samples at a steady rate, even when nothing changes, since it takes a sampl
 | `hunting_swings` | 4 | How many swings in a row are hunting |
 | `swing_gap` | `timeout` | The longest wait between two swings in a row |
 | `longest_silence` | none | A longer wait between two samples is a break. Set it above the time between samples, so that an outage isn't blamed on the system |
+| `size_limits` | `[]` | The limits between size classes. Each is above zero, at most 1e100, and larger than the one before |
+
+A setting that's out of range panics. To check one first, use its type, as in `SizeLimits.of(list)`,
+which is none for a list that would be refused.
+
+## Size classes
+A room takes longer to warm by 5 degrees than by 1, so against one baseline a run of large steps looks
+sluggish. With `size_limits`, each step is compared with steps of its own size. Limits of 2 and 5 make
+three classes: up to 2, over 2 and up to 5, and over 5. With no limits there's one.
+
+A step's class goes by the value's way, `step.distance()`, and not by the target's jump. That's how far
+the value had to go in the step's direction, from where it was just before the step. Every response
+has a `size_class`, with its bounds `over` and `up_to`, and its `index` in `classes(direction)`.
+
+To choose limits:
+1. Watch the system while it's sound, and note each response's `step.distance()` and times. The same
+   jump can have very different ways, as when a room cools further on some nights.
+2. Put the limits in the gaps between the usual ways, so that noise doesn't decide a step's class.
+3. Split a class whose slowest sound responses take over `sluggish_factor` times as long as its
+   quickest. If times go up in proportion to the way, make each limit at most that many times the last.
+4. Use no more than that. A class says nothing about a time until it has a `window` of them, and its
+   finding only clears when it gets more steps.
+
+**A class that's first used after the system has worn learns a worn baseline,** and won't report the
+wear that came before. So take the system through a window of steps in each class and direction while
+it's sound. A class's `baseline` is none until it has had enough.
+
+This room has steps of 2 and of 8 degrees, so one limit between them is enough:
+
+```stet
+import control/stepwatch { Sample, Settings, Watcher }
+
+type Room { minute: Int = 0, temperature: F64 = 20.0 }
+
+// Holds each target for 20 minutes. The temperature moves by at most `speed` in a minute.
+fn Room.chase(edit self, edit watcher: Watcher, targets: [F64], speed: F64) {
+  for target in targets {
+    for _ in 0..20 {
+      watcher.observe(Sample { at: Moment.epoch() + @minute * 1m, target, value: @temperature })
+      @temperature += (target - @temperature).clamp(-speed, speed)
+      @minute += 1
+    }
+  }
+}
+
+fn main() {
+  var room = Room {}
+  var watcher = Watcher.new(Settings {
+    step_threshold: 0.25,
+    tolerance: 0.5,
+    hold: 2m,
+    timeout: 30m,
+    window: 2,
+    size_limits: [3.0],
+  })
+
+  room.chase(edit watcher, [20.0, 22.0, 20.0, 22.0, 20.0, 28.0, 20.0, 28.0, 20.0], speed: 1.0)
+  for class in watcher.classes(:up) {
+    if class.summary.settling_time.baseline is some(seconds) {
+      Console.print("upward steps of {class.size_class} settle in {seconds}s")
+    }
+  }
+
+  Console.print("{watcher.findings().size} findings while the room is sound")
+
+  // The heater wears out.
+  room.chase(edit watcher, [22.0], speed: 0.25)
+  for finding in watcher.findings() { Console.print("{finding}") }
+}
+```
+
+It prints:
+
+```text
+upward steps of up to 3 settle in 120s
+upward steps of over 3 settle in 480s
+0 findings while the room is sound
+sluggish on upward steps of up to 3: the rise time has gone from 60s to 240s
+sluggish on upward steps of up to 3: the settling time has gone from 120s to 240s
+```
 
 ## Breaks
 There's a break between two accepted samples in a row that are more than `longest_silence` apart.
@@ -74,8 +155,8 @@ You can also call `declare_break()` at any time, such as when you reset the cloc
   call that made the break returns it, and it counts like any other interrupted response.
 - The sample after a break is like a stream's first, so it shows no step. After a declared break it
   may have any time, even an earlier one.
-- Leftover error, hunting and the wait for a stuck value start afresh. The summaries are kept, with
-  their baselines and any sluggishness.
+- Leftover error, hunting and the wait for a stuck value start afresh. The summaries are kept, the
+  classes' too, with their baselines and any sluggishness.
 
 ## What's measured
 A response's `outcome` is `settled`, `interrupted`, `timed_out` or `in_progress`. `is_unfinished()`
@@ -97,12 +178,14 @@ A `Summary` counts its `steps` and each outcome, and has a `Trend` for each meas
 seconds. A trend has the `mean()` of all its measurements, the `baseline` mean of the first window of
 them, the `recent()` mean of the last window, and those `latest` measurements themselves. For a longer
 record, keep the responses that `observe` returns. A baseline never moves, so start a new watcher
-after you retune the system.
+after you retune the system. A direction's summary covers all its steps, and each class's just its own.
 
 ## What's reported
-- **Sluggishness,** for a direction: its recent delay, rise time or settling time is sluggish beside
-  its baseline. Or, since the last response that settled, one has timed out, or a window's worth were
-  interrupted when they were already sluggish.
+- **Sluggishness,** for one class of a direction: its recent delay, rise time or settling time is
+  sluggish beside its own baseline. The finding's `size_class()` says which class.
+- **Sluggishness,** for a whole direction, with no class: since the last response that settled, one
+  has timed out, or a window's worth were interrupted when they were already sluggish. That goes by
+  the baseline for settling time of the response's class, or of its direction while the class has none.
 - **Leftover error:** the value has been beyond the tolerance on one side of the target for as long as
   the timeout, with no step or break in that time.
 - **Hunting:** the value keeps swinging from beyond the tolerance on one side to beyond it on the
@@ -113,12 +196,22 @@ after you retune the system.
   directions. The finding gives that reading's time, and lasts until the value moves further off. It's
   listed last.
 
+Upward sluggishness is listed before downward. Within a direction, classes come smallest first, each
+with delay, rise and settling in that order, and then timing out and falling behind.
+
 A value that moves, but never settles between quick steps, can still go unreported however bad it
 is. So also watch the `interrupted` counts.
 
 ## What's proved
 - **Counts.** Every step in a stream is counted exactly once, across any breaks, in its own direction,
   as settled, interrupted, timed out or in progress.
+- **Classes.** Each step is counted in the one class whose bounds hold its way, and its response keeps
+  that class. The classes' counts add up to their direction's, outcome by outcome. With no limits, the
+  one class's summary is the same as its direction's.
+- **Limits** never change a response's measures or outcome, or leftover error, hunting or stuck.
+- **A time that has grown** is only reported with the baseline and recent mean of the direction and
+  class that the finding names, and only if that mean is over the factor times the baseline, plus the
+  margin.
 - **The band** reaches as far as `tolerance`, or `relative_tolerance` times the step's size if that's
   more.
 - **Settling.** If a response settles, its settling time runs to the last entry into the band, that
@@ -131,10 +224,11 @@ is. So also watch the `interrupted` counts.
   were, and the sample after a break shows no step. No finding but sluggishness reaches back past one.
 - **Timeouts.** No response times out early, or is still in progress after a sample that's as late as
   the timeout plus the hold.
-- **Averages.** A response that ends adds its own measures, once each, to its own direction's trends,
-  as the table above says, and nothing else changes them. So only a settled response that has a delay
-  enters the settling times, and with its own time. A trend's `mean()`, `baseline` and `recent()` are
-  the means of all its measurements, of the first window and of the last, which is all that it keeps.
+- **Averages.** A response that ends adds its own measures, once each, to the trends of its own
+  direction and class, as the table above says, and nothing else changes them. So only a settled
+  response that has a delay enters the settling times, and with its own time. A trend's `mean()`,
+  `baseline` and `recent()` are the means of all its measurements, of the first window and of the
+  last, which is all that it keeps.
 - **Hunting** is never reported during a response. The swings that it reports are at least
   `hunting_swings`, and the value really made them, all after the last step or break, and while the
   highest and lowest targets were within `tolerance` of each other. Until the latest step's timeout,
@@ -153,15 +247,18 @@ and counts that could overflow, are checked at run time.
 - The values of a response's delay, rise time, overshoot and leftover error, and the exact sample at
   which it times out. These are compared with a slow model on random streams, and the times and the
   overshoot with textbook systems too.
-- All of sluggishness. For hunting: that it's reported whenever it should be, that a run ends after
-  `swing_gap`, that swings made during a response are left out once it has ended, and its start,
-  amplitude and period. A slow model checks the findings after every sample and break of random
-  streams, under random settings. In other random runs, a value that hardly moves, just copies a
-  wandering target or rings down inside its band must never be hunting, and a prompt one never at fault.
+- The rest of sluggishness: that a time which has grown is always reported, timing out, falling behind
+  and the baseline that it goes by, and the findings' order. For hunting: that it's reported whenever
+  it should be, that a run ends after `swing_gap`, that swings made during a response are left out once
+  it has ended, and its start, amplitude and period. A slow model checks the findings after every
+  sample and break of random streams, under random settings, with and without size limits. In other
+  random runs, a value that hardly moves, just copies a wandering target or rings down inside its band
+  must never be hunting. A prompt one must never be at fault, nor one with a top speed in narrow classes.
 - That a value is called stuck just when its interrupted responses add up to the timeout, by the same
   model. In random runs, a dead value that's far from its targets must get some finding within two
   timeouts.
 - That the allowance for rounding is enough, so that 20.7 is within 0.3 of 21. Random streams must be
   graded the same in whole numbers and in decimals.
 - That the averages stay finite, on generated samples and settings.
-- The defaults, which reason a refusal gives, and the wording of messages, by examples.
+- The defaults, which lists of limits are refused, which reason a refusal gives, and the wording of
+  messages, by examples. test/readme.sh runs the example of size classes, and checks what it prints.
