@@ -375,7 +375,10 @@ fn Watcher.switch_to(edit self, step: Step, sample: Sample) -> Response? {
   claim @excursion is none
 
   ended = @advance(:next_step(sample.at))
+  spec between = self
   @begin(step, sample)
+  proof updates_join(old self, between, self, :up, step.direction(), ended)
+  proof updates_join(old self, between, self, :down, step.direction(), ended)
   ended
 }
 
@@ -581,4 +584,44 @@ spec fn are_updated(
         in_class(ended, at),
       )
     }
+}
+
+// Folding in a response and then counting a step is the same as doing both at once.
+proof fn updates_join(
+  was: Watcher,
+  between: Watcher,
+  now: Watcher,
+  direction: Direction,
+  jump: Direction?,
+  ended: Response?,
+) {
+  require are_updated(was, between, direction, none, ended)
+  require are_updated(between, now, direction, jump, none)
+
+  claim are_updated(was, now, direction, jump, ended)
+
+  prove every at in 0..now.classes(direction).size {
+    is_updated(
+      was.classes(direction)[at].summary,
+      now.classes(direction)[at].summary,
+      direction,
+      if now.current?.size_class.index == at { jump } else { none },
+      in_class(ended, at),
+    )
+  } by {
+    prove is_updated(
+      was.classes(direction)[at].summary,
+      between.classes(direction)[at].summary,
+      direction,
+      none,
+      in_class(ended, at),
+    )
+    prove is_updated(
+      between.classes(direction)[at].summary,
+      now.classes(direction)[at].summary,
+      direction,
+      if now.current?.size_class.index == at { jump } else { none },
+      none,
+    )
+  }
 }
