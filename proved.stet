@@ -128,17 +128,19 @@ pub fn respond(edit watcher: Watcher, samples: [Sample]) -> (Response, Size)? {
   spec var entry = if is_in_band(samples[0], band) { 0 } else { 1 }
   for at in 1..samples.size {
     invariant identical(watcher.latest, some(samples[at - 1]))
-    invariant identical(watcher.settings, settings) and has_no_step(samples[..at], settings)
-    invariant has_no_break(samples[..at], settings)
     invariant 0 <= entry <= at and is_last_entry(samples[..at], entry, band)
     invariant watcher.current is some(response)
       and response.step.at == samples[0].at
       and identical(response.band, band)
       and response.in_band_since == samples[..at].get(entry)?.at
       and response.elapsed == samples[at - 1].at - samples[0].at
-    invariant every first in 0..at {
-      every end in first..at { not holds_in_time(samples[..end + 1], first, band, settings) }
-    }
+
+    // The response is still going, so there's been no step, no break and no finished hold.
+    invariant has_no_step(samples[..at], settings)
+      and has_no_break(samples[..at], settings)
+      and every first in 0..at {
+        every end in first..at { not holds_in_time(samples[..end + 1], first, band, settings) }
+      }
 
     invariant every earlier in 0..at {
       samples[earlier].at - samples[0].at - settings.hold < settings.timeout
@@ -152,20 +154,8 @@ pub fn respond(edit watcher: Watcher, samples: [Sample]) -> (Response, Size)? {
     }
 
     if watcher.observe(samples[at]) is some(ended) {
-      prove ended.step.at == samples[0].at
-      prove if ended.settling_time() is some(time) { time <= settings.timeout }
       prove if not is_step(samples, at, settings) and not is_break(samples, at, settings) {
         ended.in_band_since == samples[..at + 1].get(entry)?.at
-      }
-
-      prove if holds_in_time(samples[..at + 1], entry, band, settings) {
-        ended.settling_time() is not none
-      }
-
-      prove every first in 0..=at {
-        if holds_in_time(samples[..at + 1], first, band, settings) {
-          ended.settling_time() is not none
-        }
       }
 
       return (ended, at + 1)
@@ -480,7 +470,6 @@ pub fn find_stuck(edit watcher: Watcher, samples: [Sample]) -> List<Finding> {
   spec var began = 0
   for at, sample in samples {
     invariant identical(watcher.latest, samples[..at].last())
-    invariant identical(watcher.settings, settings)
     invariant if watcher.spell is some(spell) {
       stays_still(samples, began, at, settings)
         and identical(spell.first, samples[began])

@@ -610,13 +610,6 @@ proof fn updates_join(
     )
   } by {
     prove is_updated(
-      was.classes(direction)[at].summary,
-      between.classes(direction)[at].summary,
-      direction,
-      none,
-      in_class(ended, at),
-    )
-    prove is_updated(
       between.classes(direction)[at].summary,
       now.classes(direction)[at].summary,
       direction,
