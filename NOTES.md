@@ -1,11 +1,17 @@
 # Notes
 
 ## Open questions about the spec
-None.
+- **Where is a step counted if its direction is restarted while its response is in progress?** The
+  ticket says that every count is then zero, and that the response goes on. But the returned record
+  never changes, so it could never count the step under its outcome, as rule 1 needs. We keep the
+  rule: the step moves to the new record, which begins with 1 step, in progress, and the returned
+  record leaves it out. When the response ends it counts as any other does, so what it measured before
+  the restart can enter the new baselines, and it can time out. The other way is to leave the step in
+  the returned record, as in progress for good, and never count or report how it ended.
 
 ## Rules that must always hold
-1. Every recognized step is counted exactly once, across any breaks: as settled, interrupted, timed
-   out or in progress.
+1. Every recognized step is counted exactly once, across any breaks and restarts: as settled,
+   interrupted, timed out or in progress, in the watcher's record or in one that a restart returned.
 2. A response that another step or a break interrupts is marked as unfinished, and never enters the
    settling averages.
 3. Settling is dated from the last entry into the tolerance band.
@@ -20,6 +26,11 @@ None.
 10. A time is only reported as having grown against a baseline of its own direction and class.
 11. Size limits never change a response's measures or outcome, or leftover error, hunting or stuck.
     With no limits, a direction's one class has just the direction's summary, and is judged by it.
+12. After a direction is restarted, no baseline, mean or sluggishness in it rests on a response that
+    had ended before the restart.
+13. A restart never changes the other direction's record or sluggishness, any response's measures or
+    outcome, or leftover error, hunting or stuck.
+14. Nothing that happens later changes the record that a restart returned.
 
 ## Other rules
 - The settling averages are settling time, overshoot and leftover error. A delay or rise time that an
@@ -29,7 +40,7 @@ None.
 - A step's size class goes by the value's way, and is fixed when the step is recognized. A way at a
   limit is in the smaller class, and one of zero or less is in the first.
 - Delay, rise time and settling time are judged within each class. Such a finding lasts until that
-  class's own recent mean recovers, so for good if the class gets no more steps.
+  class's own recent mean recovers or its direction is restarted, however long the class gets no steps.
 - Timing out and falling behind are judged for the whole direction. An interrupted response is overdue
   by its class's baseline for settling time, or by its direction's while the class has none.
 - A class's summary has its own `is_timing_out` and `overdue`, which go by that class's responses
@@ -53,13 +64,17 @@ None.
 - Samples may share a time.
 - After a declared break, `latest` is none until the next sample, as in a new watcher. Leftover error,
   hunting and stuck are gone at once.
-- A watcher can't be saved, so a restart of the program loses its baselines.
+- A restart isn't a break. The next sample can show a step, can end a silence, and is refused if it's
+  older than the last.
+- A response belongs to the record in which it ends. So one that a silence interrupts is in the new
+  record if the restart came during that silence.
+- A watcher can't be saved, so its baselines are lost when the program ends.
 - The value's way is measured from where it was just before the step, and not from the old target.
 - In a wide band, a value can settle before it has gone 90% of its way. It then has no rise time.
 - A time that's exactly at its limit isn't sluggish. To allow for rounding, it has to be over by more
   than one part in ten billion.
-- A direction is sluggish from a response that times out until the next one in it that settles,
-  whatever kept the value out of the band.
+- A direction is sluggish from a response that times out until the next one in it that settles, or
+  until it's restarted, whatever kept the value out of the band.
 - Interrupted responses are only sluggish against a baseline. Until a direction has one, the only
   finding that they can make is stuck.
 - Leftover error and the still spell use `tolerance` alone, and not the wider band of a large step.
