@@ -1,43 +1,7 @@
 // Sluggishness where there are size limits.
-import stepwatch { Direction, Settings, SizeClass, Slowdown, Sluggishness, Watcher }
-import ./helpers { counts, reading, report, room }
-
-const two_classes = Settings { ..room, window: 2, size_limits: [3.0] }
-
-// A room with a top speed, and what was reported about it at each minute so far.
-type Room { watcher: Watcher, value: F64 = 20.0, reports: List<List<Text>> = [] }
-
-fn Room.new(settings: Settings) -> Room {
-  var heated = Room { watcher: Watcher.new(settings) }
-  heated.chase([20.0], minutes: 1)
-  heated
-}
-
-fn Room.chase(edit self, targets: [F64], minutes: Int = 20, speed: F64 = 1.0) {
-  for target in targets {
-    for _ in 0..minutes {
-      @watcher.observe(reading(@reports.size, target, @value))
-      @reports.push(report(@watcher))
-      @value += (target - @value).clamp(-speed, speed)
-    }
-  }
-}
-
-// Each minute at which the findings changed, with what they became.
-fn Room.changes(self) -> List<(Int, List<Text>)> {
-  var changes = List<(Int, List<Text>)>()
-  for at, found in @reports {
-    if found != (@reports.get(at - 1) else []) { changes.push((at, found)) }
-  }
-
-  changes
-}
-
-fn after_small_and_large_steps(settings: Settings = two_classes) -> Room {
-  var heated = Room.new(settings)
-  heated.chase([22.0, 20.0, 22.0, 20.0, 28.0, 20.0, 28.0, 20.0])
-  heated
-}
+import stepwatch { Direction, Settings, SizeClass, Slowdown, Sluggishness }
+import ./heated_room { Room, after_small_and_large_steps, two_classes }
+import ./helpers { counts, report, room }
 
 test "large steps aren't sluggish beside small ones" {
   heated = after_small_and_large_steps()
