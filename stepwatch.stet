@@ -34,6 +34,7 @@ pub type Response = responses.Response
 pub type Outcome = responses.Outcome
 pub type Summary = summaries.Summary
 pub type ClassSummary = summaries.ClassSummary
+pub type Record = summaries.Record
 pub type Trend = trends.Trend
 pub type Sluggishness = sluggishness.Sluggishness
 pub type Symptom = sluggishness.Symptom
@@ -350,6 +351,17 @@ pub fn Watcher.declare_break(edit self) -> ignorable Response? {
   @swings = none
   @spell = none
   ended
+}
+
+// Starts one direction's record afresh, as after a repair, and returns the record so far. It isn't
+// a break, so a response in progress goes on. If that's in this direction, its step is counted in
+// the new record, and not in the one that's returned.
+pub fn Watcher.restart(edit self, direction: Direction) -> ignorable Record {
+  pending = if @current?.step.direction() == direction { @current?.size_class } else { none }
+  match direction {
+    :up => summaries.start_afresh(edit @up, edit @up_classes, pending, @settings)
+    :down => summaries.start_afresh(edit @down, edit @down_classes, pending, @settings)
+  }
 }
 
 fn Watcher.is_after_outage(self, sample: Sample) -> Bool {

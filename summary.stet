@@ -52,6 +52,32 @@ internal fn ClassSummary.all_new(settings: Settings) -> List<ClassSummary> {
   })
 }
 
+// A direction's summary, and its classes' summaries with their bounds, smallest first.
+pub data Record { summary: Summary, classes: List<ClassSummary> }
+
+// Starts a direction's summaries afresh, and returns the old ones. `pending` is the class of its
+// step that's in progress, if it has one.
+internal fn start_afresh(
+  edit overall: Summary,
+  edit classes: List<ClassSummary>,
+  pending: SizeClass?,
+  settings: Settings,
+) -> Record {
+  var record = Record {
+    summary: replace(edit overall, Summary.new(settings.window)),
+    classes: replace(edit classes, ClassSummary.all_new(settings)),
+  }
+
+  // The old record can never learn that step's outcome, so the step moves to the new one.
+  if pending is some(class) {
+    record.summary.uncount_step()
+    record.classes[class.index].summary.uncount_step()
+    count_in(edit overall, edit classes, class)
+  }
+
+  record
+}
+
 // Counts a new step in its direction's summary and in its class's.
 internal fn count_in(edit overall: Summary, edit classes: List<ClassSummary>, class: SizeClass) {
   proved require class.index < classes.size, adds_up(classes, overall)
@@ -99,6 +125,13 @@ internal fn fold_into(
 fn Summary.count_step(edit self) {
   @steps += 1
   @in_progress += 1
+}
+
+fn Summary.uncount_step(edit self) {
+  proved require @in_progress > 0
+
+  @steps -= 1
+  @in_progress -= 1
 }
 
 // Folds in the response to a step that was counted as in progress, and has now ended. If it was

@@ -1,4 +1,4 @@
-import stepwatch { Response, Sample, Settings, Summary, Watcher }
+import stepwatch { Direction, Record, Response, Sample, Settings, SizeClass, Summary, Watcher }
 
 pub const usual = Settings { step_threshold: 1.0, tolerance: 2.0, hold: 3s, timeout: 10s }
 
@@ -44,4 +44,40 @@ pub fn report(watcher: Watcher) -> List<Text> { watcher.findings().map(finding =
 
 pub fn counts(summary: Summary) -> [Int; 5] {
   [summary.steps, summary.settled, summary.interrupted, summary.timed_out, summary.in_progress]
+}
+
+// All that a user can read in a summary, which has no `==` outside the package.
+pub data Contents {
+  size_class: SizeClass?,
+  counts: [Int; 5],
+  is_timing_out: Bool,
+  overdue: Int,
+  trends: List<(Int, F64?, F64?, Deque<F64>)>,
+}
+
+fn contents_of(summary: Summary, size_class: SizeClass?) -> Contents {
+  trends = [
+    summary.delay,
+    summary.rise_time,
+    summary.settling_time,
+    summary.overshoot,
+    summary.leftover_error,
+  ]
+  Contents {
+    size_class,
+    counts: counts(summary),
+    is_timing_out: summary.is_timing_out,
+    overdue: summary.overdue,
+    trends: trends.map(it => (it.count, it.mean(), it.baseline, it.latest)),
+  }
+}
+
+// The direction's summary comes first, and then its classes'.
+pub fn contents(record: Record) -> List<Contents> {
+  [contents_of(record.summary, none)]
+    + record.classes.map(it => contents_of(it.summary, it.size_class))
+}
+
+pub fn record_of(watcher: Watcher, direction: Direction) -> List<Contents> {
+  contents(Record { summary: watcher.summary(direction), classes: watcher.classes(direction) })
 }
