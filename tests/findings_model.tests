@@ -5,15 +5,20 @@ import stepwatch {
   Stuck, Symptom, Watcher,
 }
 import ./model {
-  Grade, answered_times, mean, model_classes, model_grades, outage_positions, random_breaks,
-  random_limits, random_silence, step_positions, tick,
+  Grade, Restart, answered_times, in_record, mean, model_classes, model_grades, outage_positions,
+  random_breaks, random_limits, random_restarts, random_silence, step_positions, tick,
 }
 
-fn model_findings(stream: [Sample], breaks: [Int], settings: Settings) -> List<Finding> {
+fn model_findings(
+  stream: [Sample],
+  breaks: [Int],
+  restarts: [Restart],
+  settings: Settings,
+) -> List<Finding> {
   grades = model_grades(stream, breaks, settings)
   var found = List<Finding>()
   for direction in Direction.all {
-    ended = grades.filter(it => it.direction == direction and it.ended_by is not none)
+    ended = in_record(grades, direction, restarts).filter(it => it.ended_by is not none)
     for symptom in model_symptoms(ended, settings) {
       found.push(:sluggish(Sluggishness { direction, symptom }))
     }
@@ -210,23 +215,30 @@ pub fn random_settings(edit rng: random.Rng) -> Settings {
 }
 
 // Returns all that was found along the way, once it has checked that the model found the same.
-fn expect_same_findings(seed: Int, has_limits: Bool) -> List<Finding> {
+fn expect_same_findings(seed: Int, has_limits: Bool, has_restarts: Bool) -> List<Finding> {
   var rng = random.new(seed), found = List<Finding>()
   var settings = random_settings(edit rng)
   if has_limits { settings.size_limits = random_limits(edit rng) }
   var stream = ailing_stream(edit rng)
   declared = random_breaks(edit rng, edit stream)
-  var watcher = Watcher.new(settings)
+  restarts = if has_restarts { random_restarts(edit rng, stream) } else { [] }
+  var watcher = Watcher.new(settings), made = List<Restart>()
   expect watcher.findings().is_empty()
   for i, sample in stream {
     watcher.observe(sample)
     seen = stream[..i + 1]
     breaks = declared.filter(position => position <= i) + outage_positions(seen, settings)
-    expect watcher.findings() == model_findings(seen, breaks, settings)
+    expect watcher.findings() == model_findings(seen, breaks, made, settings)
     found.append(watcher.findings())
+    for restart in restarts.filter(it => it.position == i + 1) {
+      watcher.restart(restart.direction)
+      made.push(restart)
+      expect watcher.findings() == model_findings(seen, breaks, made, settings)
+    }
+
     if declared.has(i + 1) {
       watcher.declare_break()
-      expect watcher.findings() == model_findings(seen, breaks + [i + 1], settings)
+      expect watcher.findings() == model_findings(seen, breaks + [i + 1], made, settings)
     }
   }
 
@@ -250,9 +262,12 @@ pub fn kind_of(finding: Finding) -> Text {
 
 test "the findings agree with the model on streams that reach every kind" {
   has_limits = each(false, true)
+  has_restarts = each(false, true)
   var streams_with = Map<Text, Int>()
-  for seed in 0..1000 {
-    for kind in Set.of(expect_same_findings(seed, has_limits).map(kind_of)) {
+
+  // A record that's restarted has less time to learn a baseline, so it takes more streams.
+  for seed in 0..(if has_restarts { 2000 } else { 1000 }) {
+    for kind in Set.of(expect_same_findings(seed, has_limits, has_restarts).map(kind_of)) {
       streams_with.increment(kind)
     }
   }
@@ -262,5 +277,5 @@ test "the findings agree with the model on streams that reach every kind" {
 }
 
 test "the findings agree with the model on any ailing stream" (seed: Int) {
-  _ = expect_same_findings(seed, each(false, true))
+  _ = expect_same_findings(seed, has_limits: each(false, true), has_restarts: each(false, true))
 }

@@ -1,8 +1,8 @@
 // Compares the watcher with a slow model, which keeps the whole stream and grades it afterward.
 import random
 import stepwatch {
-  Direction, Outcome, Response, Sample, Settings, SizeClass, SizeLimits, Span, Step, Summary, Trend,
-  Watcher,
+  Direction, Outcome, Record, Response, Sample, Settings, SizeClass, SizeLimits, Span, Step,
+  Summary, Trend, Watcher,
 }
 
 pub data Grade {
@@ -28,6 +28,18 @@ pub fn Grade.settling_time(self) -> Duration? {
 // The settling times that belong in a trend.
 pub fn answered_times(grades: [Grade]) -> List<Duration> {
   grades.filter(it => it.delay is not none).filter_map(it => it.settling_time())
+}
+
+// It's made just before the sample at this position, and before any break there.
+pub data Restart { position: Int, direction: Direction }
+
+// The grades in a direction's record after these restarts: those that hadn't ended before any.
+pub fn in_record(grades: [Grade], direction: Direction, restarts: [Restart]) -> List<Grade> {
+  own = restarts.filter(it => it.direction == direction)
+  grades.filter(grade => {
+    has_gone = grade.ended_by is some(end) and own.any(restart => end < restart.position)
+    grade.direction == direction and not has_gone
+  })
 }
 
 fn grade_of(response: Response, ended_by: Int?) -> Grade {
@@ -209,11 +221,29 @@ fn expect_summary(summary: Summary, all: [Grade], window: Int) {
   expect_trend(summary.leftover_error, finished.map(it => it.leftover_error), window)
 }
 
+fn expect_record(record: Record, own: [Grade], settings: Settings) {
+  expect_summary(record.summary, own, settings.window)
+  expect record.classes.map(it => it.size_class) == model_classes(settings)
+  for class in record.classes {
+    in_class = own.filter(it => it.size_class == class.size_class)
+    expect_summary(class.summary, in_class, settings.window)
+  }
+}
+
 // Returns the grades, once it has checked that the watcher agrees with the model.
-fn expect_agreement(stream: [Sample], declared: [Int], settings: Settings) -> List<Grade> {
-  var watcher = Watcher.new(settings), grades = List<Grade>()
+fn expect_agreement(
+  stream: [Sample],
+  declared: [Int],
+  restarts: [Restart],
+  settings: Settings,
+) -> List<Grade> {
+  var watcher = Watcher.new(settings), grades = List<Grade>(), returned = List<Record>()
   for i, sample in stream {
     if watcher.observe(sample) is some(response) { grades.push(grade_of(response, i)) }
+    for restart in restarts {
+      if restart.position == i + 1 { returned.push(watcher.restart(restart.direction)) }
+    }
+
     if declared.has(i + 1) and watcher.declare_break() is some(response) {
       grades.push(grade_of(response, i + 1))
     }
@@ -223,16 +253,18 @@ fn expect_agreement(stream: [Sample], declared: [Int], settings: Settings) -> Li
   expect grades == model_grades(stream, declared + outage_positions(stream, settings), settings)
 
   for direction in Direction.all {
-    own = grades.filter(it => it.direction == direction)
-    expect_summary(watcher.summary(direction), own, settings.window)
-
-    classes = watcher.classes(direction)
-    expect classes.map(it => it.size_class) == model_classes(settings)
-    for class in classes {
-      in_class = own.filter(it => it.size_class == class.size_class)
-      expect_summary(class.summary, in_class, settings.window)
-    }
+    record = Record { summary: watcher.summary(direction), classes: watcher.classes(direction) }
+    expect_record(record, in_record(grades, direction, restarts), settings)
   }
+
+  // These are only read now, so that any later change to one is noticed.
+  for at, restart in restarts {
+    ended = grades.filter(it => it.ended_by is some(end) and end < restart.position)
+    expect_record(returned[at], in_record(ended, restart.direction, restarts[..at]), settings)
+  }
+
+  kept = returned.map(it => it.summary) + [watcher.up, watcher.down]
+  expect kept.sum(it => it.steps) == grades.size
 
   grades
 }
@@ -259,6 +291,16 @@ pub fn random_breaks(edit rng: random.Rng, edit stream: List<Sample>) -> List<In
   breaks
 }
 
+// From one to six restarts, in order.
+pub fn random_restarts(edit rng: random.Rng, stream: [Sample]) -> List<Restart> {
+  restarts = List.filled_by(rng.between(1, 6), _ => Restart {
+    position: rng.between(1, stream.size),
+    direction: Direction.all[rng.below(2)],
+  })
+
+  restarts.sorted_by(it => it.position)
+}
+
 // From one to four whole numbers, among the ways that the random streams have.
 pub fn random_limits(edit rng: random.Rng) -> SizeLimits {
   var limit = 0
@@ -268,7 +310,11 @@ pub fn random_limits(edit rng: random.Rng) -> SizeLimits {
   })
 }
 
-fn random_run(seed: Int, has_limits: Bool) -> (List<Sample>, List<Int>, Settings) {
+fn random_run(
+  seed: Int,
+  has_limits: Bool,
+  has_restarts: Bool,
+) -> (List<Sample>, List<Int>, List<Restart>, Settings) {
   var rng = random.new(seed), stream = List<Sample>(), now = 0, target = 0, value = 0
   for _ in 0..200 {
     now += if rng.chance(0.02) { 12 } else { rng.below(3) }
@@ -289,15 +335,17 @@ fn random_run(seed: Int, has_limits: Bool) -> (List<Sample>, List<Int>, Settings
 
   declared = random_breaks(edit rng, edit stream)
   size_limits = if has_limits { random_limits(edit rng) } else { [] }
-  (stream, declared, Settings { ..settings, size_limits })
+  restarts = if has_restarts { random_restarts(edit rng, stream) } else { [] }
+  (stream, declared, restarts, Settings { ..settings, size_limits })
 }
 
 test "the watcher agrees with the model on streams that reach every outcome" {
   has_limits = each(false, true)
+  has_restarts = each(false, true)
   var outcomes = List<Outcome>()
   for seed in 0..500 {
-    (stream, declared, settings) = random_run(seed, has_limits)
-    outcomes.append(expect_agreement(stream, declared, settings).map(it => it.outcome))
+    (stream, declared, restarts, settings) = random_run(seed, has_limits, has_restarts)
+    outcomes.append(expect_agreement(stream, declared, restarts, settings).map(it => it.outcome))
   }
 
   expect outcomes.count(it => it is :settled(_)) > 1000
