@@ -357,6 +357,32 @@ pub fn Watcher.declare_break(edit self) -> ignorable Response? {
 // a break, so a response in progress goes on. If that's in this direction, its step is counted in
 // the new record, and not in the one that's returned.
 pub fn Watcher.restart(edit self, direction: Direction) -> ignorable Record {
+  spec was = old self
+  spec other = if direction == :up { Direction.down } else { Direction.up }
+  spec carried = if old @current?.step.direction() == direction { old @current } else { none }
+
+  // The direction and each of its classes are split in two, and keep their bounds.
+  claim is_split(was.summary(direction), result.summary, @summary(direction), carried, @settings)
+  claim are_classes(result.classes, @settings) and adds_up(result.classes, result.summary)
+  claim every at in 0..result.classes.size {
+    is_split(
+      was.classes(direction)[at].summary,
+      result.classes[at].summary,
+      @classes(direction)[at].summary,
+      in_class(carried, at),
+      @settings,
+    )
+  }
+
+  // Nothing else changes.
+  claim identical(@summary(other), was.summary(other))
+  claim identical(@classes(other), was.classes(other))
+  claim identical((@settings, @latest, @current), (was.settings, was.latest, was.current))
+  claim identical(
+    (@latest_step, @excursion, @swings, @spell),
+    (was.latest_step, was.excursion, was.swings, was.spell),
+  )
+
   pending = if @current?.step.direction() == direction { @current?.size_class } else { none }
   match direction {
     :up => summaries.start_afresh(edit @up, edit @up_classes, pending, @settings)
@@ -564,14 +590,40 @@ spec fn in_class(response: Response?, at: Int) -> Response? {
 
 // A summary has no steps and no measurements yet, and its trends have this window.
 spec fn is_blank(summary: Summary, window: Int) -> Bool {
-  all = [
+  summary.steps == 0 and has_empty_trends(summary, window)
+}
+
+spec fn has_empty_trends(summary: Summary, window: Int) -> Bool {
+  every trend in trends_of(summary) { trend.count == 0 and trend.window == window }
+}
+
+spec fn trends_of(summary: Summary) -> [Trend] {
+  [
     summary.delay,
     summary.rise_time,
     summary.settling_time,
     summary.overshoot,
     summary.leftover_error,
   ]
-  summary.steps == 0 and every trend in all { trend.count == 0 and trend.window == window }
+}
+
+// A restart returns all that a summary had, but for the step of a response that it carries over.
+// That step is all that's left.
+spec fn is_split(
+  was: Summary,
+  returned: Summary,
+  now: Summary,
+  carried: Response?,
+  settings: Settings,
+) -> Bool {
+  (returned.settled, returned.interrupted, returned.timed_out, returned.in_progress)
+      == (was.settled, was.interrupted, was.timed_out, 0)
+    and (returned.is_timing_out, returned.overdue) == (was.is_timing_out, was.overdue)
+    and identical(trends_of(returned), trends_of(was))
+    and now.steps == now.in_progress == one_if(carried is not none)
+    and not now.is_timing_out
+    and now.overdue == 0
+    and has_empty_trends(now, settings.window)
 }
 
 // A direction's summary takes in all of its steps and responses, and each class's just its own.

@@ -31,6 +31,10 @@ pub type Summary {
   claim @settling_time.count <= min(@settled, @delay.count)
   claim @leftover_error.count == @settled + @timed_out
 
+  // Timing out and falling behind only rest on responses that this summary counts.
+  claim if @is_timing_out { @timed_out > 0 }
+  claim @overdue <= @interrupted
+
 internal fn Summary.new(window: Window) -> Summary {
   Summary {
     delay: Trend.new(window),
@@ -63,6 +67,15 @@ internal fn start_afresh(
   pending: SizeClass?,
   settings: Settings,
 ) -> Record {
+  proved require adds_up(classes, overall), classes.size == settings.size_limits.size + 1
+  proved require if pending is some(class) {
+    class.index < classes.size
+      and overall.in_progress > 0
+      and classes[class.index].summary.in_progress > 0
+  }
+
+  claim adds_up(classes, overall) and adds_up(result.classes, result.summary)
+
   var record = Record {
     summary: replace(edit overall, Summary.new(settings.window)),
     classes: replace(edit classes, ClassSummary.all_new(settings)),
