@@ -1,15 +1,20 @@
 // Laws about whole streams. This file is only here for its proofs, and users can't import it.
 import ./excursion { Side }
 import ./stepwatch {
-  Direction, Finding, Hunting, Response, Sample, Settings, SizeLimits, Step, Turn, Watcher,
+  Direction, Finding, Hunting, Response, Sample, Settings, SizeLimits, Step, Summary, Turn, Watcher,
   after_turn, begun, is_acceptable, is_apart, is_outage, jump_direction,
 }
 
-pub type Event = sample(Sample) | declared_break
+pub type Event = sample(Sample) | declared_break | restart(Direction)
 
-// After any stream, with any breaks, each of the target's jumps has been counted once, under one of
-// the four outcomes.
-pub fn watch(settings: Settings, events: [Event], direction: Direction) -> Watcher {
+// After any stream, with any breaks and restarts, each of the target's jumps has been counted once,
+// under one of the four outcomes. This also returns the summaries that the direction's restarts
+// returned, which leave no step in progress for good.
+pub fn watch(
+  settings: Settings,
+  events: [Event],
+  direction: Direction,
+) -> (Watcher, List<Summary>) {
   claim if (every at, event in events {
     if event is :sample(sample) { is_acceptable(latest_sample(events[..at]), sample) }
   }) {
@@ -17,30 +22,42 @@ pub fn watch(settings: Settings, events: [Event], direction: Direction) -> Watch
   }
 
   claim if succeeds {
-    result.summary(direction).settled
-        + result.summary(direction).interrupted
-        + result.summary(direction).timed_out
-        + result.summary(direction).in_progress
+    result.1.sum(summary => count_ended(summary))
+        + count_ended(result.0.summary(direction))
+        + result.0.summary(direction).in_progress
       == count_jumps(events, settings, direction)
   }
 
-  var watcher = Watcher.new(settings)
+  var watcher = Watcher.new(settings), returned = List<Summary>()
   for at, event in events {
     invariant identical(watcher.latest, latest_sample(events[..at]))
-    invariant watcher.summary(direction).steps == count_jumps(events[..at], settings, direction)
+    invariant returned.sum(summary => count_ended(summary)) + watcher.summary(direction).steps
+      == count_jumps(events[..at], settings, direction)
 
     match event {
       :sample(sample) => watcher.observe(sample)
       :declared_break => watcher.declare_break()
+      :restart(restarted) => {
+        record = watcher.restart(restarted)
+        if restarted == direction { returned.push(record.summary) }
+      }
     }
   }
 
-  watcher
+  (watcher, returned)
+}
+
+spec fn count_ended(summary: Summary) -> Int {
+  summary.settled + summary.interrupted + summary.timed_out
 }
 
 // The sample that the next one follows. There's none after a declared break.
 spec fn latest_sample(events: [Event]) -> Sample? {
-  if events.last() is some(:sample(sample)) { sample } else { none }
+  match try events.last() {
+    :sample(sample) => sample
+    :declared_break => none
+    :restart(_) => latest_sample(events[..events.size - 1])
+  }
 }
 
 spec fn count_jumps(events: [Event], settings: Settings, direction: Direction) -> Int {
@@ -497,11 +514,23 @@ spec fn stays_still(samples: [Sample], start: Int, end: Int, settings: Settings)
   }
 }
 
-// Gives one stream to two watchers that differ only in their size limits, and returns each with the
-// response that the last event ended. Any stream can stop there, so this covers every response.
+// Returns the findings just after a restart. None of them calls that direction sluggish.
+pub fn find_after_restart(edit watcher: Watcher, direction: Direction) -> List<Finding> {
+  claim every finding in result {
+    if finding is :sluggish(details) { details.direction != direction }
+  }
+
+  watcher.restart(direction)
+  watcher.findings()
+}
+
+// Gives one stream to two watchers, and returns each with the response that the last event ended.
+// Any stream can stop there, so this covers every response. The second watcher may have other size
+// limits, and may skip the restarts.
 pub fn watch_twice(
   settings: Settings,
   size_limits: SizeLimits,
+  skips_restarts: Bool,
   events: [Event],
 ) -> (Watched, Watched) {
   claim if are_all_acceptable(events) { succeeds }
@@ -519,6 +548,11 @@ pub fn watch_twice(
     (one_ended, other_ended) = match event {
       :sample(sample) => observe_both(edit one, edit other, sample)
       :declared_break => (one.declare_break(), other.declare_break())
+      :restart(direction) => {
+        one.restart(direction)
+        if not skips_restarts { other.restart(direction) }
+        (none, none)
+      }
     }
   }
 
