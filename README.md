@@ -3,7 +3,7 @@ Tells you when a thermostat, a motor or an autoscaler starts to follow its targe
 it the target and the measured value, with times. It recognizes each step in the target, measures the
 response as it unfolds, keeps separate summaries for upward and downward steps and for steps of
 different sizes, and reports sluggishness, leftover error, hunting and a value that's stuck. It reads
-no clock and no files, and its memory doesn't grow with the stream.
+no clock and no files, and its memory doesn't grow with the stream, or with restarts.
 
 Add it to your program with `stet add PATH/TO/stepwatch control/stepwatch`.
 
@@ -41,6 +41,7 @@ demo/main.stet watches a simulated room for ten days, as its heating wears out. 
 |-|-|
 | `observe(sample)` | Give it the next sample, and get the `Response` that this ended, if any |
 | `declare_break()` | Break the stream, and get the `Response` that this interrupted, if any |
+| `restart(direction)` | Start a direction's record afresh after a repair or a retune, and get its `Record` so far |
 | `current` | Read the response that's in progress, as measured so far |
 | `up`, `down`, `summary(direction)` | Read a direction's counts and trends |
 | `classes(direction)` | List its size classes, smallest first, each with its `size_class` and `summary` |
@@ -87,7 +88,7 @@ To choose limits:
 3. Split a class whose slowest sound responses take over `sluggish_factor` times as long as its
    quickest. If times go up in proportion to the way, make each limit at most that many times the last.
 4. Use no more than that. A class says nothing about a time until it has a `window` of them, and its
-   finding only clears when it gets more steps.
+   finding only clears when it gets more steps, or its direction is restarted.
 
 **A class that's first used after the system has worn learns a worn baseline,** and won't report the
 wear that came before. So take the system through a window of steps in each class and direction while
@@ -158,6 +159,24 @@ You can also call `declare_break()` at any time, such as when you reset the cloc
 - Leftover error, hunting and the wait for a stuck value start afresh. The summaries are kept, the
   classes' too, with their baselines and any sluggishness.
 
+## After a repair or a retune
+A baseline never moves, so once a boiler is replaced, the upward baselines describe one that's gone.
+Call `watcher.restart(:up)`, and don't start a new watcher, which would lose the downward baselines
+too. If the work affects both directions, restart each. You can do it at any time, and it never fails.
+
+- It returns a `Record` for you to keep, with the direction's `summary` and its `classes`, smallest
+  first. Nothing that happens later changes it.
+- The direction's summary and classes are then as in a new watcher, and learn new baselines. All its
+  sluggishness is gone at once, including timing out and falling behind.
+- It isn't a break. The settings, the other direction, any response in progress, leftover error,
+  hunting and stuck all go on as if there had been no call.
+
+**If a response in that direction is in progress, its step moves to the new record,** so that it's
+still counted once, under its real outcome. The new summary then begins with 1 step, in progress, and
+the returned one leaves it out. When that response ends it counts like any other, even if it began
+before the repair. To keep it out of the new baselines, wait until it has ended, or call
+`declare_break()` first, which leaves it in the old record as interrupted.
+
 ## What's measured
 A response's `outcome` is `settled`, `interrupted`, `timed_out` or `in_progress`. `is_unfinished()`
 is true if it was interrupted or is in progress.
@@ -177,8 +196,8 @@ settling time. It only stays out of that time's trend.
 A `Summary` counts its `steps` and each outcome, and has a `Trend` for each measure, with times in
 seconds. A trend has the `mean()` of all its measurements, the `baseline` mean of the first window of
 them, the `recent()` mean of the last window, and those `latest` measurements themselves. For a longer
-record, keep the responses that `observe` returns. A baseline never moves, so start a new watcher
-after you retune the system. A direction's summary covers all its steps, and each class's just its own.
+record, keep the responses that `observe` returns. A direction's summary covers all its steps since
+it was last restarted, and each class's just its own.
 
 ## What's reported
 - **Sluggishness,** for one class of a direction: its recent delay, rise time or settling time is
@@ -203,12 +222,17 @@ A value that moves, but never settles between quick steps, can still go unreport
 is. So also watch the `interrupted` counts.
 
 ## What's proved
-- **Counts.** Every step in a stream is counted exactly once, across any breaks, in its own direction,
-  as settled, interrupted, timed out or in progress.
+- **Counts.** Every step in a stream is counted exactly once, across any breaks and restarts, in its
+  own direction, as settled, interrupted, timed out or in progress. It's in the watcher's summary or in
+  one that a restart returned, and a returned one has none in progress.
 - **Classes.** Each step is counted in the one class whose bounds hold its way, and its response keeps
   that class. The classes' counts add up to their direction's, outcome by outcome. With no limits, the
   one class's summary is the same as its direction's.
 - **Limits** never change a response's measures or outcome, or leftover error, hunting or stuck.
+- **A restart** returns the counts and trends that the direction and its classes had, with their
+  bounds, but for a step in progress. It leaves them with just that step, empty trends and no
+  sluggishness, and changes nothing else in the watcher. Then and later, the responses, leftover error,
+  hunting and stuck are the same as with no restart.
 - **A time that has grown** is only reported with the baseline and recent mean of the direction and
   class that the finding names, and only if that mean is over the factor times the baseline, plus the
   margin.
@@ -225,8 +249,9 @@ is. So also watch the `interrupted` counts.
 - **Timeouts.** No response times out early, or is still in progress after a sample that's as late as
   the timeout plus the hold.
 - **Averages.** A response that ends adds its own measures, once each, to the trends of its own
-  direction and class, as the table above says, and nothing else changes them. So only a settled
-  response that has a delay enters the settling times, and with its own time. A trend's `mean()`,
+  direction and class, as the table above says, and nothing else but a restart changes them. So only
+  a settled response that has a delay enters the settling times, and with its own time, and no mean or
+  baseline rests on a response that ended before its direction was restarted. A trend's `mean()`,
   `baseline` and `recent()` are the means of all its measurements, of the first window and of the
   last, which is all that it keeps.
 - **Hunting** is never reported during a response. The swings that it reports are at least
@@ -254,6 +279,9 @@ and counts that could overflow, are checked at run time.
   sample and break of random streams, under random settings, with and without size limits. In other
   random runs, a value that hardly moves, just copies a wandering target or rings down inside its band
   must never be hunting. A prompt one must never be at fault, nor one with a top speed in narrow classes.
+- That later on, a restarted direction's timing out and falling behind go only by its new record, and
+  the other direction's are as with no restart. Both slow models also run with random restarts, and the
+  returned records are checked at the end of each stream.
 - That a value is called stuck just when its interrupted responses add up to the timeout, by the same
   model. In random runs, a dead value that's far from its targets must get some finding within two
   timeouts.
