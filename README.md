@@ -280,8 +280,8 @@ and counts that could overflow, are checked at run time.
   random runs, a value that hardly moves, just copies a wandering target or rings down inside its band
   must never be hunting. A prompt one must never be at fault, nor one with a top speed in narrow classes.
 - That later on, a restarted direction's timing out and falling behind go only by its new record, and
-  the other direction's are as with no restart. Both slow models also run with random restarts, and the
-  returned records are checked at the end of each stream.
+  the other direction's are as with no restart. Both slow models also run with random restarts, and
+  the returned records are checked at the end of each stream.
 - That a value is called stuck just when its interrupted responses add up to the timeout, by the same
   model. In random runs, a dead value that's far from its targets must get some finding within two
   timeouts.
