@@ -222,51 +222,65 @@ A value that moves, but never settles between quick steps, can still go unreport
 is. So also watch the `interrupted` counts.
 
 ## What's proved
-- **Counts.** Every step in a stream is counted exactly once, across any breaks and restarts, in its
-  own direction, as settled, interrupted, timed out or in progress. It's in the watcher's summary or in
-  one that a restart returned, and a returned one has none in progress.
-- **Classes.** Each step is counted in the one class whose bounds hold its way, and its response keeps
-  that class. The classes' counts add up to their direction's, outcome by outcome. With no limits, the
-  one class's summary is the same as its direction's.
-- **Limits** never change a response's measures or outcome, or leftover error, hunting or stuck.
-- **A restart** returns the counts and trends that the direction and its classes had, with their
-  bounds, but for a step in progress. It leaves them with just that step, empty trends and no
-  sluggishness, and changes nothing else in the watcher. Then and later, the responses, leftover error,
-  hunting and stuck are the same as with no restart.
-- **A time that has grown** is only reported with the baseline and recent mean of the direction and
-  class that the finding names, and only if that mean is over the factor times the baseline, plus the
-  margin.
-- **The band** reaches as far as `tolerance`, or `relative_tolerance` times the step's size if that's
-  more.
-- **Settling.** If a response settles, its settling time runs to the last entry into the band, that
-  entry came by the timeout, and every sample from then until the hold had passed was in the band. A
-  value that holds the band like that does settle, by the end of the hold, unless a step or a break
-  comes first, or a sample at the timeout itself was outside.
-- **Interruption.** A response is marked as interrupted and unfinished just when a break comes, or
-  the next step finds it in the band, however late, or finds it outside before its timeout.
-- **Breaks.** No response's times span a break. One that a break interrupts keeps its measures as they
-  were, and the sample after a break shows no step. No finding but sluggishness reaches back past one.
-- **Timeouts.** No response times out early, or is still in progress after a sample that's as late as
-  the timeout plus the hold.
-- **Averages.** A response that ends adds its own measures, once each, to the trends of its own
-  direction and class, as the table above says, and nothing else but a restart changes them. So only
-  a settled response that has a delay enters the settling times, and with its own time, and no mean or
-  baseline rests on a response that ended before its direction was restarted. A trend's `mean()`,
-  `baseline` and `recent()` are the means of all its measurements, of the first window and of the
-  last, which is all that it keeps.
-- **Hunting** is never reported during a response. The swings that it reports are at least
-  `hunting_swings`, and the value really made them, all after the last step or break, and while the
-  highest and lowest targets were within `tolerance` of each other. Until the latest step's timeout,
-  only a sample outside that step's band can begin or end one.
-- **Leftover error** is reported just when the rule above says, and its `error` is the latest one.
-- **Stuck.** A value is only called stuck if it has stayed within the tolerance of one reading since
-  the time that the finding gives, and that's at least a timeout ago. The finding is listed last.
-- **Refusals.** A sample is refused for just the reasons above, and then changes nothing.
+Steps and responses:
+- **Counts.** Every step is counted exactly once, in its own direction, as settled, interrupted, timed
+  out or in progress. That holds across breaks and restarts, if you add in the records that restarts
+  returned. Those never have a step in progress.
+- **The band** reaches `tolerance` from the target, or `relative_tolerance` times the step's size if
+  that's more.
+- **Settling** is dated from the last entry into the band. A response only settles if that entry came
+  by the timeout, and the value then stayed in the band for the hold.
+- **A value that does that has settled** by the sample that ends its hold, unless a step or a break
+  has come by then, or a sample at the timeout itself was outside the band.
+- **Interruption.** A break always interrupts a response in progress. So does the next step, unless
+  the timeout has come and the sample before that step was outside the band. Nothing else interrupts
+  one, and an interrupted response is marked as unfinished.
+- **Timeouts.** No response times out before the timeout, or is still in progress after a sample
+  that's as late as the timeout plus the hold.
+- **Refusals.** A sample is refused just when it's older than the last, or has a NaN or a number
+  beyond ±1e100. It then changes nothing.
 
-The proofs are about the samples, and not what the value did between them. They use floats as the
-code does, so they don't bound a mean's rounding error, and each limit on a reading has an allowance
-for rounding, in about its 15th digit. They say nothing of a call that panics: the settings' ranges,
-and counts that could overflow, are checked at run time.
+Summaries:
+- **Averages.** A response that ends adds its measures once to the trends of its own direction and
+  class, as the table in "What's measured" says. So an interrupted one never enters the settling
+  averages. Nothing else changes a trend, except a restart.
+- **Trends.** `mean()` is the mean of all a trend's measurements, `baseline` of the first window, and
+  `recent()` of the last window. It keeps only that last window.
+- **Classes.** Each step is counted in the one class whose bounds hold its way, and stays there. The
+  classes' counts add up to their direction's, outcome by outcome. With no limits, the one class has
+  the same summary as its direction.
+- **Size limits** never change a response's measures or outcome, or leftover error, hunting or stuck.
+
+Breaks and restarts:
+- **A break** ends a response with its measures as they were, so no response's times span one. The
+  next sample shows no step. Leftover error, hunting and stuck never reach back past a break.
+- **A restart** returns the direction's counts, trends and classes, and leaves them empty, with no
+  sluggishness. It changes nothing else in the watcher, and later responses, leftover error, hunting
+  and stuck are the same as with no restart.
+- **After a restart,** that direction's means and baselines rest only on responses that end later.
+  **One that was in progress moves to the new record,** with all that it had measured. That includes
+  one from before an outage, which is in progress until a sample ends the silence or you declare a
+  break.
+
+Findings:
+- **Leftover error** is reported just when "What's reported" says, and its `error` is the latest one.
+- **A sluggish delay, rise time or settling time** is only reported if its recent mean is over the
+  factor times its baseline, plus the margin. Both means are those of the direction and class named.
+- **Hunting** is only reported when no response is in progress, and the value has made at least
+  `hunting_swings` swings since the last step or break. All through them, the highest and lowest
+  targets were within `tolerance` of each other. Until the latest step's timeout, a swing has to go
+  beyond that step's band on both sides.
+- **Stuck** is only reported if the value has stayed within the tolerance of one reading since the
+  time that the finding gives, which is at least a timeout ago. It's listed last. That the value had
+  steps to answer in that time is only tested.
+
+That sluggishness, hunting and stuck are reported whenever they should be is only tested.
+
+The proofs are about the samples, and not what the value did between them. They can't tell noise from
+movement: noise that reaches 10% of a step's way can end its delay early, and make a sound system look
+sluggish. They use floats as the code does, so they don't bound a mean's rounding error, and each limit
+on a reading allows for rounding in about its 15th digit. They say nothing of a call that panics: the
+settings' ranges, and counts that could overflow, are checked at run time.
 
 ## What's only tested
 - The values of a response's delay, rise time, overshoot and leftover error, and the exact sample at
@@ -275,16 +289,18 @@ and counts that could overflow, are checked at run time.
 - The rest of sluggishness: that a time which has grown is always reported, timing out, falling behind
   and the baseline that it goes by, and the findings' order. For hunting: that it's reported whenever
   it should be, that a run ends after `swing_gap`, that swings made during a response are left out once
-  it has ended, and its start, amplitude and period. A slow model checks the findings after every
-  sample and break of random streams, under random settings, with and without size limits. In other
-  random runs, a value that hardly moves, just copies a wandering target or rings down inside its band
-  must never be hunting. A prompt one must never be at fault, nor one with a top speed in narrow classes.
+  it has ended, and its start, amplitude and period. For leftover error: that `since` is when it began.
+  A slow model checks the findings after every sample and break of random streams, under random
+  settings, with and without size limits.
+- That a value which hardly moves, just copies a wandering target or rings down inside its band is
+  never hunting, in random runs. With no noise, a prompt one must never be at fault, nor one with a top
+  speed in narrow classes.
 - That later on, a restarted direction's timing out and falling behind go only by its new record, and
   the other direction's are as with no restart. Both slow models also run with random restarts, and
   the returned records are checked at the end of each stream.
-- That a value is called stuck just when its interrupted responses add up to the timeout, by the same
-  model. In random runs, a dead value that's far from its targets must get some finding within two
-  timeouts.
+- That a value is called stuck just when its interrupted responses add up to the timeout, by the slow
+  model. In random runs, a dead value that has no noise and is far from its targets must get some
+  finding within two timeouts.
 - That the allowance for rounding is enough, so that 20.7 is within 0.3 of 21. Random streams must be
   graded the same in whole numbers and in decimals.
 - That the averages stay finite, on generated samples and settings.
