@@ -57,3 +57,69 @@ a hold of 2m, a timeout of 30m, and a sample each minute, beginning with a targe
     minutes and then stayed for 10 hours was counted as interrupted each time.
 11. **`findings()` slows with the window.** A million calls take 0.1 s with a window of 5, 4 s with
     1,000 and 44 s with 10,000.
+
+## 2027-01-09, at 14e828a
+**One bug found,** a wrong number in the hunting finding. This review looked where the one above
+didn't. It uses the same settings and room, with a margin of 1m.
+
+### Bug: hunting gives the wrong period when the value rises and falls at different speeds
+- **Input.** The target is always 20, with a sample each minute from minute 0. The value starts at 19,
+  rises by 1 a minute to 21, falls by 0.125 a minute to 19, and repeats. That's a room whose relay
+  sticks, and which heats faster than it cools.
+- **Right answer.** A period of 1080s. The stream repeats exactly every 18 minutes, and
+  `Hunting.period` is documented as "the mean time for a swing there and back". Every swing there and
+  back takes 1080s, whichever side it's timed from, so their mean does too.
+- **What it did.** The first finding, at minute 33, is "hunting: 4 swings of up to 1, with a period of
+  1240s". Later ones say 1080s, 1176s, 1080s, 1148.571428s and so on, though nothing has changed. It's
+  right after an odd number of swings, and wrong by less each time after an even number.
+- **A larger error.** A value that's 22 for 2 minutes and 18 for 18, by turns, has a period of 1200s,
+  and is first reported with 1520s. With `hunting_swings: 2` it's 2160s, before any whole swing there
+  and back has been timed.
+
+The finding itself comes when it should. But the period is what an owner would retune by, or match
+to a cause. The tests' slow model gives the same wrong number.
+
+### What else I tried
+All of it was through an outside program that adds the package.
+- 300 damped springs against their exact answers, upward and downward, at random offsets and with
+  uneven sampling. Every time was right to within one sample, and every overshoot to within 1e-6.
+- Lopsided and one-sided swings, spikes, gaps, runs of NaN, ramps, and a clock that's set back.
+- Samples from a microsecond to a year apart, and settings at the ends of their ranges.
+- A copied watcher, watchers in parallel tasks, and a development build against an optimized one.
+- 100,000 size limits (0.2 s for a million samples), 100,000 watchers (4 KB each), and 6 million
+  restarts, which lost no step and took no more memory than 2,000.
+- `stet release` on a copy, which passed with 134 claims and 142 tests.
+
+### For the owner to decide, worst first
+These follow README.md and NOTES.md, and aren't in the list above.
+
+1. **A value that's off target most of the time can have no finding.** With a target of 20, none of
+   these had one in a whole day:
+   - It swings between 20 and 26 every 20 minutes. That's on one side, so it isn't hunting, and it
+     touches the band, so it isn't leftover error. A test shows that the first half is deliberate.
+   - It's 15, but for one reading of 20 in every 25.
+   - It's 19.4, with noise of ±0.3. At 19.3, it had a finding for 2 minutes of the day.
+2. **Regular gaps hide a dead system.** With a longest silence of 5m, and a link that's down for 6
+   minutes in every 30, a value of 10 under a target of 20 has no finding in a day. Without the gaps
+   it has one from minute 31. With a step between each two gaps, and no baseline, it isn't called stuck
+   either. Nothing counts the breaks, so a longest silence of 59s, with a sample each minute, gives no
+   step, finding or warning at all.
+3. **One quick ramp can get a sound system called sluggish for good.** The value always follows 5
+   minutes later. The target first climbs from 20 to 28 by 0.5 a minute, which counts as 16 steps, and
+   makes the baseline for delay 0s. After ordinary steps between 20 and 28, the watcher says "the delay
+   has gone from 0s to 300s". This is with the default window.
+4. **So can one bad response among the first,** with a window of 2 and the targets 28 and 20 by turns:
+   - The sensor reads 85 at minute 2. That response gets a rise time of 0s, and from minute 91 on "the
+     rise time has gone from 210s to 420s".
+   - Minutes 1 to 10 are missing, and the room is at 28 by minute 11. All that response's times are
+     0s, and from minute 101 its successors' rise and settling times are sluggish. Refused NaNs do the
+     same. A longest silence of 5m prevents it, but there's none by default.
+5. **Growing overshoot makes no finding.** It went from 15% to 150% of the step with none, as the
+   settling time stayed the same. It's in the trend, and the spec doesn't ask for a finding.
+6. **Slow cooling can be blamed on the heating.** The room heats at a speed of 1 and cools at 0.1. Its
+   targets are 28 for 20 minutes, 16 for 5, and then 18. The last is an upward step, though the value
+   has to fall, so it's the upward steps that are "timing out" from minute 56.
+7. **Lag can be measured as overshoot.** The target steps from 20 to 28 and eases back to 22 by 0.25 a
+   minute. A value that copies it 4 minutes later never passes 28, but has an overshoot of 12.5%.
+8. **Readings from 32-bit floats miss the band's edge.** An F32 of 20.1, with a target of 20 and a
+   tolerance of 0.1, is a leftover error "by 0.1". The allowance for rounding only suits an F64.
