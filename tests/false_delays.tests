@@ -1,0 +1,56 @@
+// A value can seem to answer a step before it really does.
+import stepwatch { Response, Sample, Settings, Watcher }
+import ./helpers { reading, report, room }
+
+const with_margin = Settings { ..room, sluggish_margin: 1m }
+
+// Each of the two targets for 20 minutes, this many times.
+fn by_turns(first: F64, second: F64, times: Size) -> List<F64> {
+  List.filled_by(40 * times, n => if n % 40 < 20 { first } else { second })
+}
+
+// A sample each minute, whose value is the target of `lag` minutes earlier, or else the first one.
+fn lagging(targets: [F64], lag: Size) -> List<Sample> {
+  List.filled_by(targets.size, at => reading(at, targets[at], targets[max(at - lag, 0)]))
+}
+
+// Returns the responses that the stream ended, once it has checked that there was never a finding.
+fn expect_sound(edit watcher: Watcher, stream: [Sample]) -> List<Response> {
+  var ended = List<Response>()
+  for sample in stream {
+    if watcher.observe(sample) is some(response) { ended.push(response) }
+    expect report(watcher) == []
+  }
+
+  ended
+}
+
+test "two readings that are a little high don't make a sound room sluggish" {
+  var stream = lagging([20.0] + by_turns(21.0, 20.0, times: 4), lag: 10)
+  for at in [2, 42] { stream[at].value = 20.1 }
+  var watcher = Watcher.new(Settings { ..with_margin, window: 2 })
+  ended = expect_sound(edit watcher, stream)
+  expect ended.size == 8 and ended.all(it => it.delay == 600s and it.rise_time == 0s)
+}
+
+test "the delay ends when the value last reached 10%, and is fixed once it has gone 90%" {
+  var watcher = Watcher.new(with_margin), delays = List<Duration?>()
+  watcher.observe(reading(0, 20.0, 20.0))
+  for n, value in [20.0, 21.0, 20.9, 21.0, 25.0, 29.0, 20.0, 30.0, 30.0] {
+    watcher.observe(reading(1 + n, 30.0, value))
+    delays.push(watcher.current?.delay)
+  }
+
+  expect delays == [none, 60s, none, 180s, 180s, 180s, 180s, 180s, 180s]
+  response = watcher.observe(reading(10, 30.0, 30.0)) else panic("it should have settled")
+  expect response.delay == 180s and response.rise_time == 120s and response.settling_time() == 420s
+}
+
+test "a response that ends while it has fallen back has no delay or rise time" {
+  var watcher = Watcher.new(with_margin)
+  watcher.observe(reading(0, 20.0, 20.0))
+  for n, value in [20.0, 25.0, 20.0] { watcher.observe(reading(1 + n, 30.0, value)) }
+  response = watcher.declare_break() else panic("it should have been in progress")
+  expect response.outcome == :interrupted and response.delay is none and response.rise_time is none
+  expect watcher.up.delay.count == 0
+}
