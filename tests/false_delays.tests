@@ -1,4 +1,5 @@
 // A value can seem to answer a step before it really does.
+import random
 import stepwatch { Response, Sample, Settings, Watcher }
 import ./helpers { reading, report, room }
 
@@ -53,4 +54,26 @@ test "a response that ends while it has fallen back has no delay or rise time" {
   response = watcher.declare_break() else panic("it should have been in progress")
   expect response.outcome == :interrupted and response.delay is none and response.rise_time is none
   expect watcher.up.delay.count == 0
+}
+
+// The value waits for the lag, and then goes a quarter of its way each minute. Until the last
+// minute of that wait, it may read anything short of 90%.
+test "noise that's over before the real move changes no time, and makes no finding" (seed: Int) {
+  var rng = random.new(seed), stream: List<Sample> = [reading(0, 0.0, 0.0)], from = 0
+  lag = rng.between(2, 20)
+  loudest = rng.between(10, 89)
+  for _ in 0..20 {
+    percent = [-1, 1][rng.below(2)] * rng.between(1, 5)
+    noise = List.filled_by(lag - 1, _ => rng.below(2) * rng.between(-loudest, loudest))
+    to = from + 100 * percent
+    for gone in noise + [rng.between(-9, 9), 25, 50, 75, 100, 100, 100] {
+      stream.push(reading(stream.size, F64(to), F64(from + gone * percent)))
+    }
+
+    from = to
+  }
+
+  var watcher = Watcher.new(Settings { ..room, window: rng.between(1, 3) })
+  ended = expect_sound(edit watcher, stream)
+  expect ended.size == 20 and ended.all(it => it.delay == lag * 1m and it.rise_time == 3m)
 }

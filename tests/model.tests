@@ -109,8 +109,11 @@ fn model_grade(
   sign = if piece[0].target > before.target { 1.0 } else { -1.0 }
   way = sign * (piece[0].target - before.value)
   approach = if way > band { samples } else { samples[..0] }
-  left = approach.first_where(it => sign * (it.value - before.value) >= 0.1 * way)?.at
-  arrived = approach.first_where(it => sign * (it.value - before.value) >= 0.9 * way)?.at
+  gone = approach.map(it => sign * (it.value - before.value))
+  risen = gone.find_where(it => it >= 0.9 * way) else gone.size
+  last_short = gone[..risen].find_last_where(it => it < 0.1 * way) else -1
+  left = approach.get(last_short + 1)?.at
+  arrived = approach.get(risen)?.at
   peak = approach.map(it => sign * (it.value - it.target)).max_by(excess => excess)
   Grade {
     step: Step {
