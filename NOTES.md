@@ -34,7 +34,7 @@
 
 ## Other rules
 - The settling averages are settling time, overshoot and leftover error. A delay or rise time that an
-  interrupted response had completed still counts.
+  interrupted response ends with still counts.
 - A ramp isn't a step. Only a jump between two samples in a row is one. So a target that steps away
   and then ramps back to a dead value counts as settled.
 - A step's size class goes by the value's way, and is fixed when the step is recognized. A way at a

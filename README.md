@@ -183,11 +183,16 @@ is true if it was interrupted or is in progress.
 
 | Measure | Meaning | Averaged over |
 |-|-|-|
-| `delay` | From the step until the value has gone 10% of its way | Ended responses that got that far |
-| `rise_time` | From 10% to 90% of its way | Ended responses that got that far |
+| `delay` | From the step until the value last reached 10% of its way | Ended responses that have one |
+| `rise_time` | From then until it has gone 90% of its way | Ended responses that have one |
 | `overshoot` | The furthest past the target, as a fraction of the step, or of the value's way if that's longer | Settled and timed out |
 | `settling_time` | From the step to the last entry into the band | Settled, with a delay that isn't none |
 | `leftover_error` | The value minus the target, in the response's last sample | Settled and timed out |
+
+If the value falls back short of 10% before it has gone 90%, the delay is none again until it gets back
+there, and a response that ends meanwhile has neither time. Once it has gone 90%, both are fixed. So
+**noise can still shorten a delay** if it stays at 10% or more until the real move, or if it reaches
+90% even once. In a baseline, that can make a sound system look sluggish.
 
 If the value began in the band or past it, the first three are none. A response that settles with no
 delay, such as one to a step that's no larger than the band, still counts as settled and has its own
@@ -277,15 +282,15 @@ Findings:
 That sluggishness, hunting and stuck are reported whenever they should be is only tested.
 
 The proofs are about the samples, and not what the value did between them. They can't tell noise from
-movement: noise that reaches 10% of a step's way can end its delay early, and make a sound system look
-sluggish. They use floats as the code does, so they don't bound a mean's rounding error, and each limit
+movement. They use floats as the code does, so they don't bound a mean's rounding error, and each limit
 on a reading allows for rounding in about its 15th digit. They say nothing of a call that panics: the
 settings' ranges, and counts that could overflow, are checked at run time.
 
 ## What's only tested
 - The values of a response's delay, rise time, overshoot and leftover error, and the exact sample at
   which it times out. These are compared with a slow model on random streams, and the times and the
-  overshoot with textbook systems too.
+  overshoot with textbook systems too. Random noise that's short of 90%, and is over before the real
+  move, must change no time.
 - The rest of sluggishness: that a time which has grown is always reported, timing out, falling behind
   and the baseline that it goes by, and the findings' order. For hunting: that it's reported whenever
   it should be, that a run ends after `swing_gap`, that swings made during a response are left out once

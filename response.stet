@@ -24,9 +24,9 @@ pub type Response {
   pub readonly band: F64,
   // When the value last entered the band, or none while it's outside.
   pub readonly in_band_since: Moment? = none,
-  // The time from the step until the value had gone 10% of its way.
+  // The time from the step until the value last reached 10% of its way, or none while it's short.
   pub readonly delay: Duration? = none,
-  // The time from then until it had gone 90% of its way.
+  // The time from then until it had gone 90% of its way. After that, both times are fixed.
   pub readonly rise_time: Duration? = none,
   // The furthest that the value has been past the target, as a fraction of the step.
   pub readonly overshoot: F64? = none,
@@ -86,9 +86,9 @@ fn Response.measure_approach(edit self, sample: Sample) {
   distance = @step.distance()
   traveled =
     direction.advance(@step.start_value, sample.value) + slack(@step.start_value, sample.value)
-  if @delay is none and traveled >= rise_start * distance { @delay = @elapsed }
-  if @delay is some(delay) and @rise_time is none and traveled >= rise_end * distance {
-    @rise_time = @elapsed - delay
+  if @rise_time is none {
+    @delay = if traveled >= rise_start * distance { @delay else @elapsed } else { none }
+    if @delay is some(delay) and traveled >= rise_end * distance { @rise_time = @elapsed - delay }
   }
 
   // A small step can interrupt a large one, and mustn't be blamed for the speed that it inherits.

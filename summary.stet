@@ -13,7 +13,7 @@ pub type Summary {
   pub readonly timed_out: Size = 0,
   pub readonly in_progress: Size = 0,
 
-  // In seconds, from each response that got that far before it ended.
+  // In seconds, from each response that had one when it ended.
   pub readonly delay: Trend,
   pub readonly rise_time: Trend,
   // In seconds, from the responses that settled and had a delay.
