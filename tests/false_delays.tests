@@ -1,7 +1,8 @@
 // A value can seem to answer a step before it really does.
 import random
 import stepwatch { Response, Sample, Settings, Watcher }
-import ./helpers { reading, report, room }
+import ./heated_room { Room }
+import ./helpers { counts, reading, report, room }
 
 const with_margin = Settings { ..room, sluggish_margin: 1m }
 
@@ -76,4 +77,42 @@ test "noise that's over before the real move changes no time, and makes no findi
   var watcher = Watcher.new(Settings { ..room, window: rng.between(1, 3) })
   ended = expect_sound(edit watcher, stream)
   expect ended.size == 20 and ended.all(it => it.delay == lag * 1m and it.rise_time == 3m)
+}
+
+test "one quick ramp doesn't make a sound system sluggish" {
+  ramp = List.filled_by(37, at => min(20.0 + 0.5 * F64(at), 28.0))
+  var watcher = Watcher.new(with_margin)
+  _ = expect_sound(edit watcher, lagging(ramp + by_turns(20.0, 28.0, times: 6), lag: 5))
+  up = watcher.up
+  expect counts(up) == [22, 7, 15, 0, 0]
+  expect up.delay.count == 6 and up.delay.mean() == 300.0 and up.delay.latest.all(it => it == 300.0)
+  expect up.settling_time.count == 7 and up.settling_time.baseline == 288.0
+}
+
+test "a step that interrupts one in its own direction adds all but its delay to the trends" {
+  var heated = Room.new(with_margin)
+  heated.chase([24.0], minutes: 2)
+  heated.chase([28.0], minutes: 8)
+  ended = heated.watcher.observe(reading(11, 28.0, heated.value))
+  expect ended?.delay == 0s and ended?.rise_time == 360s and ended?.settling_time() == 360s
+  for summary in [heated.watcher.up, heated.watcher.classes(:up)[0].summary] {
+    expect summary.delay.latest == Deque.of([60.0])
+    expect summary.rise_time.latest == Deque.of([360.0])
+    expect summary.settling_time.latest == Deque.of([360.0])
+  }
+}
+
+test "a step that interrupts one in the other direction adds its delay to the trend" {
+  var heated = Room.new(with_margin)
+  heated.chase([28.0], minutes: 4)
+  heated.chase([20.0])
+  expect heated.watcher.down.delay.latest == Deque.of([120.0])
+}
+
+test "a step that finds the last response out of time adds its delay to the trend" {
+  var heated = Room.new(with_margin)
+  heated.chase([24.0], minutes: 30, speed: 0.0)
+  heated.chase([28.0])
+  expect counts(heated.watcher.up) == [2, 1, 0, 1, 0]
+  expect heated.watcher.up.delay.latest == Deque.of([60.0])
 }
