@@ -1,8 +1,9 @@
 // A value can seem to answer a step before it really does.
 import random
-import stepwatch { Response, Sample, Settings, Watcher }
+import stepwatch { Direction, Response, Sample, Settings, Watcher }
 import ./heated_room { Room }
 import ./helpers { counts, reading, report, room }
+import ./model { random_limits }
 
 const with_margin = Settings { ..room, sluggish_margin: 1m }
 
@@ -115,4 +116,30 @@ test "a step that finds the last response out of time adds its delay to the tren
   heated.chase([28.0])
   expect counts(heated.watcher.up) == [2, 1, 0, 1, 0]
   expect heated.watcher.up.delay.latest == Deque.of([60.0])
+}
+
+// The target makes runs of steps in one direction, of any size and at any pace. Each run begins
+// from rest, and no step is small enough for the value to settle without moving.
+test "every delay in a trend is the system's real lag, however quickly the target climbs or falls" (
+  seed: Int,
+) {
+  var rng = random.new(seed), targets: List<F64> = [0.0], target = 0
+  lag = rng.between(1, 10)
+  for run in 0..10 {
+    for _ in 0..rng.between(1, 10) {
+      target += [1, -1][run % 2] * rng.between(1, 8)
+      targets += List.filled(rng.between(1, lag + 4), F64(target))
+    }
+
+    targets += List.filled(20, F64(target))
+  }
+
+  size_limits = if each(false, true) { random_limits(edit rng) } else { [] }
+  var watcher = Watcher.new(Settings { ..room, window: targets.size, size_limits })
+  for sample in lagging(targets, lag) { watcher.observe(sample) }
+  for direction in Direction.all {
+    for summary in watcher.classes(direction).map(it => it.summary) + [watcher.summary(direction)] {
+      expect summary.delay.latest.all(seconds => seconds == 60.0 * F64(lag))
+    }
+  }
 }

@@ -7,6 +7,7 @@ import stepwatch {
 import ./model {
   Grade, Restart, answered_times, in_record, mean, model_classes, model_grades, outage_positions,
   random_breaks, random_limits, random_restarts, random_silence, step_positions, tick,
+  trusted_delays,
 }
 
 fn model_findings(
@@ -51,7 +52,7 @@ fn model_symptoms(grades: [Grade], settings: Settings) -> List<Symptom> {
   var found = List<Symptom>()
   for class in model_classes(settings) {
     own = grades.filter(it => it.size_class == class)
-    delays = own.filter_map(it => it.delay)
+    delays = trusted_delays(own)
     rises = own.filter_map(it => it.rise_time)
     settlings = answered_times(own)
     if model_slowdown(delays, class, settings) is some(by) { found.push(:longer_delay(by)) }

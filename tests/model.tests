@@ -10,7 +10,8 @@ pub data Grade {
   direction: Direction,
   size_class: SizeClass,
   outcome: Outcome,
-  // The position in the stream of the sample that ended the response.
+  // The positions in the stream of the samples that showed the step, and ended the response.
+  begun_by: Int,
   ended_by: Int?,
   elapsed: Duration,
   band: F64,
@@ -19,10 +20,17 @@ pub data Grade {
   rise_time: Duration?,
   overshoot: F64?,
   leftover_error: F64,
+  // A response doesn't show this, so it's left for `in_record` to work out.
+  has_head_start: Bool = false,
 }
 
 pub fn Grade.settling_time(self) -> Duration? {
   if @outcome is :settled(time) { time } else { none }
+}
+
+// The delays that belong in a trend.
+pub fn trusted_delays(grades: [Grade]) -> List<Duration> {
+  grades.filter(it => not it.has_head_start).filter_map(it => it.delay)
 }
 
 // The settling times that belong in a trend.
@@ -36,18 +44,26 @@ pub data Restart { position: Int, direction: Direction }
 // The grades in a direction's record after these restarts: those that hadn't ended before any.
 pub fn in_record(grades: [Grade], direction: Direction, restarts: [Restart]) -> List<Grade> {
   own = restarts.filter(it => it.direction == direction)
-  grades.filter(grade => {
+  var kept = List<Grade>()
+  for i, grade in grades {
     has_gone = grade.ended_by is some(end) and own.any(restart => end < restart.position)
-    grade.direction == direction and not has_gone
-  })
+    if grade.direction != direction or has_gone { continue }
+    has_head_start = grades.get(i - 1) is some(last)
+      and (last.direction, last.outcome) == (direction, :interrupted)
+      and last.ended_by == grade.begun_by
+    kept.push(Grade { ..grade, has_head_start })
+  }
+
+  kept
 }
 
-fn grade_of(response: Response, ended_by: Int?) -> Grade {
+fn grade_of(response: Response, begun_by: Int, ended_by: Int?) -> Grade {
   Grade {
     step: response.step,
     direction: response.step.direction(),
     size_class: response.size_class,
     outcome: response.outcome,
+    begun_by,
     ended_by,
     elapsed: response.elapsed,
     band: response.band,
@@ -125,6 +141,7 @@ fn model_grade(
     direction: if sign > 0.0 { :up } else { :down },
     size_class: model_class(way, settings),
     outcome: if is_broken_off { :interrupted } else { outcome },
+    begun_by: first,
     ended_by: if is_broken_off {
       next
     } else if outcome == :in_progress {
@@ -217,7 +234,7 @@ fn expect_summary(summary: Summary, all: [Grade], window: Int) {
   expect summary.interrupted == ended.size - finished.size and summary.settled == settled
   expect summary.timed_out == finished.size - settled
 
-  expect_trend(summary.delay, ended.filter_map(it => seconds(it.delay)), window)
+  expect_trend(summary.delay, trusted_delays(ended).filter_map(it => seconds(it)), window)
   expect_trend(summary.rise_time, ended.filter_map(it => seconds(it.rise_time)), window)
   expect_trend(summary.settling_time, answered_times(all).filter_map(it => seconds(it)), window)
   expect_trend(summary.overshoot, finished.filter_map(it => it.overshoot), window)
@@ -240,20 +257,28 @@ fn expect_agreement(
   restarts: [Restart],
   settings: Settings,
 ) -> List<Grade> {
+  breaks = declared + outage_positions(stream, settings)
+  starts = step_positions(stream, breaks, settings)
   var watcher = Watcher.new(settings), grades = List<Grade>(), returned = List<Record>()
   for i, sample in stream {
-    if watcher.observe(sample) is some(response) { grades.push(grade_of(response, i)) }
+    if watcher.observe(sample) is some(response) {
+      grades.push(grade_of(response, starts[grades.size], i))
+    }
+
     for restart in restarts {
       if restart.position == i + 1 { returned.push(watcher.restart(restart.direction)) }
     }
 
     if declared.has(i + 1) and watcher.declare_break() is some(response) {
-      grades.push(grade_of(response, i + 1))
+      grades.push(grade_of(response, starts[grades.size], i + 1))
     }
   }
 
-  if watcher.current is some(response) { grades.push(grade_of(response, none)) }
-  expect grades == model_grades(stream, declared + outage_positions(stream, settings), settings)
+  if watcher.current is some(response) {
+    grades.push(grade_of(response, starts[grades.size], none))
+  }
+
+  expect grades == model_grades(stream, breaks, settings)
 
   for direction in Direction.all {
     record = Record { summary: watcher.summary(direction), classes: watcher.classes(direction) }
