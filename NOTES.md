@@ -35,6 +35,8 @@
 ## Other rules
 - The settling averages are settling time, overshoot and leftover error. A delay or rise time that an
   interrupted response ends with still counts.
+- A response has no head start if the one before it timed out, even at the sample that shows its step,
+  or if a break interrupted that one.
 - A ramp isn't a step. Only a jump between two samples in a row is one. So a target that steps away
   and then ramps back to a dead value counts as settled.
 - A step's size class goes by the value's way, and is fixed when the step is recognized. A way at a

@@ -183,7 +183,7 @@ is true if it was interrupted or is in progress.
 
 | Measure | Meaning | Averaged over |
 |-|-|-|
-| `delay` | From the step until the value last reached 10% of its way | Ended responses that have one |
+| `delay` | From the step until the value last reached 10% of its way | Ended responses that have one, and had no head start |
 | `rise_time` | From then until it has gone 90% of its way | Ended responses that have one |
 | `overshoot` | The furthest past the target, as a fraction of the step, or of the value's way if that's longer | Settled and timed out |
 | `settling_time` | From the step to the last entry into the band | Settled, with a delay that isn't none |
@@ -197,6 +197,10 @@ there, and a response that ends meanwhile has neither time. Once it has gone 90%
 If the value began in the band or past it, the first three are none. A response that settles with no
 delay, such as one to a step that's no larger than the band, still counts as settled and has its own
 settling time. It only stays out of that time's trend.
+
+A response has a *head start* if its step interrupted a response in the same direction, as in a quick
+ramp, since the value may already be on its way. It still has its delay, and counts as usual in every
+other way.
 
 A `Summary` counts its `steps` and each outcome, and has a `Trend` for each measure, with times in
 seconds. A trend has the `mean()` of all its measurements, the `baseline` mean of the first window of

@@ -12,7 +12,7 @@ import ./size_class as size_classes
 import ./sluggishness
 import ./step as steps
 import ./stuck { StillSpell }
-import ./summary as summaries { adds_up, is_updated, one_if }
+import ./summary as summaries { Standing, adds_up, is_updated, one_if }
 import ./trend as trends
 
 pub type Settings = setup.Settings
@@ -77,6 +77,8 @@ pub type Watcher {
   internal readonly excursion: Excursion? = none,
   internal readonly swings: SwingCounter? = none,
   internal readonly spell: StillSpell? = none,
+  // How the response in progress will count when it ends.
+  internal readonly standing: Standing = :ordinary,
 }
   // The only step that's counted as in progress is the current one.
   claim @up.in_progress == if @current?.step.direction() == :up { 1 } else { 0 }
@@ -212,6 +214,13 @@ pub fn Watcher.observe(edit self, sample: Sample) -> ignorable Response? fails B
 
   claim if succeeds {
     every direction: Direction { are_updated(old self, self, direction, jump, result) }
+  }
+
+  // A response has a head start just when its step interrupts one in the same direction.
+  claim if succeeds and jump is none { @standing == old @standing }
+  claim if succeeds and jump is not none {
+    interrupted = if result?.outcome == :interrupted { result?.step.direction() } else { none }
+    @standing == if interrupted == jump { :head_start } else { :ordinary }
   }
 
   // A response's class is fixed when its step is recognized.
@@ -375,6 +384,7 @@ pub fn Watcher.restart(edit self, direction: Direction) -> ignorable Record {
   }
 
   // Nothing else changes.
+  claim @standing == was.standing
   claim identical(@summary(other), was.summary(other))
   claim identical(@classes(other), was.classes(other))
   claim identical((@settings, @latest, @current), (was.settings, was.latest, was.current))
@@ -415,6 +425,8 @@ fn Watcher.switch_to(edit self, step: Step, sample: Sample) -> Response? {
   ended = @advance(:next_step(sample.at))
   spec between = self
   @begin(step, sample)
+  has_head_start = ended?.outcome == :interrupted and ended?.step.direction() == step.direction()
+  @standing = if has_head_start { :head_start } else { :ordinary }
   proof updates_join(old self, between, self, :up, step.direction(), ended)
   proof updates_join(old self, between, self, :down, step.direction(), ended)
   ended
@@ -444,8 +456,8 @@ inline fn Watcher.advance(edit self, turn: Turn) -> Response? {
   ended = copy response
   @current = none
   match ended.step.direction() {
-    :up => summaries.fold_into(edit @up, edit @up_classes, ended, @settings)
-    :down => summaries.fold_into(edit @down, edit @down_classes, ended, @settings)
+    :up => summaries.fold_into(edit @up, edit @up_classes, ended, @standing, @settings)
+    :down => summaries.fold_into(edit @down, edit @down_classes, ended, @standing, @settings)
   }
 
   ended
@@ -637,7 +649,7 @@ spec fn are_updated(
   opaque
   before = was.classes(direction)
   after = now.classes(direction)
-  is_updated(was.summary(direction), now.summary(direction), direction, jump, ended)
+  is_updated(was.summary(direction), now.summary(direction), direction, jump, ended, was.standing)
     and after.size == before.size
     and every at in 0..after.size {
       is_updated(
@@ -646,6 +658,7 @@ spec fn are_updated(
         direction,
         if now.current?.size_class.index == at { jump } else { none },
         in_class(ended, at),
+        was.standing,
       )
     }
 }
@@ -671,6 +684,7 @@ proof fn updates_join(
       direction,
       if now.current?.size_class.index == at { jump } else { none },
       in_class(ended, at),
+      was.standing,
     )
   } by {
     prove is_updated(
@@ -679,6 +693,7 @@ proof fn updates_join(
       direction,
       if now.current?.size_class.index == at { jump } else { none },
       none,
+      between.standing,
     )
   }
 }

@@ -13,8 +13,10 @@ pub type Summary {
   pub readonly timed_out: Size = 0,
   pub readonly in_progress: Size = 0,
 
-  // In seconds, from each response that had one when it ended.
+  // In seconds, from each response that ended with one, unless its step interrupted a response in
+  // the same direction.
   pub readonly delay: Trend,
+  // In seconds, from each response that ended with one.
   pub readonly rise_time: Trend,
   // In seconds, from the responses that settled and had a delay.
   pub readonly settling_time: Trend,
@@ -28,7 +30,7 @@ pub type Summary {
   pub readonly overdue: Size = 0,
 }
   claim @steps == @settled + @interrupted + @timed_out + @in_progress
-  claim @settling_time.count <= min(@settled, @delay.count)
+  claim @settling_time.count <= @settled
   claim @leftover_error.count == @settled + @timed_out
 
   // Timing out and falling behind only rest on responses that this summary counts.
@@ -101,11 +103,18 @@ internal fn count_in(edit overall: Summary, edit classes: List<ClassSummary>, cl
   classes[class.index].summary.count_step()
 }
 
+// What came before or during a response, which decides how much of it the summaries take in.
+internal type Standing =
+  | ordinary
+  // Its step interrupted a response in the same direction, so the value may have been on its way.
+  | head_start
+
 // Folds a response that has ended into its direction's summary and its class's.
 internal fn fold_into(
   edit overall: Summary,
   edit classes: List<ClassSummary>,
   ended: Response,
+  standing: Standing,
   settings: Settings,
 ) {
   proved require ended.size_class.index < classes.size, adds_up(classes, overall)
@@ -113,7 +122,7 @@ internal fn fold_into(
   proved require ended.outcome is not :in_progress
 
   claim adds_up(classes, overall)
-  claim is_updated(old overall, overall, ended.step.direction(), none, ended)
+  claim is_updated(old overall, overall, ended.step.direction(), none, ended, standing)
   claim is_only_change(old classes, classes, ended.size_class.index)
   claim is_updated(
     (old classes)[ended.size_class.index].summary,
@@ -121,6 +130,7 @@ internal fn fold_into(
     ended.step.direction(),
     none,
     ended,
+    standing,
   )
 
   claim if identical((old classes)[ended.size_class.index].summary, old overall) {
@@ -131,8 +141,8 @@ internal fn fold_into(
 
   // A failing system mustn't hide in a class where nothing settles, and which so has no baseline.
   baseline = own.settling_time.baseline else overall.settling_time.baseline
-  overall.fold(ended, baseline, settings)
-  own.fold(ended, baseline, settings)
+  overall.fold(ended, standing, baseline, settings)
+  own.fold(ended, standing, baseline, settings)
 }
 
 fn Summary.count_step(edit self) {
@@ -149,7 +159,13 @@ fn Summary.uncount_step(edit self) {
 
 // Folds in the response to a step that was counted as in progress, and has now ended. If it was
 // interrupted, it's judged against `baseline`, which is a settling time.
-fn Summary.fold(edit self, response: Response, baseline: F64?, settings: Settings) {
+fn Summary.fold(
+  edit self,
+  response: Response,
+  standing: Standing,
+  baseline: F64?,
+  settings: Settings,
+) {
   proved require @in_progress > 0, response.outcome is not :in_progress
 
   @in_progress -= 1
@@ -173,7 +189,7 @@ fn Summary.fold(edit self, response: Response, baseline: F64?, settings: Setting
     :in_progress => never
   }
 
-  if response.delay is some(time) { @delay.add(time.float_seconds()) }
+  if response.delay is some(time) and standing != :head_start { @delay.add(time.float_seconds()) }
   if response.rise_time is some(time) { @rise_time.add(time.float_seconds()) }
 
   // An unfinished response may not have reached its peak, and its error isn't left over yet.
@@ -207,19 +223,21 @@ internal spec fn adds_up(classes: [ClassSummary], overall: Summary) -> Bool {
 }
 
 // What a sample or a break does to a summary in this direction, given the step that it showed and
-// the response that it ended.
+// the response that it ended, with that response's standing.
 internal spec fn is_updated(
   was: Summary,
   now: Summary,
   direction: Direction,
   jump: Direction?,
   ended: Response?,
+  standing: Standing,
 ) -> Bool {
   own = if ended?.step.direction() == direction { ended } else { none }
   outcome = own?.outcome
   finished = if outcome == :interrupted { none } else { own }
   settling_time = if outcome is some(:settled(time)) { time.float_seconds() } else { none }
   is_answered = own?.delay is not none
+  delay = if standing == :ordinary { own?.delay } else { none }
 
   now.steps == was.steps + one_if(jump == direction)
     and now.settled == was.settled + one_if(settling_time is not none)
@@ -228,7 +246,7 @@ internal spec fn is_updated(
     and gains(was.settling_time, now.settling_time, if is_answered { settling_time } else { none })
     and gains(was.overshoot, now.overshoot, finished?.overshoot)
     and gains(was.leftover_error, now.leftover_error, finished?.leftover_error)
-    and gains(was.delay, now.delay, own?.delay?.float_seconds())
+    and gains(was.delay, now.delay, delay?.float_seconds())
     and gains(was.rise_time, now.rise_time, own?.rise_time?.float_seconds())
     and (own is not none or (now.is_timing_out, now.overdue) == (was.is_timing_out, was.overdue))
 }

@@ -63,9 +63,10 @@ test "each class has its own summary, which a break keeps" {
   for at, (target, value) in samples { watcher.observe(reading(at, target, value)) }
   expect class_counts(watcher, :up) == [[1, 0, 1, 0, 0], [0, 0, 0, 0, 0], [1, 0, 0, 0, 1]]
 
-  expect watcher.declare_break()?.size_class == large
+  ended = watcher.declare_break()
+  expect ended?.size_class == large and ended?.delay == 0s
   expect class_counts(watcher, :up) == [[1, 0, 1, 0, 0], [0, 0, 0, 0, 0], [1, 0, 1, 0, 0]]
-  expect watcher.classes(:up)[2].summary.delay.latest == Deque.of([0.0])
+  expect watcher.classes(:up)[2].summary.delay.count == 0  // It had a head start.
   expect counts(watcher.up) == [2, 0, 2, 0, 0]
 
   expect watcher.classes(each(Direction.all)).map(it => it.size_class) == [small, medium, large]
