@@ -214,3 +214,48 @@ test "a response that a silence interrupts is in the new record, if the restart 
   expect watcher.observe(reading(60, 22.0, 22.0))?.outcome == :interrupted
   expect counts(watcher.up) == [1, 0, 1, 0, 0]
 }
+
+const short_memory = Settings { ..room, window: 2, sluggish_margin: 1m }
+
+// Every trend of the upward direction and its classes has this many measurements.
+fn has_measurements(watcher: Watcher, count: Int) -> Bool {
+  record_of(watcher, :up).all(summary => summary.trends.all(trend => trend.0 == count))
+}
+
+// The heater was dead for this much of a response, and has just been repaired.
+fn repaired_after(minutes: Int) -> Room {
+  var heated = Room.new(short_memory)
+  heated.chase([22.0], minutes, speed: 0.0)
+  heated.watcher.restart(:up)
+  heated
+}
+
+test "a response that began before a repair doesn't enter the new baselines" {
+  var heated = repaired_after(minutes: 25)
+  heated.chase([22.0], minutes: 4)
+  var ahead = copy heated.watcher
+  ended = ahead.observe(reading(30, 22.0, heated.value))
+  expect ended?.delay == 1560s and ended?.settling_time() == 1620s
+
+  heated.chase([22.0], minutes: 6)
+  heated.chase([20.0, 22.0, 20.0, 22.0])
+  up = heated.watcher.up
+  expect up.delay.baseline == 60.0 and up.settling_time.baseline == 120.0
+  expect counts(up) == [3, 3, 0, 0, 0] and has_measurements(heated.watcher, 2)
+}
+
+test "a response that began before a repair doesn't get the new heater called timing out" {
+  var heated = repaired_after(minutes: 29)
+  heated.chase([22.0], minutes: 2)
+  expect heated.changes()
+    == [(31, ["leftover error: below the target since {minute(1)}, now by 1"])]
+  expect counts(heated.watcher.up) == [1, 0, 0, 1, 0] and has_measurements(heated.watcher, 0)
+}
+
+test "a response from before an outage adds nothing to a record that was restarted during it" {
+  var heated = Room.new(Settings { ..short_memory, longest_silence: 10m })
+  heated.chase([28.0], minutes: 26, speed: 0.3)
+  heated.watcher.restart(:up)
+  heated.watcher.observe(reading(2906, 20.0, 20.0))
+  expect counts(heated.watcher.up) == [1, 0, 1, 0, 0] and has_measurements(heated.watcher, 0)
+}
