@@ -1,8 +1,8 @@
 // Laws about whole streams. This file is only here for its proofs, and users can't import it.
 import ./excursion { Side }
 import ./stepwatch {
-  Direction, Finding, Hunting, Response, Sample, Settings, SizeLimits, Step, Summary, Turn, Watcher,
-  after_turn, begun, is_acceptable, is_apart, is_outage, jump_direction,
+  BadSample, Direction, Finding, Hunting, Response, Sample, Settings, SizeLimits, Step, Summary,
+  Turn, Watcher, after_turn, begun, is_acceptable, is_apart, is_outage, jump_direction, trends_of,
 }
 
 pub type Event = sample(Sample) | declared_break | restart(Direction)
@@ -514,14 +514,48 @@ spec fn stays_still(samples: [Sample], start: Int, end: Int, settings: Settings)
   }
 }
 
-// Returns the findings just after a restart. None of them calls that direction sluggish.
-pub fn find_after_restart(edit watcher: Watcher, direction: Direction) -> List<Finding> {
+// Restarts a direction, and returns the findings once the response that was in progress has ended,
+// or the events have run out. Whatever became of it, that direction has no measurement and isn't
+// sluggish. So all that it has later comes from responses that began after the restart.
+pub fn find_after_restart(
+  edit watcher: Watcher,
+  direction: Direction,
+  events: [Event],
+) -> List<Finding> {
+  claim has_only_counts(watcher, direction)
   claim every finding in result {
     if finding is :sluggish(details) { details.direction != direction }
   }
 
   watcher.restart(direction)
+  for event in events {
+    invariant has_only_counts(watcher, direction)
+
+    if watcher.current is none { break }
+    ended = match event {
+      :sample(sample) => watcher.observe(sample) catch BadSample(_) { continue }
+      :declared_break => watcher.declare_break()
+      :restart(restarted) => {
+        watcher.restart(restarted)
+        none
+      }
+    }
+
+    if ended is not none { break }
+  }
+
   watcher.findings()
+}
+
+spec fn has_only_counts(watcher: Watcher, direction: Direction) -> Bool {
+  is_unmeasured(watcher.summary(direction))
+    and every class in watcher.classes(direction) { is_unmeasured(class.summary) }
+}
+
+spec fn is_unmeasured(summary: Summary) -> Bool {
+  not summary.is_timing_out
+    and summary.overdue == 0
+    and every trend in trends_of(summary) { trend.count == 0 }
 }
 
 // Gives one stream to two watchers, and returns each with the response that the last event ended.

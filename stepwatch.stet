@@ -609,7 +609,7 @@ spec fn has_empty_trends(summary: Summary, window: Int) -> Bool {
   every trend in trends_of(summary) { trend.count == 0 and trend.window == window }
 }
 
-spec fn trends_of(summary: Summary) -> [Trend] {
+internal spec fn trends_of(summary: Summary) -> [Trend] {
   [
     summary.delay,
     summary.rise_time,

@@ -20,7 +20,7 @@ fn model_findings(
   var found = List<Finding>()
   for direction in Direction.all {
     ended = in_record(grades, direction, restarts).filter(it => it.ended_by is not none)
-    for symptom in model_symptoms(ended, settings) {
+    for symptom in model_symptoms(ended.filter(it => not it.is_carried_over), settings) {
       found.push(:sluggish(Sluggishness { direction, symptom }))
     }
   }

@@ -20,8 +20,9 @@ pub data Grade {
   rise_time: Duration?,
   overshoot: F64?,
   leftover_error: F64,
-  // A response doesn't show this, so it's left for `in_record` to work out.
+  // A response doesn't show these, so they're left for `in_record` to work out.
   has_head_start: Bool = false,
+  is_carried_over: Bool = false,
 }
 
 pub fn Grade.settling_time(self) -> Duration? {
@@ -51,7 +52,8 @@ pub fn in_record(grades: [Grade], direction: Direction, restarts: [Restart]) -> 
     has_head_start = grades.get(i - 1) is some(last)
       and (last.direction, last.outcome) == (direction, :interrupted)
       and last.ended_by == grade.begun_by
-    kept.push(Grade { ..grade, has_head_start })
+    is_carried_over = own.any(restart => grade.begun_by < restart.position)
+    kept.push(Grade { ..grade, has_head_start, is_carried_over })
   }
 
   kept
@@ -234,11 +236,13 @@ fn expect_summary(summary: Summary, all: [Grade], window: Int) {
   expect summary.interrupted == ended.size - finished.size and summary.settled == settled
   expect summary.timed_out == finished.size - settled
 
-  expect_trend(summary.delay, trusted_delays(ended).filter_map(it => seconds(it)), window)
-  expect_trend(summary.rise_time, ended.filter_map(it => seconds(it.rise_time)), window)
-  expect_trend(summary.settling_time, answered_times(all).filter_map(it => seconds(it)), window)
-  expect_trend(summary.overshoot, finished.filter_map(it => it.overshoot), window)
-  expect_trend(summary.leftover_error, finished.map(it => it.leftover_error), window)
+  fresh = ended.filter(it => not it.is_carried_over)
+  whole = finished.filter(it => not it.is_carried_over)
+  expect_trend(summary.delay, trusted_delays(fresh).filter_map(it => seconds(it)), window)
+  expect_trend(summary.rise_time, fresh.filter_map(it => seconds(it.rise_time)), window)
+  expect_trend(summary.settling_time, answered_times(fresh).filter_map(it => seconds(it)), window)
+  expect_trend(summary.overshoot, whole.filter_map(it => it.overshoot), window)
+  expect_trend(summary.leftover_error, whole.map(it => it.leftover_error), window)
 }
 
 fn expect_record(record: Record, own: [Grade], settings: Settings) {
