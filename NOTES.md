@@ -1,13 +1,7 @@
 # Notes
 
 ## Open questions about the spec
-- **Where is a step counted if its direction is restarted while its response is in progress?** The
-  ticket says that every count is then zero, and that the response goes on. But the returned record
-  never changes, so it could never count the step under its outcome, as rule 1 needs. We keep the
-  rule: the step moves to the new record, which begins with 1 step, in progress, and the returned
-  record leaves it out. When the response ends it counts as any other does, so what it measured before
-  the restart can enter the new baselines, and it can time out. The other way is to leave the step in
-  the returned record, as in progress for good, and never count or report how it ended.
+None.
 
 ## Rules that must always hold
 1. Every recognized step is counted exactly once, across any breaks and restarts: as settled,
@@ -27,7 +21,7 @@
 11. Size limits never change a response's measures or outcome, or leftover error, hunting or stuck.
     With no limits, a direction's one class has just the direction's summary, and is judged by it.
 12. After a direction is restarted, no baseline, mean or sluggishness in it rests on a response that
-    had ended before the restart.
+    had begun before the restart.
 13. A restart never changes the other direction's record or sluggishness, any response's measures or
     outcome, or leftover error, hunting or stuck.
 14. Nothing that happens later changes the record that a restart returned.
@@ -36,7 +30,7 @@
 - The settling averages are settling time, overshoot and leftover error. A delay or rise time that an
   interrupted response ends with still counts.
 - A response has no head start if the one before it timed out, even at the sample that shows its step,
-  or if a break interrupted that one.
+  or if a break interrupted that one. A restart doesn't prevent one.
 - A ramp isn't a step. Only a jump between two samples in a row is one. So a target that steps away
   and then ramps back to a dead value counts as settled.
 - A step's size class goes by the value's way, and is fixed when the step is recognized. A way at a

@@ -173,9 +173,8 @@ too. If the work affects both directions, restart each. You can do it at any tim
 
 **If a response in that direction is in progress, its step moves to the new record,** so that it's
 still counted once, under its real outcome. The new summary then begins with 1 step, in progress, and
-the returned one leaves it out. When that response ends it counts like any other, even if it began
-before the repair. To keep it out of the new baselines, wait until it has ended, or call
-`declare_break()` first, which leaves it in the old record as interrupted.
+the returned one leaves it out. The response is returned with its measures as usual. But it began
+before the repair, so it adds nothing to any trend, and has no effect on timing out or falling behind.
 
 ## What's measured
 A response's `outcome` is `settled`, `interrupted`, `timed_out` or `in_progress`. `is_unfinished()`
@@ -252,7 +251,8 @@ Steps and responses:
 Summaries:
 - **Averages.** A response that ends adds its measures once to the trends of its own direction and
   class, as the table in "What's measured" says. So an interrupted one never enters the settling
-  averages. Nothing else changes a trend, except a restart.
+  averages, and a delay with a head start never enters a trend. One that was in progress when its
+  direction was restarted adds nothing. Nothing else changes a trend, except a restart.
 - **Trends.** `mean()` is the mean of all a trend's measurements, `baseline` of the first window, and
   `recent()` of the last window. It keeps only that last window.
 - **Classes.** Each step is counted in the one class whose bounds hold its way, and stays there. The
@@ -266,10 +266,10 @@ Breaks and restarts:
 - **A restart** returns the direction's counts, trends and classes, and leaves them empty, with no
   sluggishness. It changes nothing else in the watcher, and later responses, leftover error, hunting
   and stuck are the same as with no restart.
-- **After a restart,** that direction's means and baselines rest only on responses that end later.
-  **One that was in progress moves to the new record,** with all that it had measured. That includes
-  one from before an outage, which is in progress until a sample ends the silence or you declare a
-  break.
+- **After a restart,** that direction's means, baselines and sluggishness rest only on responses that
+  begin later. One that was in progress moves to the new record, and is only counted there. That
+  includes one from before an outage, which is in progress until a sample ends the silence or you
+  declare a break.
 
 Findings:
 - **Leftover error** is reported just when "What's reported" says, and its `error` is the latest one.

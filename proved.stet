@@ -2,7 +2,8 @@
 import ./excursion { Side }
 import ./stepwatch {
   BadSample, Direction, Finding, Hunting, Response, Sample, Settings, SizeLimits, Step, Summary,
-  Turn, Watcher, after_turn, begun, is_acceptable, is_apart, is_outage, jump_direction, trends_of,
+  Turn, Watcher, after_turn, are_updated, begun, is_acceptable, is_apart, is_outage, jump_direction,
+  trends_of,
 }
 
 pub type Event = sample(Sample) | declared_break | restart(Direction)
@@ -530,21 +531,47 @@ pub fn find_after_restart(
   watcher.restart(direction)
   for event in events {
     invariant has_only_counts(watcher, direction)
-
-    if watcher.current is none { break }
-    ended = match event {
-      :sample(sample) => watcher.observe(sample) catch BadSample(_) { continue }
-      :declared_break => watcher.declare_break()
-      :restart(restarted) => {
-        watcher.restart(restarted)
-        none
-      }
+    invariant if watcher.current?.step.direction() == direction {
+      watcher.standing == :carried_over
     }
 
-    if ended is not none { break }
+    if watcher.current is none { break }
+    spec was = watcher
+    match event {
+      :sample(sample) => {
+        ended = watcher.observe(sample) catch BadSample(_) { continue }
+        spec jump = jump_direction(was.latest, sample, was.settings)
+        proof adds_only_counts(was, watcher, direction, jump, ended)
+        if ended is not none { break }
+      }
+      :declared_break => {
+        ended = watcher.declare_break()
+        proof adds_only_counts(was, watcher, direction, none, ended)
+      }
+      :restart(restarted) => watcher.restart(restarted)
+    }
+  }
+
+  prove every class in watcher.classes(direction) {
+    class.summary.delay.baseline is none
+      and class.summary.rise_time.baseline is none
+      and class.summary.settling_time.baseline is none
   }
 
   watcher.findings()
+}
+
+proof fn adds_only_counts(
+  was: Watcher,
+  now: Watcher,
+  direction: Direction,
+  jump: Direction?,
+  ended: Response?,
+) {
+  require has_only_counts(was, direction), are_updated(was, now, direction, jump, ended)
+  require if ended?.step.direction() == direction { was.standing == :carried_over }
+
+  claim has_only_counts(now, direction)
 }
 
 spec fn has_only_counts(watcher: Watcher, direction: Direction) -> Bool {

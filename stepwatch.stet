@@ -104,6 +104,14 @@ pub type Watcher {
     class.summary.in_progress == one_if(in_class(@current, at)?.step.direction() == :down)
   }
 
+  // A step that was carried over is the first in its record.
+  claim if @standing == :carried_over and @current is some(response) {
+    match response.step.direction() {
+      :up => @up.steps == @up_classes[response.size_class.index].summary.steps == 1
+      :down => @down.steps == @down_classes[response.size_class.index].summary.steps == 1
+    }
+  }
+
   // With no limits, the one class is the whole direction.
   claim if @settings.size_limits.is_empty() {
     identical(@up_classes[0].summary, @up) and identical(@down_classes[0].summary, @down)
@@ -364,7 +372,7 @@ pub fn Watcher.declare_break(edit self) -> ignorable Response? {
 
 // Starts one direction's record afresh, as after a repair, and returns the record so far. It isn't
 // a break, so a response in progress goes on. If that's in this direction, its step is counted in
-// the new record, and not in the one that's returned.
+// the new record, and not in the one that's returned, but it adds nothing else to either.
 pub fn Watcher.restart(edit self, direction: Direction) -> ignorable Record {
   spec was = old self
   spec other = if direction == :up { Direction.down } else { Direction.up }
@@ -383,8 +391,9 @@ pub fn Watcher.restart(edit self, direction: Direction) -> ignorable Record {
     )
   }
 
+  claim @standing == if carried is none { was.standing } else { :carried_over }
+
   // Nothing else changes.
-  claim @standing == was.standing
   claim identical(@summary(other), was.summary(other))
   claim identical(@classes(other), was.classes(other))
   claim identical((@settings, @latest, @current), (was.settings, was.latest, was.current))
@@ -394,6 +403,7 @@ pub fn Watcher.restart(edit self, direction: Direction) -> ignorable Record {
   )
 
   pending = if @current?.step.direction() == direction { @current?.size_class } else { none }
+  if pending is not none { @standing = :carried_over }
   match direction {
     :up => summaries.start_afresh(edit @up, edit @up_classes, pending, @settings)
     :down => summaries.start_afresh(edit @down, edit @down_classes, pending, @settings)
@@ -424,9 +434,8 @@ fn Watcher.switch_to(edit self, step: Step, sample: Sample) -> Response? {
 
   ended = @advance(:next_step(sample.at))
   spec between = self
-  @begin(step, sample)
   has_head_start = ended?.outcome == :interrupted and ended?.step.direction() == step.direction()
-  @standing = if has_head_start { :head_start } else { :ordinary }
+  @begin(step, sample, if has_head_start { :head_start } else { :ordinary })
   proof updates_join(old self, between, self, :up, step.direction(), ended)
   proof updates_join(old self, between, self, :down, step.direction(), ended)
   ended
@@ -463,8 +472,9 @@ inline fn Watcher.advance(edit self, turn: Turn) -> Response? {
   ended
 }
 
-fn Watcher.begin(edit self, step: Step, sample: Sample) {
+fn Watcher.begin(edit self, step: Step, sample: Sample, standing: Standing) {
   proved require @current is none, @latest?.at == sample.at, sample.at == step.at
+  proved require standing != :carried_over
 
   claim every direction: Direction {
     are_updated(old self, self, direction, step.direction(), none)
@@ -477,6 +487,7 @@ fn Watcher.begin(edit self, step: Step, sample: Sample) {
   var response = Response.new(step, @settings)
   response.follow(sample, @settings)
   @current = response
+  @standing = standing
   @latest_step = step
   match step.direction() {
     :up => summaries.count_in(edit @up, edit @up_classes, response.size_class)
@@ -639,7 +650,7 @@ spec fn is_split(
 }
 
 // A direction's summary takes in all of its steps and responses, and each class's just its own.
-spec fn are_updated(
+internal spec fn are_updated(
   was: Watcher,
   now: Watcher,
   direction: Direction,

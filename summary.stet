@@ -5,6 +5,7 @@ import ./size_class { SizeClass }
 import ./step { Direction }
 import ./trend { Trend }
 
+// A response that was in progress when its direction was restarted only enters the counts of steps.
 pub type Summary {
   // How many steps have been recognized, and what has become of them.
   pub readonly steps: Size = 0,
@@ -31,7 +32,9 @@ pub type Summary {
 }
   claim @steps == @settled + @interrupted + @timed_out + @in_progress
   claim @settling_time.count <= @settled
-  claim @leftover_error.count == @settled + @timed_out
+
+  // Each response that ran its course has left an error, but for one that was carried over.
+  claim @settled + @timed_out - 1 <= @leftover_error.count <= @settled + @timed_out
 
   // Timing out and falling behind only rest on responses that this summary counts.
   claim if @is_timing_out { @timed_out > 0 }
@@ -108,6 +111,8 @@ internal type Standing =
   | ordinary
   // Its step interrupted a response in the same direction, so the value may have been on its way.
   | head_start
+  // Its direction was restarted while it was in progress, so part of it is the old system's.
+  | carried_over
 
 // Folds a response that has ended into its direction's summary and its class's.
 internal fn fold_into(
@@ -120,6 +125,9 @@ internal fn fold_into(
   proved require ended.size_class.index < classes.size, adds_up(classes, overall)
   proved require overall.in_progress > 0, classes[ended.size_class.index].summary.in_progress > 0
   proved require ended.outcome is not :in_progress
+  proved require if standing == :carried_over {
+    overall.steps == classes[ended.size_class.index].summary.steps == 1
+  }
 
   claim adds_up(classes, overall)
   claim is_updated(old overall, overall, ended.step.direction(), none, ended, standing)
@@ -167,25 +175,26 @@ fn Summary.fold(
   settings: Settings,
 ) {
   proved require @in_progress > 0, response.outcome is not :in_progress
+  proved require if standing == :carried_over { @steps == 1 }
 
   @in_progress -= 1
   match response.outcome {
-    :settled(time) => {
-      @settled += 1
+    :settled(_) => @settled += 1
+    :interrupted => @interrupted += 1
+    :timed_out => @timed_out += 1
+    :in_progress => never
+  }
 
+  if standing == :carried_over { return }
+  match response.outcome {
+    :settled(time) => {
       // With no delay, the value was never seen to answer, so the time says nothing of its speed.
       if response.delay is not none { @settling_time.add(time.float_seconds()) }
       @is_timing_out = false
       @overdue = 0
     }
-    :interrupted => {
-      @interrupted += 1
-      if is_overdue(response, baseline, settings) { @overdue += 1 }
-    }
-    :timed_out => {
-      @timed_out += 1
-      @is_timing_out = true
-    }
+    :interrupted => if is_overdue(response, baseline, settings) { @overdue += 1 }
+    :timed_out => @is_timing_out = true
     :in_progress => never
   }
 
@@ -234,21 +243,22 @@ internal spec fn is_updated(
 ) -> Bool {
   own = if ended?.step.direction() == direction { ended } else { none }
   outcome = own?.outcome
-  finished = if outcome == :interrupted { none } else { own }
-  settling_time = if outcome is some(:settled(time)) { time.float_seconds() } else { none }
-  is_answered = own?.delay is not none
-  delay = if standing == :ordinary { own?.delay } else { none }
+  judged = if standing == :carried_over { none } else { own }
+  finished = if outcome == :interrupted { none } else { judged }
+  delay = if standing == :head_start { none } else { judged?.delay }
+  is_answered = judged?.delay is not none
+  settling_time = if is_answered and outcome is some(:settled(time)) { time } else { none }
 
   now.steps == was.steps + one_if(jump == direction)
-    and now.settled == was.settled + one_if(settling_time is not none)
+    and now.settled == was.settled + one_if(outcome is some(:settled(_)))
     and now.interrupted == was.interrupted + one_if(outcome == :interrupted)
     and now.timed_out == was.timed_out + one_if(outcome == :timed_out)
-    and gains(was.settling_time, now.settling_time, if is_answered { settling_time } else { none })
+    and gains(was.settling_time, now.settling_time, settling_time?.float_seconds())
     and gains(was.overshoot, now.overshoot, finished?.overshoot)
     and gains(was.leftover_error, now.leftover_error, finished?.leftover_error)
     and gains(was.delay, now.delay, delay?.float_seconds())
-    and gains(was.rise_time, now.rise_time, own?.rise_time?.float_seconds())
-    and (own is not none or (now.is_timing_out, now.overdue) == (was.is_timing_out, was.overdue))
+    and gains(was.rise_time, now.rise_time, judged?.rise_time?.float_seconds())
+    and (judged is not none or (now.is_timing_out, now.overdue) == (was.is_timing_out, was.overdue))
 }
 
 // A trend takes in just this measurement, or stays as it was if there's none.

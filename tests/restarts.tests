@@ -103,6 +103,7 @@ test "a restart ends falling behind, and the other direction's response goes on"
   heated.chase([20.0], minutes: 7)
   expect heated.watcher.observe(reading(107, 20.0, heated.value))?.outcome == :settled(360s)
   expect counts(heated.watcher.down) == [4, 3, 1, 0, 0]
+  expect heated.watcher.down.settling_time.latest.last() == 360.0
 }
 
 test "the sample after a restart can show a step" {
@@ -184,7 +185,7 @@ test "a step that's in progress moves to the new record, and is counted there wh
   heated.chase([28.0])
   expect counts(heated.watcher.up) == [1, 1, 0, 0, 0]
   expect class_counts(heated.watcher.classes(:up)) == [[0, 0, 0, 0, 0], [1, 1, 0, 0, 0]]
-  expect heated.watcher.up.settling_time.latest == Deque.of([480.0])
+  expect heated.watcher.up.settling_time.count == 0
 }
 
 test "a response that's in progress at a restart can still time out" {
@@ -192,7 +193,7 @@ test "a response that's in progress at a restart can still time out" {
   heated.chase([28.0], minutes: 30, speed: 0.125)
   expect contents(heated.watcher.restart(:up)) == empty_record(room)
   heated.chase([28.0], minutes: 1)
-  expect counts(heated.watcher.up) == [1, 0, 0, 1, 0] and report(heated.watcher)[0] == timing_out
+  expect counts(heated.watcher.up) == [1, 0, 0, 1, 0] and not report(heated.watcher).has(timing_out)
 }
 
 test "a response that was late before a restart isn't overdue by the old baseline" {
