@@ -42,6 +42,11 @@ pub fn reading(at: Int, target: F64, value: F64) -> Sample { sample(at * 60, tar
 
 pub fn report(watcher: Watcher) -> List<Text> { watcher.findings().map(finding => "{finding}") }
 
+pub const timing_out = "sluggish on upward steps: the last one to run its course timed out"
+
+pub const falling_behind =
+  "sluggish on upward steps: they keep being interrupted after they should have settled"
+
 pub fn counts(summary: Summary) -> [Int; 5] {
   [summary.steps, summary.settled, summary.interrupted, summary.timed_out, summary.in_progress]
 }

@@ -1,8 +1,9 @@
 // Steps that the value never answered, because it didn't have to or the target came back to it.
 import random
-import stepwatch { Response, Sample, Watcher }
+import stepwatch { Response, Sample, Settings, Watcher }
 import ./findings_model { ailing_stream, random_settings }
-import ./helpers { at_rest, feed, reading, report, room }
+import ./heated_room { Room }
+import ./helpers { at_rest, counts, falling_behind, feed, reading, report, room, timing_out }
 
 test "steps that are no larger than the band don't set the settling time's baseline" {
   var watcher = Watcher.new(room)
@@ -56,4 +57,21 @@ test "a delay of zero is still a delay" {
   var watcher = at_rest()
   expect feed(edit watcher, 100.0, [100.0; 4])[0].delay == 0s
   expect watcher.up.settling_time.mean() == 0.0
+}
+
+test "a step that asks for nothing doesn't clear timing out" {
+  var heated = Room.new(Settings { ..room, sluggish_margin: 1m })
+  heated.chase([22.0], minutes: 35, speed: 0.0)
+  heated.chase([20.0, 20.4], minutes: 10, speed: 0.0)
+  heated.chase([22.0])
+  for at, found in heated.reports { expect found.has(timing_out) == (31 <= at < 60) }
+  expect counts(heated.watcher.up) == [3, 2, 0, 1, 0]
+}
+
+test "steps that ask for nothing don't keep falling behind away" {
+  var heated = Room.new(Settings { ..room, window: 2, sluggish_margin: 1m })
+  heated.chase([22.0, 20.0, 22.0, 20.0])
+  heated.chase([22.0, 20.0, 20.4, 20.0, 22.0, 20.0, 20.4, 20.0], minutes: 10, speed: 0.0)
+  expect heated.changes() == [(131, [falling_behind])]
+  expect heated.watcher.classes(:up)[0].summary.overdue == 2
 }

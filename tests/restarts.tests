@@ -1,12 +1,9 @@
 // Starting one direction's record afresh.
 import stepwatch { ClassSummary, Direction, Settings, SizeClass, Stuck, Watcher }
 import ./heated_room { Room, after_small_and_large_steps, two_classes }
-import ./helpers { Contents, contents, counts, minute, reading, record_of, report, room }
-
-const timing_out = "sluggish on upward steps: the last one to run its course timed out"
-
-const falling_behind =
-  "sluggish on upward steps: they keep being interrupted after they should have settled"
+import ./helpers {
+  Contents, contents, counts, falling_behind, minute, reading, record_of, report, room, timing_out,
+}
 
 fn empty_record(settings: Settings) -> List<Contents> { record_of(Watcher.new(settings), :up) }
 
