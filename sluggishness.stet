@@ -34,6 +34,8 @@ internal fn symptoms(
   settings: Settings,
 ) -> List<Symptom> {
   claim every symptom in result { is_founded(symptom, overall, classes, settings) }
+  claim if overall.is_timing_out { result.any(symptom => symptom is :timing_out) }
+  claim if overall.overdue >= settings.window { result.any(symptom => symptom is :falling_behind) }
 
   var found = List<Symptom>()
   for ClassSummary { size_class, summary } in classes {

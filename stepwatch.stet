@@ -183,6 +183,8 @@ pub fn Watcher.findings(self) -> List<Finding> {
     }
   }
 
+  claim every direction: Direction { lists_failures(result, self, direction) }
+
   spec leftover = if @latest is some(sample) {
     @excursion?.leftover_error(sample, @settings)
   } else {
@@ -195,8 +197,14 @@ pub fn Watcher.findings(self) -> List<Finding> {
   }
 
   var found = List<Finding>()
-  for direction in Direction.all {
-    for symptom in sluggishness.symptoms(@summary(direction), @classes(direction), @settings) {
+  for at, direction in Direction.all {
+    invariant every done in Direction.all[..at] { lists_failures(found, self, done) }
+
+    symptoms = sluggishness.symptoms(@summary(direction), @classes(direction), @settings)
+    for next, symptom in symptoms {
+      invariant every done in Direction.all[..at] { lists_failures(found, self, done) }
+      invariant every earlier in symptoms[..next] { lists(found, direction, earlier) }
+
       found.push(:sluggish(Sluggishness { direction, symptom }))
     }
   }
@@ -529,6 +537,19 @@ internal spec fn jump_direction(
 // Two readings differ by more than the limit, and by more than rounding could have added to it.
 internal spec fn is_apart(a: F64, b: F64, limit: F64) -> Bool {
   (a - b).abs() > limit + 1e-15 * (a.abs() + b.abs())
+}
+
+// The findings have the direction's timing out and falling behind, if its summary does.
+spec fn lists_failures(found: [Finding], watcher: Watcher, direction: Direction) -> Bool {
+  summary = watcher.summary(direction)
+  (if summary.is_timing_out { lists(found, direction, :timing_out) })
+    and (if summary.overdue >= watcher.settings.window { lists(found, direction, :falling_behind) })
+}
+
+spec fn lists(found: [Finding], direction: Direction, symptom: Symptom) -> Bool {
+  any finding in found {
+    identical(finding, :sluggish(Sluggishness { direction, symptom }))
+  }
 }
 
 // The response that was in progress, if any, has been interrupted with its measures as they were.

@@ -258,7 +258,12 @@ internal spec fn is_updated(
     and gains(was.leftover_error, now.leftover_error, finished?.leftover_error)
     and gains(was.delay, now.delay, delay?.float_seconds())
     and gains(was.rise_time, now.rise_time, judged?.rise_time?.float_seconds())
-    and (judged is not none or (now.is_timing_out, now.overdue) == (was.is_timing_out, was.overdue))
+    and if settling_time is not none {
+      not now.is_timing_out and now.overdue == 0
+    } else {
+      now.is_timing_out == (was.is_timing_out or judged?.outcome == :timed_out)
+        and 0 <= now.overdue - was.overdue <= one_if(judged?.outcome == :interrupted)
+    }
 }
 
 // A trend takes in just this measurement, or stays as it was if there's none.

@@ -60,12 +60,13 @@ fn model_symptoms(grades: [Grade], settings: Settings) -> List<Symptom> {
     if model_slowdown(settlings, class, settings) is some(by) { found.push(:slower_settling(by)) }
   }
 
-  last_settled = grades.find_last_where(it => it.outcome is :settled(_)) else -1
-  unsettled = grades[last_settled + 1..]
-  if unsettled.any(it => it.outcome == :timed_out) { found.push(:timing_out) }
+  last_answered = grades.find_last_where(it => it.outcome is :settled(_) and it.delay is not none)
+  unanswered = grades[(last_answered else -1) + 1..]
+  if unanswered.any(it => it.outcome == :timed_out) { found.push(:timing_out) }
 
-  // Nothing has settled since these ended, so the baselines are still those that they met.
-  overdue = unsettled.count(it => {
+  // No settling time has entered a trend since these ended, so the baselines are those that they
+  // met.
+  overdue = unanswered.count(it => {
     in_class = answered_times(grades.filter(other => other.size_class == it.size_class))
     history = if in_class.size >= settings.window { in_class } else { answered_times(grades) }
     soonest = it.in_band_since.map(entry => entry - it.step.at) else it.elapsed
