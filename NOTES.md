@@ -1,7 +1,9 @@
 # Notes
 
 ## Open questions about the spec
-None.
+- **Should timing out's message change?** It says "the last one to run its course timed out", but the
+  finding lasts through later responses that settle with no delay. We keep the wording, since callers
+  may match it. "The last one that the value had to answer timed out" would be closer.
 
 ## Rules that must always hold
 1. Every recognized step is counted exactly once, across any breaks and restarts: as settled,
@@ -25,6 +27,7 @@ None.
 13. A restart never changes the other direction's record or sluggishness, any response's measures or
     outcome, or leftover error, hunting or stuck.
 14. Nothing that happens later changes the record that a restart returned.
+15. Only a restart, or a response that settles with a delay, clears timing out or falling behind.
 
 ## Other rules
 - The settling averages are settling time, overshoot and leftover error. A delay or rise time that an
@@ -69,8 +72,8 @@ None.
 - In a wide band, a value can settle before it has gone 90% of its way. It then has no rise time.
 - A time that's exactly at its limit isn't sluggish. To allow for rounding, it has to be over by more
   than one part in ten billion.
-- A direction is sluggish from a response that times out until the next one in it that settles, or
-  until it's restarted, whatever kept the value out of the band.
+- A direction is sluggish from a response that times out until the next one in it that settles with a
+  delay, or until it's restarted, whatever kept the value out of the band.
 - Interrupted responses are only sluggish against a baseline. Until a direction has one, the only
   finding that they can make is stuck.
 - Leftover error and the still spell use `tolerance` alone, and not the wider band of a large step.

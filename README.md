@@ -195,7 +195,8 @@ there, and a response that ends meanwhile has neither time. Once it has gone 90%
 
 If the value began in the band or past it, the first three are none. A response that settles with no
 delay, such as one to a step that's no larger than the band, still counts as settled and has its own
-settling time. It only stays out of that time's trend.
+settling time. But it stays out of that time's trend, and neither clears timing out nor resets the
+count towards falling behind.
 
 A response has a *head start* if its step interrupted a response in the same direction, as in a quick
 ramp, since the value may already be on its way. It still has its delay, and counts as usual in every
@@ -210,9 +211,10 @@ it was last restarted, and each class's just its own.
 ## What's reported
 - **Sluggishness,** for one class of a direction: its recent delay, rise time or settling time is
   sluggish beside its own baseline. The finding's `size_class()` says which class.
-- **Sluggishness,** for a whole direction, with no class: since the last response that settled, one
-  has timed out, or a window's worth were interrupted when they were already sluggish. That goes by
-  the baseline for settling time of the response's class, or of its direction while the class has none.
+- **Sluggishness,** for a whole direction, with no class: since the last response that settled with a
+  delay, one has timed out (timing out), or a window's worth were interrupted when they were already
+  sluggish (falling behind). That goes by the baseline for settling time of the response's class, or of
+  its direction while the class has none.
 - **Leftover error:** the value has been beyond the tolerance on one side of the target for as long as
   the timeout, with no step or break in that time.
 - **Hunting:** the value keeps swinging from beyond the tolerance on one side to beyond it on the
@@ -275,6 +277,9 @@ Findings:
 - **Leftover error** is reported just when "What's reported" says, and its `error` is the latest one.
 - **A sluggish delay, rise time or settling time** is only reported if its recent mean is over the
   factor times its baseline, plus the margin. Both means are those of the direction and class named.
+- **Timing out** is reported from a response that times out, unless a restart of its direction came
+  during it. Only a restart of that direction, or a response in it that settles with a delay, clears
+  timing out or falling behind, or lowers the count towards falling behind.
 - **Hunting** is only reported when no response is in progress, and the value has made at least
   `hunting_swings` swings since the last step or break. All through them, the highest and lowest
   targets were within `tolerance` of each other. Until the latest step's timeout, a swing has to go
@@ -283,7 +288,7 @@ Findings:
   time that the finding gives, which is at least a timeout ago. It's listed last. That the value had
   steps to answer in that time is only tested.
 
-That sluggishness, hunting and stuck are reported whenever they should be is only tested.
+That other sluggishness, hunting and stuck are reported whenever they should be is only tested.
 
 The proofs are about the samples, and not what the value did between them. They can't tell noise from
 movement. They use floats as the code does, so they don't bound a mean's rounding error, and each limit
@@ -295,7 +300,7 @@ settings' ranges, and counts that could overflow, are checked at run time.
   which it times out. These are compared with a slow model on random streams, and the times and the
   overshoot with textbook systems too. Random noise that's short of 90%, and is over before the real
   move, must change no time.
-- The rest of sluggishness: that a time which has grown is always reported, timing out, falling behind
+- The rest of sluggishness: that a time which has grown is always reported, when falling behind begins
   and the baseline that it goes by, and the findings' order. For hunting: that it's reported whenever
   it should be, that a run ends after `swing_gap`, that swings made during a response are left out once
   it has ended, and its start, amplitude and period. For leftover error: that `since` is when it began.

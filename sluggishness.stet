@@ -12,9 +12,9 @@ pub type Symptom =
   | longer_delay(Slowdown)
   | slower_rise(Slowdown)
   | slower_settling(Slowdown)
-  // Of the responses that ran their course, the last one timed out.
+  // Since the last response that settled with a delay, one has timed out.
   | timing_out
-  // Since the last response that settled, a window's worth were overdue when the next step came.
+  // Since that same response, a window's worth were overdue when the next step came.
   | falling_behind
 
 // Two means of the same measure, in seconds, over the steps of one size class.

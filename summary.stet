@@ -25,9 +25,9 @@ pub type Summary {
   pub readonly overshoot: Trend,
   pub readonly leftover_error: Trend,
 
-  // Whether a response has timed out since the last one that settled.
+  // Whether a response has timed out since the last one that settled with a delay.
   pub readonly is_timing_out: Bool = false,
-  // How many were already sluggish when they were interrupted, since the last one that settled.
+  // How many since then were already sluggish when they were interrupted.
   pub readonly overdue: Size = 0,
 }
   claim @steps == @settled + @interrupted + @timed_out + @in_progress
@@ -188,10 +188,12 @@ fn Summary.fold(
   if standing == :carried_over { return }
   match response.outcome {
     :settled(time) => {
-      // With no delay, the value was never seen to answer, so the time says nothing of its speed.
-      if response.delay is not none { @settling_time.add(time.float_seconds()) }
-      @is_timing_out = false
-      @overdue = 0
+      // With no delay, the value was never seen to answer, so this says nothing of its health.
+      if response.delay is not none {
+        @settling_time.add(time.float_seconds())
+        @is_timing_out = false
+        @overdue = 0
+      }
     }
     :interrupted => if is_overdue(response, baseline, settings) { @overdue += 1 }
     :timed_out => @is_timing_out = true

@@ -42,7 +42,7 @@ test "a value that never moves puts no time in any trend, whatever the target do
   }
 }
 
-test "a response that settles with no delay counts as settled in every other way" {
+test "a response that settles with no delay is still counted as settled, and adds its error" {
   var watcher = at_rest()
   _ = feed(edit watcher, 100.0, [0.0; 11])
   _ = feed(edit watcher, 0.0, [0.0; 4])
@@ -50,7 +50,7 @@ test "a response that settles with no delay counts as settled in every other way
 
   expect feed(edit watcher, 2.0, [0.0; 4])[0].settling_time() == 0s
   expect watcher.up.settled == 1 and watcher.up.settling_time.count == 0
-  expect watcher.up.leftover_error.latest.last() == -2.0 and watcher.findings().is_empty()
+  expect watcher.up.leftover_error.latest.last() == -2.0 and report(watcher) == [timing_out]
 }
 
 test "a delay of zero is still a delay" {
