@@ -1,5 +1,5 @@
 import stepwatch { Hunting, Settings, Watcher }
-import ./helpers { at_rest, feed, minute, reading, room, sample, second, usual }
+import ./helpers { at_rest, feed, minute, reading, report, room, sample, second, usual }
 
 fn hunting(watcher: Watcher) -> Hunting? {
   for finding in watcher.findings() {
@@ -166,4 +166,31 @@ test "a large step's band outlasts a drift in the target, but not a break" {
   if is_broken { watcher.declare_break() }
   for n, value in square_wave(101.25, 5.0, 5) { watcher.observe(reading(8 + n, 101.25, value)) }
   expect hunting(watcher)?.swings == if is_broken { 4 } else { none }
+}
+
+test "a room that heats faster than it cools is reported with its real period" {
+  var watcher = Watcher.new(room)
+  for at in 0..200 {
+    phase = F64(at % 18)
+    watcher.observe(reading(at, 20.0, min(19.0 + phase, 21.0 - 0.125 * (phase - 2.0))))
+    expect hunting(watcher)?.period == if at < 33 { none } else { 1080s }
+    if at == 33 { expect hunting(watcher)?.swings == 4 }
+  }
+}
+
+test "two swings have no period" {
+  var watcher = Watcher.new(Settings { ..room, hunting_swings: 2 })
+  for at in 0..100 {
+    watcher.observe(reading(at, 20.0, if at % 20 < 2 { 22.0 } else { 18.0 }))
+    if at == 20 { expect report(watcher) == ["hunting: 2 swings of up to 2"] }
+    expect hunting(watcher)?.period == if at < 22 { none } else { 1200s }
+  }
+}
+
+test "the period is the mean of the whole cycles since the first swing" {
+  var watcher = Watcher.new(room)
+  for n, at in [0, 1, 2, 5, 9] { watcher.observe(reading(at, 20.0, [21.0, 19.0][n % 2])) }
+  expect hunting(watcher)?.period == 240s
+  watcher.observe(reading(11, 20.0, 19.0))
+  expect hunting(watcher)?.period == 300s
 }
