@@ -12,13 +12,14 @@ pub data Hunting {
   since: Moment,
   // The furthest that the value has been from the target since then.
   amplitude: F64,
-  // The mean time for a swing there and back.
-  period: Duration,
+  // The mean time for a swing there and back. With only two swings, none has been timed.
+  period: Duration?,
 }
 
 Hunting is Shown {
   fn text(self) -> Text {
-    "hunting: {@swings} swings of up to {rounded(@amplitude)}, with a period of {@period}"
+    timing = if @period is some(period) { ", with a period of {period}" } else { "" }
+    "hunting: {@swings} swings of up to {rounded(@amplitude)}{timing}"
   }
 }
 

@@ -142,11 +142,12 @@ fn model_hunting(samples: [Sample], last: Grade?, settings: Settings) -> Hunting
 
   if run.size < settings.hunting_swings { return none }
   since = strays[run[0]].at
+  returns = run[1..].filter(i => is_above(strays[i]) == is_above(strays[run[0]]))
   Hunting {
     swings: run.size,
     since,
     amplitude: try strays[run[0]..].map(it => (it.value - it.target).abs()).max_by(size => size),
-    period: (strays[run[run.size - 1]].at - since) * 2 / (run.size - 1),
+    period: returns.last().map(i => (strays[i].at - since) / returns.size),
   }
 }
 

@@ -1,4 +1,5 @@
-import stepwatch { Hunting, Settings, Watcher }
+import random
+import stepwatch { Hunting, Sample, Settings, Watcher }
 import ./helpers { at_rest, feed, minute, reading, report, room, sample, second, usual }
 
 fn hunting(watcher: Watcher) -> Hunting? {
@@ -193,4 +194,20 @@ test "the period is the mean of the whole cycles since the first swing" {
   expect hunting(watcher)?.period == 240s
   watcher.observe(reading(11, 20.0, 19.0))
   expect hunting(watcher)?.period == 300s
+}
+
+test "swings that repeat exactly have that period, however a cycle is split" (seed: Int) {
+  var rng = random.new(seed)
+  hunting_swings = rng.between(2, 8)
+  var watcher = Watcher.new(Settings { ..usual, hunting_swings })
+  longest = 10.pow(rng.between(0, 7))
+  there = rng.between(0, longest) * 1us
+  cycle = there + rng.between(0, longest) * 1us
+  var value = [-5.0, 5.0][rng.below(2)]
+  watcher.observe(sample(-rng.below(100), 0.0, value))
+  for n in 0..20 {
+    value = -value
+    watcher.observe(Sample { at: second(0) + n / 2 * cycle + n % 2 * there, target: 0.0, value })
+    expect hunting(watcher)?.period == if n + 1 < max(hunting_swings, 3) { none } else { cycle }
+  }
 }
