@@ -28,6 +28,7 @@
     outcome, or leftover error, hunting or stuck.
 14. Nothing that happens later changes the record that a restart returned.
 15. Only a restart, or a response that settles with a delay, clears timing out or falling behind.
+16. If every swing there and back in a run takes the same time, any period that's reported is that time.
 
 ## Other rules
 - The settling averages are settling time, overshoot and leftover error. A delay or rise time that an

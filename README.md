@@ -220,6 +220,8 @@ it was last restarted, and each class's just its own.
 - **Hunting:** the value keeps swinging from beyond the tolerance on one side to beyond it on the
   other, while the target stays put and no response is in progress. Until the timeout has passed
   since the latest step, or a break comes, it has to swing beyond that step's band, which may be wider.
+  Its `period` is the time from the first swing to the latest one to that same side, divided by the
+  whole cycles between them. With only two swings it's none, and the message leaves it out.
 - **Stuck:** the value has stayed within the tolerance of one reading, and the responses to the steps
   since then that were interrupted outside their band add up to at least the timeout, counting both
   directions. The finding gives that reading's time, and lasts until the value moves further off. It's

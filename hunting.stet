@@ -33,7 +33,14 @@ internal type SwingCounter {
 }
   claim if @run is some(run) { run.swings >= 1 and @last_side is not none }
 
-internal data Run { swings: Size, first_swing: Moment, last_swing: Moment, amplitude: F64 }
+internal data Run {
+  swings: Size,
+  first_swing: Moment,
+  last_swing: Moment,
+  // The latest swing to the same side as the first. Sides alternate, so that's every other one.
+  last_return: Moment,
+  amplitude: F64,
+}
 
 // Returns the counter with one more sample, or a new one if that sample's target has moved.
 internal fn SwingCounter.after(
@@ -71,6 +78,11 @@ fn SwingCounter.follow(edit self, sample: Sample, latest_step: Step?, settings: 
       swings: (@run?.swings else 0) + 1,
       first_swing: @run?.first_swing else sample.at,
       last_swing: sample.at,
+      last_return: if @run is some(run) and run.swings % 2 == 1 {
+        run.last_return
+      } else {
+        sample.at
+      },
       amplitude: @run?.amplitude else 0.0,
     }
   }
@@ -83,6 +95,7 @@ fn SwingCounter.follow(edit self, sample: Sample, latest_step: Step?, settings: 
 internal fn SwingCounter.hunting(self, settings: Settings) -> Hunting? {
   run = try @run
   if run.swings < settings.hunting_swings { return none }
-  period = (run.last_swing - run.first_swing) * 2 / (run.swings - 1)
+  cycles = (run.swings - 1) / 2
+  period = if cycles == 0 { none } else { (run.last_return - run.first_swing) / cycles }
   Hunting { swings: run.swings, since: run.first_swing, amplitude: run.amplitude, period }
 }
