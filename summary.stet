@@ -243,6 +243,7 @@ internal spec fn is_updated(
   ended: Response?,
   standing: Standing,
 ) -> Bool {
+  opaque
   own = if ended?.step.direction() == direction { ended } else { none }
   outcome = own?.outcome
   judged = if standing == :carried_over { none } else { own }
