@@ -286,6 +286,8 @@ Findings:
   `hunting_swings` swings since the last step or break. All through them, the highest and lowest
   targets were within `tolerance` of each other. Until the latest step's timeout, a swing has to go
   beyond that step's band on both sides.
+- **Hunting's period** is as "What's reported" says, rounded down to a microsecond. So if every swing
+  there and back in a run takes the same time, any period that's reported is that time.
 - **Stuck** is only reported if the value has stayed within the tolerance of one reading since the
   time that the finding gives, which is at least a timeout ago. It's listed last. That the value had
   steps to answer in that time is only tested.
@@ -305,7 +307,7 @@ settings' ranges, and counts that could overflow, are checked at run time.
 - The rest of sluggishness: that a time which has grown is always reported, when falling behind begins
   and the baseline that it goes by, and the findings' order. For hunting: that it's reported whenever
   it should be, that a run ends after `swing_gap`, that swings made during a response are left out once
-  it has ended, and its start, amplitude and period. For leftover error: that `since` is when it began.
+  it has ended, and its start and amplitude. For leftover error: that `since` is when it began.
   A slow model checks the findings after every sample and break of random streams, under random
   settings, with and without size limits.
 - That a value which hardly moves, just copies a wandering target or rings down inside its band is

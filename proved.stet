@@ -1,5 +1,6 @@
 // Laws about whole streams. This file is only here for its proofs, and users can't import it.
 import ./excursion { Side }
+import ./hunting as swinging { Run }
 import ./stepwatch {
   BadSample, Direction, Finding, Hunting, Response, Sample, Settings, SizeLimits, Step, Summary,
   Turn, Watcher, after_turn, are_updated, begun, is_acceptable, is_apart, is_outage, jump_direction,
@@ -287,6 +288,10 @@ pub fn find_hunting(edit watcher: Watcher, samples: [Sample]) -> List<Finding> {
             - count_swings(samples[calm..first], step, settings)
     }
 
+    invariant if watcher.swings?.run is some(run) {
+      is_timed(run, swing_times(samples[calm..at], step, settings))
+    }
+
     spec before = watcher.swings
     watcher.observe(sample)
     spec has_stayed = before is some(counter)
@@ -326,6 +331,47 @@ spec fn is_hunting(
     and hunting.swings
       == count_swings(samples[calm..], step, settings)
         - count_swings(samples[calm..first], step, settings)
+    and has_period(hunting, swing_times(samples[calm..], step, settings))
+}
+
+// The swings that are reported are the last of these. The period is the time that their whole
+// cycles took, divided by how many there were.
+spec fn has_period(hunting: Hunting, times: [Moment]) -> Bool {
+  first = times.size - hunting.swings
+  cycles = (hunting.swings - 1) / 2
+  0 <= first < times.size
+    and if cycles == 0 {
+      hunting.period is none
+    } else {
+      hunting.period?.micros() == (times[first + 2 * cycles] - times[first]).micros() / cycles
+    }
+}
+
+spec fn is_timed(run: Run, times: [Moment]) -> Bool {
+  1 <= run.swings <= times.size
+    and run.first_swing == times[times.size - run.swings]
+    and run.last_return == times[times.size - 2 + run.swings % 2]
+}
+
+// So if every swing there and back in a run takes the same time, any period is that time.
+pub proof fn steady_swings_give_their_period(hunting: Hunting, times: [Moment], cycle: Duration) {
+  require has_period(hunting, times)
+  require every at in times.size - hunting.swings + 2..times.size {
+    times[at] - times[at - 2] == cycle
+  }
+
+  claim hunting.period is none or hunting.period == cycle
+
+  cycles_add_up(times, times.size - hunting.swings, (hunting.swings - 1) / 2, cycle)
+}
+
+proof fn cycles_add_up(times: [Moment], first: Int, cycles: Int, cycle: Duration) {
+  require 0 <= first <= first + 2 * cycles < times.size
+  require every at in first + 2..times.size { times[at] - times[at - 2] == cycle }
+
+  claim (times[first + 2 * cycles] - times[first]).micros() == cycles * cycle.micros()
+
+  if cycles > 0 { cycles_add_up(times, first, cycles - 1, cycle) }
 }
 
 // None of these samples shows a step, no break comes between them, and their targets are all within
@@ -365,12 +411,23 @@ spec fn latest_step(samples: [Sample], settings: Settings) -> Step? {
 
 // How often the value went from off target on one side to off target on the other, after this step.
 spec fn count_swings(samples: [Sample], step: Step?, settings: Settings) -> Int {
-  last = samples.last() else return 0
-  earlier = samples[..samples.size - 1]
-  is_swing = swing_side(last, step, settings) is some(to)
-    and last_side(earlier, step, settings) is some(from)
+  if samples.is_empty() { return 0 }
+  earlier = count_swings(samples[..samples.size - 1], step, settings)
+  if ends_with_swing(samples, step, settings) { earlier + 1 } else { earlier }
+}
+
+// When each of those swings came.
+spec fn swing_times(samples: [Sample], step: Step?, settings: Settings) -> [Moment] {
+  last = samples.last() else return []
+  earlier = swing_times(samples[..samples.size - 1], step, settings)
+  if ends_with_swing(samples, step, settings) { earlier + [last.at] } else { earlier }
+}
+
+spec fn ends_with_swing(samples: [Sample], step: Step?, settings: Settings) -> Bool {
+  samples.last() is some(last)
+    and swing_side(last, step, settings) is some(to)
+    and last_side(samples[..samples.size - 1], step, settings) is some(from)
     and from != to
-  count_swings(earlier, step, settings) + if is_swing { 1 } else { 0 }
 }
 
 // The side that the value was on when it was last off target.
