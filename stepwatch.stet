@@ -200,11 +200,7 @@ pub fn Watcher.findings(self) -> List<Finding> {
   for at, direction in Direction.all {
     invariant every done in Direction.all[..at] { lists_failures(found, self, done) }
 
-    symptoms = sluggishness.symptoms(@summary(direction), @classes(direction), @settings)
-    for next, symptom in symptoms {
-      invariant every done in Direction.all[..at] { lists_failures(found, self, done) }
-      invariant every earlier in symptoms[..next] { lists(found, direction, earlier) }
-
+    for symptom in sluggishness.symptoms(@summary(direction), @classes(direction), @settings) {
       found.push(:sluggish(Sluggishness { direction, symptom }))
     }
   }
