@@ -74,7 +74,8 @@
 - A time that's exactly at its limit isn't sluggish. To allow for rounding, it has to be over by more
   than one part in ten billion.
 - A direction is sluggish from a response that times out until the next one in it that settles with a
-  delay, or until it's restarted, whatever kept the value out of the band.
+  delay, or until it's restarted, whatever kept the value out of the band. A response that was in
+  progress at that direction's restart does neither.
 - Interrupted responses are only sluggish against a baseline. Until a direction has one, the only
   finding that they can make is stuck.
 - Leftover error and the still spell use `tolerance` alone, and not the wider band of a large step.

@@ -273,7 +273,7 @@ Breaks and restarts:
 - **After a restart,** that direction's means, baselines and sluggishness rest only on responses that
   begin later. One that was in progress moves to the new record, and is only counted there. That
   includes one from before an outage, which is in progress until a sample ends the silence or you
-  declare a break.
+  declare a break. That falling behind then goes by the new baselines is only tested.
 
 Findings:
 - **Leftover error** is reported just when "What's reported" says, and its `error` is the latest one.
@@ -292,7 +292,7 @@ Findings:
   time that the finding gives, which is at least a timeout ago. It's listed last. That the value had
   steps to answer in that time is only tested.
 
-That other sluggishness, hunting and stuck are reported whenever they should be is only tested.
+That hunting, stuck and the rest of sluggishness are reported whenever they should be is only tested.
 
 The proofs are about the samples, and not what the value did between them. They can't tell noise from
 movement. They use floats as the code does, so they don't bound a mean's rounding error, and each limit
@@ -313,9 +313,9 @@ settings' ranges, and counts that could overflow, are checked at run time.
 - That a value which hardly moves, just copies a wandering target or rings down inside its band is
   never hunting, in random runs. With no noise, a prompt one must never be at fault, nor one with a top
   speed in narrow classes.
-- That later on, a restarted direction's timing out and falling behind go only by its new record, and
-  the other direction's are as with no restart. Both slow models also run with random restarts, and
-  the returned records are checked at the end of each stream.
+- That later on, a restarted direction's falling behind goes only by its new baselines, and the other
+  direction's is as with no restart. Both slow models also run with random restarts, and the returned
+  records are checked at the end of each stream.
 - That a value is called stuck just when its interrupted responses add up to the timeout, by the slow
   model. In random runs, a dead value that has no noise and is far from its targets must get some
   finding within two timeouts.
