@@ -1,10 +1,5 @@
 # Notes
 
-## Open questions about the spec
-- **Should timing out's message change?** It says "the last one to run its course timed out", but the
-  finding lasts through later responses that settle with no delay. We keep the wording, since callers
-  may match it. "The last one that the value had to answer timed out" would be closer.
-
 ## Rules that must always hold
 1. Every recognized step is counted exactly once, across any breaks and restarts: as settled,
    interrupted, timed out or in progress, in the watcher's record or in one that a restart returned.

@@ -214,7 +214,8 @@ it was last restarted, and each class's just its own.
 - **Sluggishness,** for a whole direction, with no class: since the last response that settled with a
   delay, one has timed out (timing out), or a window's worth were interrupted when they were already
   sluggish (falling behind). That goes by the baseline for settling time of the response's class, or of
-  its direction while the class has none.
+  its direction while the class has none. Timing out's message says "the last one to run its course
+  timed out", and passes over responses that settle with no delay.
 - **Leftover error:** the value has been beyond the tolerance on one side of the target for as long as
   the timeout, with no step or break in that time.
 - **Hunting:** the value keeps swinging from beyond the tolerance on one side to beyond it on the
