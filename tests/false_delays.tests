@@ -118,6 +118,17 @@ test "a step that finds the last response out of time adds its delay to the tren
   expect heated.watcher.up.delay.latest == Deque.of([60.0])
 }
 
+test "a step that follows a response which a break interrupted adds its delay to the trend" {
+  var heated = Room.new(room)
+  heated.chase([24.0], minutes: 2)
+  heated.watcher.declare_break()
+  heated.chase([24.0], minutes: 1)
+  heated.chase([28.0], minutes: 7)
+  ended = heated.watcher.observe(reading(11, 28.0, heated.value))
+  expect ended?.delay == 0s and ended?.rise_time == 300s and ended?.settling_time() == 300s
+  expect heated.watcher.up.delay.latest == Deque.of([60.0, 0.0])
+}
+
 // The target makes runs of steps in one direction, of any size and at any pace. Each run begins
 // from rest, and no step is small enough for the value to settle without moving.
 test "every delay in a trend is the system's real lag, however quickly the target climbs or falls" (

@@ -52,6 +52,20 @@ test "hunting ends with a step, or when the swings stop" {
   expect hunting(watcher) is none
 }
 
+test "a declared break ends hunting at once, and the swings are then counted afresh" {
+  var watcher = Watcher.new(room)
+  for at, value in square_wave(20.0, 1.0, 10) {
+    watcher.observe(reading(at, 20.0, value))
+    expect (hunting(watcher) is not none) == (at is 4 | 9)
+    if at == 4 {
+      watcher.declare_break()
+      expect watcher.findings() == [] and watcher.latest is none
+    }
+  }
+
+  expect hunting(watcher)?.swings == 4 and hunting(watcher)?.since == minute(6)
+}
+
 test "a still value isn't hunting when the target weaves around it without a step" {
   var watcher = at_rest(Settings { ..usual, step_threshold: 10.0 })
   for n, target in square_wave(0.0, 3.0, 40) { watcher.observe(sample(n, target, 0.0)) }
@@ -194,6 +208,13 @@ test "the period is the mean of the whole cycles since the first swing" {
   expect hunting(watcher)?.period == 240s
   watcher.observe(reading(11, 20.0, 19.0))
   expect hunting(watcher)?.period == 300s
+}
+
+test "the period is rounded down to a microsecond" {
+  var watcher = Watcher.new(room)
+  for at, value in square_wave(20.0, 1.0, 15) { watcher.observe(reading(at, 20.0, value)) }
+  watcher.observe(reading(16, 20.0, 19.0))
+  expect report(watcher) == ["hunting: 15 swings of up to 1, with a period of 128.571428s"]
 }
 
 test "swings that repeat exactly have that period, however a cycle is split" (seed: Int) {

@@ -257,3 +257,16 @@ test "a response from before an outage adds nothing to a record that was restart
   heated.watcher.observe(reading(2906, 20.0, 20.0))
   expect counts(heated.watcher.up) == [1, 0, 1, 0, 0] and has_measurements(heated.watcher, 0)
 }
+
+test "a step has a head start on a response that a restart carried over" {
+  var heated = Room.new(room)
+  heated.chase([24.0], minutes: 2)
+  heated.watcher.restart(:up)
+  heated.chase([28.0], minutes: 8)
+  ended = heated.watcher.observe(reading(11, 28.0, heated.value))
+  expect ended?.delay == 0s and ended?.rise_time == 360s and ended?.settling_time() == 360s
+
+  up = heated.watcher.up
+  expect counts(up) == [2, 1, 1, 0, 0] and up.delay.count == 0
+  expect up.rise_time.latest == Deque.of([360.0]) and up.settling_time.latest == Deque.of([360.0])
+}

@@ -1,7 +1,7 @@
 // Sluggishness where there are size limits.
 import stepwatch { Direction, Settings, SizeClass, Slowdown, Sluggishness }
 import ./heated_room { Room, after_small_and_large_steps, two_classes }
-import ./helpers { counts, report, room }
+import ./helpers { counts, minute, report, room }
 
 test "large steps aren't sluggish beside small ones" {
   heated = after_small_and_large_steps()
@@ -76,6 +76,24 @@ test "a timeout is the whole direction's, and a step of another class clears it"
   }
 
   expect heated.reports[56..].all(found => found.is_empty())
+}
+
+test "a class stays marked as timing out after its direction has recovered, and makes no finding" {
+  var heated = Room.new(Settings { ..room, size_limits: [3.0] })
+  heated.chase([28.0], minutes: 31, speed: 0.125)
+  heated.chase([20.0])
+  expect heated.watcher.latest?.at == minute(51)
+  [:sluggish(details)] = heated.watcher.findings() else panic("it should only be sluggish")
+  expect details == Sluggishness { direction: :up, symptom: :timing_out }
+  expect details.size_class() is none and heated.watcher.up.is_timing_out
+  expect heated.watcher.classes(:up).map(it => it.summary.is_timing_out) == [false, true]
+
+  heated.chase([22.0], minutes: 4)
+  for _ in 56..=71 {
+    heated.chase([22.0], minutes: 1)
+    expect report(heated.watcher) == [] and not heated.watcher.up.is_timing_out
+    expect heated.watcher.classes(:up).map(it => it.summary.is_timing_out) == [false, true]
+  }
 }
 
 test "an interrupted response is judged by its own class's baseline" {

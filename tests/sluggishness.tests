@@ -1,5 +1,6 @@
 import stepwatch { Finding, Sample, Settings, Stuck, Watcher }
-import ./helpers { at_rest, feed, report, second, usual }
+import ./heated_room { Room }
+import ./helpers { at_rest, feed, report, room, second, usual }
 
 const short_memory = Settings { ..usual, window: 2 }
 
@@ -121,6 +122,18 @@ test "a value that has stuck is reported, even if the steps come too often for a
 
   cycle(edit watcher, 2)
   expect watcher.findings().is_empty()
+}
+
+test "downward steps can fall behind too" {
+  var heated = Room.new(Settings { ..room, window: 2 })
+  heated.chase([18.0, 20.0, 18.0, 20.0])
+  heated.chase([18.0, 20.0, 18.0, 20.0], minutes: 10, speed: 0.0)
+  expect heated.changes() == [
+    (
+      111,
+      ["sluggish on downward steps: they keep being interrupted after they should have settled"],
+    ),
+  ]
 }
 
 test "a timeout doesn't excuse the responses that were overdue before it" {

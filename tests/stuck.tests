@@ -1,4 +1,4 @@
-import stepwatch { Stuck, Watcher }
+import stepwatch { Settings, Stuck, Watcher }
 import ./helpers { at_rest, minute, reading, report, room, sample, second }
 
 const stuck_from_the_start = "stuck: the value has hardly moved since 1970-01-01T00:00:00.000Z"
@@ -29,6 +29,15 @@ test "a dead value is stuck even if every other step comes back to it" {
   expect report(dead_room(21.0, each(0..80))) == []
   watcher = dead_room(21.0, 80)
   expect watcher.down.settled == 1 and report(watcher) == [stuck_from_the_start]
+}
+
+test "a dead value is only stuck if the tolerance covers the whole range of its noise" {
+  (tolerance, can_be_stuck) = each((0.5, false), (0.7, true))
+  var watcher = Watcher.new(Settings { ..room, tolerance })
+  for at in 0..1440 {
+    watcher.observe(reading(at, [20.0, 22.0][at / 20 % 2], [9.7, 10.3][at % 2]))
+    expect report(watcher) == if can_be_stuck and at >= 60 { [stuck_from_the_start] } else { [] }
+  }
 }
 
 test "a value that climbs a staircase one step behind isn't stuck" {
