@@ -1,9 +1,8 @@
 // Readings and settings are decimals, such as 20.7 and 0.3, which a float can't hold exactly.
 import random
 import stepwatch { Finding, Response, Sample, Settings, Watcher }
-import ./findings_model { ailing_stream, kind_of, random_settings }
-import ./helpers { at_rest, feed, response_to, sample, usual }
-import ./model { random_limits }
+import ./generators { ailing_stream, random_limits, random_settings }
+import ./helpers { at_rest, feed, kind_of, response_to, sample, usual }
 
 const tenths = Settings { ..usual, step_threshold: 0.1, tolerance: 0.3 }
 

@@ -1,9 +1,9 @@
 // A value can seem to answer a step before it really does.
 import random
 import stepwatch { Direction, Response, Sample, Settings, Watcher }
+import ./generators { random_limits }
 import ./heated_room { Room }
 import ./helpers { counts, reading, report, room }
-import ./model { random_limits }
 
 const with_margin = Settings { ..room, sluggish_margin: 1m }
 

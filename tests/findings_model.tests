@@ -4,10 +4,13 @@ import stepwatch {
   Direction, Finding, Hunting, LeftoverError, Sample, Settings, SizeClass, Slowdown, Sluggishness,
   Stuck, Symptom, Watcher,
 }
+import ./generators {
+  Restart, ailing_stream, random_breaks, random_limits, random_restarts, random_settings,
+}
+import ./helpers { kind_of }
 import ./model {
-  Grade, Restart, answered_times, in_record, mean, model_classes, model_grades, outage_positions,
-  random_breaks, random_limits, random_restarts, random_silence, step_positions, tick,
-  trusted_delays,
+  Grade, answered_times, in_record, mean, model_classes, model_grades, outage_positions,
+  step_positions, trusted_delays,
 }
 
 fn model_findings(
@@ -167,56 +170,6 @@ fn model_stuck(stream: [Sample], grades: [Grade], settings: Settings) -> Stuck? 
   Stuck { since: stream[first].at }
 }
 
-type Health = prompt | slow | stuck | offset | swinging
-
-// A system whose health changes now and then, and whose target steps often, seldom or only drifts.
-pub fn ailing_stream(edit rng: random.Rng) -> List<Sample> {
-  var stream = List<Sample>(), now = 0, target = 0, value = 0
-  for phase in 0..6 {
-    health = if phase == 0 { Health.prompt } else { Health.all[rng.below(Health.all.size)] }
-    step_chance = if phase == 0 { 0.3 } else { [0.0, 0.05, 0.3][rng.below(3)] }
-    drift_chance = [0.0, 0.3][rng.below(2)]
-    offset = rng.between(-5, 5)
-    for _ in 0..25 {
-      now += if rng.chance(0.02) { 12 } else { rng.below(3) }
-      if rng.chance(step_chance) { target += rng.between(-20, 20) }
-      if rng.chance(drift_chance) { target += rng.between(-1, 1) }
-      value = match health {
-        :prompt => if rng.chance(0.7) { target } else { value }
-        :slow => value + (target - value) / 3
-        :stuck => value
-        :offset => target + offset + rng.below(2)
-        :swinging => target + (if value > target { -1 } else { 1 }) * rng.between(-1, 7)
-      }
-
-      stream.push(Sample {
-        at: Moment.epoch() + now * tick,
-        target: F64(target),
-        value: F64(value),
-      })
-    }
-  }
-
-  stream
-}
-
-// Every setting varies, so that code which ignores one is noticed.
-pub fn random_settings(edit rng: random.Rng) -> Settings {
-  Settings {
-    step_threshold: F64(rng.between(1, 4)),
-    tolerance: F64(rng.below(3)),
-    relative_tolerance: F64(rng.below(3)) / 4.0,
-    hold: rng.between(1, 4) * tick,
-    timeout: rng.between(1, 10) * tick,
-    window: rng.between(1, 3),
-    sluggish_factor: F64(rng.between(4, 12)) / 4.0,
-    sluggish_margin: rng.below(3) * tick,
-    hunting_swings: rng.between(2, 6),
-    swing_gap: if rng.chance(0.5) { rng.between(1, 14) * tick } else { none },
-    longest_silence: random_silence(edit rng),
-  }
-}
-
 // Returns all that was found along the way, once it has checked that the model found the same.
 fn expect_same_findings(seed: Int, has_limits: Bool, has_restarts: Bool) -> List<Finding> {
   var rng = random.new(seed), found = List<Finding>()
@@ -246,21 +199,6 @@ fn expect_same_findings(seed: Int, has_limits: Bool, has_restarts: Bool) -> List
   }
 
   found
-}
-
-pub fn kind_of(finding: Finding) -> Text {
-  match finding {
-    :sluggish(details) => match details.symptom {
-      :longer_delay(_) => "{details.direction}: delay"
-      :slower_rise(_) => "{details.direction}: rise"
-      :slower_settling(_) => "{details.direction}: settling"
-      :timing_out => "{details.direction}: timing out"
-      :falling_behind => "{details.direction}: falling behind"
-    }
-    :leftover_error(details) => if details.error > 0.0 { "above" } else { "below" }
-    :hunting(_) => "hunting"
-    :stuck(_) => "stuck"
-  }
 }
 
 test "the findings agree with the model on streams that reach every kind" {

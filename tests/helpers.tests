@@ -1,4 +1,7 @@
-import stepwatch { Direction, Record, Response, Sample, Settings, SizeClass, Summary, Watcher }
+// Settings, samples and readers that many tests share.
+import stepwatch {
+  ClassSummary, Direction, Finding, Record, Response, Sample, Settings, SizeClass, Summary, Watcher,
+}
 
 pub const usual = Settings { step_threshold: 1.0, tolerance: 2.0, hold: 3s, timeout: 10s }
 
@@ -47,8 +50,28 @@ pub const timing_out = "sluggish on upward steps: the last one to run its course
 pub const falling_behind =
   "sluggish on upward steps: they keep being interrupted after they should have settled"
 
+// Tells the findings apart by kind, direction and side, and leaves out their numbers.
+pub fn kind_of(finding: Finding) -> Text {
+  match finding {
+    :sluggish(details) => match details.symptom {
+      :longer_delay(_) => "{details.direction}: delay"
+      :slower_rise(_) => "{details.direction}: rise"
+      :slower_settling(_) => "{details.direction}: settling"
+      :timing_out => "{details.direction}: timing out"
+      :falling_behind => "{details.direction}: falling behind"
+    }
+    :leftover_error(details) => if details.error > 0.0 { "above" } else { "below" }
+    :hunting(_) => "hunting"
+    :stuck(_) => "stuck"
+  }
+}
+
 pub fn counts(summary: Summary) -> [Int; 5] {
   [summary.steps, summary.settled, summary.interrupted, summary.timed_out, summary.in_progress]
+}
+
+pub fn class_counts(classes: [ClassSummary]) -> List<[Int; 5]> {
+  classes.map(it => counts(it.summary))
 }
 
 // All that a user can read in a summary, which has no `==` outside the package.

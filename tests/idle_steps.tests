@@ -1,7 +1,7 @@
 // Steps that the value never answered, because it didn't have to or the target came back to it.
 import random
 import stepwatch { Response, Sample, Settings, Watcher }
-import ./findings_model { ailing_stream, random_settings }
+import ./generators { ailing_stream, random_settings }
 import ./heated_room { Room }
 import ./helpers { at_rest, counts, falling_behind, feed, reading, report, room, timing_out }
 

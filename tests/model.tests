@@ -1,9 +1,9 @@
 // Compares the watcher with a slow model, which keeps the whole stream and grades it afterward.
 import random
 import stepwatch {
-  Direction, Outcome, Record, Response, Sample, Settings, SizeClass, SizeLimits, Span, Step,
-  Summary, Trend, Watcher,
+  Direction, Outcome, Record, Response, Sample, Settings, SizeClass, Step, Summary, Trend, Watcher,
 }
+import ./generators { Restart, random_breaks, random_limits, random_restarts, random_silence, tick }
 
 pub data Grade {
   step: Step,
@@ -38,9 +38,6 @@ pub fn trusted_delays(grades: [Grade]) -> List<Duration> {
 pub fn answered_times(grades: [Grade]) -> List<Duration> {
   grades.filter(it => it.delay is not none).filter_map(it => it.settling_time())
 }
-
-// It's made just before the sample at this position, and before any break there.
-pub data Restart { position: Int, direction: Direction }
 
 // The grades in a direction's record after these restarts: those that hadn't ended before any.
 pub fn in_record(grades: [Grade], direction: Direction, restarts: [Restart]) -> List<Grade> {
@@ -299,47 +296,6 @@ fn expect_agreement(
   expect kept.sum(it => it.steps) == grades.size
 
   grades
-}
-
-// Times are whole ticks and values are whole numbers, so that ties with each limit are common. A
-// tick is a fraction of a second that a float can't hold, so that lost digits are noticed.
-pub const tick = 100ms
-
-// The random streams wait 0, 1, 2 or 12 ticks between samples, so these make many breaks, few or
-// none.
-pub fn random_silence(edit rng: random.Rng) -> Span? {
-  if rng.chance(0.5) { [1, 2, 12][rng.below(3)] * tick } else { none }
-}
-
-// Returns where to declare breaks, if anywhere, and sets the stream's clock forward or back at
-// each.
-pub fn random_breaks(edit rng: random.Rng, edit stream: List<Sample>) -> List<Int> {
-  breaks = List.filled_by(rng.below(2) * rng.below(6), _ => rng.between(1, stream.size))
-  for position in breaks {
-    shift = rng.below(2) * rng.between(-30, 30) * tick
-    for edit sample in stream[position..] { sample.at += shift }
-  }
-
-  breaks
-}
-
-// From one to six restarts, in order.
-pub fn random_restarts(edit rng: random.Rng, stream: [Sample]) -> List<Restart> {
-  restarts = List.filled_by(rng.between(1, 6), _ => Restart {
-    position: rng.between(1, stream.size),
-    direction: Direction.all[rng.below(2)],
-  })
-
-  restarts.sorted_by(it => it.position)
-}
-
-// From one to four whole numbers, among the ways that the random streams have.
-pub fn random_limits(edit rng: random.Rng) -> SizeLimits {
-  var limit = 0
-  List.filled_by(rng.between(1, 4), _ => {
-    limit += rng.between(1, 10)
-    F64(limit)
-  })
 }
 
 fn random_run(

@@ -3,9 +3,8 @@
 import math { pi }
 import random
 import stepwatch { Response, Sample, Settings, Watcher }
-import ./findings_model { random_settings }
+import ./generators { random_limits, random_settings, tick }
 import ./helpers { at_rest, sample, usual }
-import ./model { random_limits, tick }
 
 const two_percent = Settings {
   step_threshold: 0.1,

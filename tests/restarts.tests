@@ -1,13 +1,12 @@
 // Starting one direction's record afresh.
-import stepwatch { ClassSummary, Direction, Settings, SizeClass, Stuck, Watcher }
+import stepwatch { Direction, Settings, SizeClass, Stuck, Watcher }
 import ./heated_room { Room, after_small_and_large_steps, two_classes }
 import ./helpers {
-  Contents, contents, counts, falling_behind, minute, reading, record_of, report, room, timing_out,
+  Contents, class_counts, contents, counts, falling_behind, minute, reading, record_of, report,
+  room, timing_out,
 }
 
 fn empty_record(settings: Settings) -> List<Contents> { record_of(Watcher.new(settings), :up) }
-
-fn class_counts(classes: [ClassSummary]) -> List<[Int; 5]> { classes.map(it => counts(it.summary)) }
 
 // The smaller class of each direction has two findings.
 fn worn_room() -> Room {

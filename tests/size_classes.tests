@@ -1,5 +1,5 @@
 import stepwatch { Direction, Settings, SizeClass, Watcher }
-import ./helpers { counts, reading, room }
+import ./helpers { class_counts, counts, reading, room }
 
 const three_classes = Settings { ..room, size_limits: [2.0, 5.0] }
 const small = SizeClass { index: 0, up_to: 2.0 }
@@ -53,22 +53,18 @@ test "a response keeps its class when the target drifts past a limit" {
   expect watcher.declare_break()?.size_class == large
 }
 
-fn class_counts(watcher: Watcher, direction: Direction) -> List<[Int; 5]> {
-  watcher.classes(direction).map(it => counts(it.summary))
-}
-
 test "each class has its own summary, which a break keeps" {
   var watcher = Watcher.new(three_classes)
   samples = [(20.0, 20.0), (22.0, 20.0), (22.25, 20.0), (28.0, 21.0), (28.0, 22.0)]
   for at, (target, value) in samples { watcher.observe(reading(at, target, value)) }
-  expect class_counts(watcher, :up) == [[1, 0, 1, 0, 0], [0, 0, 0, 0, 0], [1, 0, 0, 0, 1]]
+  expect class_counts(watcher.classes(:up)) == [[1, 0, 1, 0, 0], [0, 0, 0, 0, 0], [1, 0, 0, 0, 1]]
 
   ended = watcher.declare_break()
   expect ended?.size_class == large and ended?.delay == 0s
-  expect class_counts(watcher, :up) == [[1, 0, 1, 0, 0], [0, 0, 0, 0, 0], [1, 0, 1, 0, 0]]
+  expect class_counts(watcher.classes(:up)) == [[1, 0, 1, 0, 0], [0, 0, 0, 0, 0], [1, 0, 1, 0, 0]]
   expect watcher.classes(:up)[2].summary.delay.count == 0  // It had a head start.
   expect counts(watcher.up) == [2, 0, 2, 0, 0]
 
   expect watcher.classes(each(Direction.all)).map(it => it.size_class) == [small, medium, large]
-  expect class_counts(watcher, :down) == List.filled(3, [0; 5])
+  expect class_counts(watcher.classes(:down)) == List.filled(3, [0; 5])
 }

@@ -1,7 +1,7 @@
 // Sluggishness where there are size limits.
 import stepwatch { Direction, Settings, SizeClass, Slowdown, Sluggishness }
 import ./heated_room { Room, after_small_and_large_steps, two_classes }
-import ./helpers { counts, minute, report, room }
+import ./helpers { class_counts, minute, report, room }
 
 test "large steps aren't sluggish beside small ones" {
   heated = after_small_and_large_steps()
@@ -9,7 +9,7 @@ test "large steps aren't sluggish beside small ones" {
 
   direction = each(Direction.all)
   classes = heated.watcher.classes(direction)
-  expect classes.map(it => counts(it.summary)) == [[2, 2, 0, 0, 0], [2, 2, 0, 0, 0]]
+  expect class_counts(classes) == [[2, 2, 0, 0, 0], [2, 2, 0, 0, 0]]
   expect classes.filter_map(it => it.summary.settling_time.baseline) == [120.0, 480.0]
 
   overall = heated.watcher.summary(direction)
