@@ -1,7 +1,7 @@
 import stepwatch { Sample, Settings, Watcher }
-import ./helpers { at_rest, feed, minute, reading, report, room, sample, usual }
+import ./helpers { at_rest, feed, minute, reading, report, sample, thermostat, timing_out, usual }
 
-const logged_room = Settings { ..room, longest_silence: 5m }
+const with_longest_silence = Settings { ..thermostat, longest_silence: 5m }
 
 // Returns a watcher that's a minute into the response to a step from 16 to 21.
 fn warming_up(settings: Settings) -> Watcher {
@@ -13,7 +13,7 @@ fn warming_up(settings: Settings) -> Watcher {
 }
 
 test "an outage interrupts a response, as it was measured before the outage" {
-  var watcher = warming_up(logged_room)
+  var watcher = warming_up(with_longest_silence)
   response = watcher.observe(reading(602, 21.0, 21.0)) else panic("no response")
   expect response.outcome == :interrupted and response.elapsed == 60s
   expect response.delay == 60s and response.rise_time is none
@@ -23,21 +23,21 @@ test "an outage interrupts a response, as it was measured before the outage" {
 }
 
 test "with no longest silence, an outage times a response out" {
-  var watcher = warming_up(room)
+  var watcher = warming_up(thermostat)
   response = watcher.observe(reading(602, 21.0, 21.0)) else panic("no response")
   expect response.outcome == :timed_out and response.rise_time == 10h
 }
 
 test "a jump in the target is a step after the longest silence, but not after a longer one" {
   (at, steps) = each((5, 1), (6, 0))
-  var watcher = Watcher.new(logged_room)
+  var watcher = Watcher.new(with_longest_silence)
   watcher.observe(reading(0, 16.0, 16.0))
   watcher.observe(reading(at, 21.0, 16.0))
   expect watcher.up.steps == steps and watcher.up.in_progress == steps
 }
 
 test "a refused sample neither makes a break nor ends a silence" {
-  var watcher = warming_up(logged_room)
+  var watcher = warming_up(with_longest_silence)
   expect watcher.observe(reading(602, 21.0, F64.nan())) fails :bad_value
   expect watcher.observe(reading(7, 21.0, 18.0)) is none and watcher.current is not none
 
@@ -46,13 +46,13 @@ test "a refused sample neither makes a break nor ends a silence" {
 }
 
 test "the least wait beyond the longest silence is a break" {
-  var watcher = warming_up(logged_room)
+  var watcher = warming_up(with_longest_silence)
   late = Sample { at: minute(7) + 1us, target: 21.0, value: 18.0 }
   expect watcher.observe(late)?.outcome == :interrupted
 }
 
 test "a declared break lets the stream go on after a sample that was dated in the future" {
-  var watcher = Watcher.new(room)
+  var watcher = Watcher.new(thermostat)
   watcher.observe(reading(0, 16.0, 16.0))
   watcher.observe(reading(1_000_000, 16.0, 16.0))
   expect watcher.observe(reading(1, 16.0, 16.0)) fails :out_of_order(minute(1_000_000))
@@ -70,7 +70,7 @@ test "a declared break lets the stream go on after a sample that was dated in th
 }
 
 test "a break may come before the first sample" {
-  var watcher = Watcher.new(room)
+  var watcher = Watcher.new(thermostat)
   expect watcher.declare_break() is none and watcher.findings().is_empty()
   expect watcher.observe(reading(0, 21.0, 16.0)) is none and watcher.up.steps == 0
 }
@@ -84,6 +84,6 @@ test "a break keeps the baselines and sluggishness, and starts the other finding
 
   if each(true, false) { watcher.declare_break() }
   watcher.observe(sample(60, 30.0, 100.0))
-  expect report(watcher) == ["sluggish on downward steps: the last one to run its course timed out"]
+  expect report(watcher) == [timing_out(:down)]
   expect watcher.up.settling_time.baseline == 1.0
 }

@@ -3,9 +3,9 @@ import random
 import stepwatch { Direction, Response, Sample, Settings, Watcher }
 import ./generators { random_limits }
 import ./heated_room { Room }
-import ./helpers { counts, reading, report, room }
+import ./helpers { counts, reading, report, thermostat }
 
-const with_margin = Settings { ..room, sluggish_margin: 1m }
+const with_margin = Settings { ..thermostat, sluggish_margin: 1m }
 
 // Each of the two targets for 20 minutes, this many times.
 fn by_turns(first: F64, second: F64, times: Size) -> List<F64> {
@@ -75,7 +75,7 @@ test "noise that's over before the real move changes no time, and makes no findi
     from = to
   }
 
-  var watcher = Watcher.new(Settings { ..room, window: rng.between(1, 3) })
+  var watcher = Watcher.new(Settings { ..thermostat, window: rng.between(1, 3) })
   ended = expect_sound(edit watcher, stream)
   expect ended.size == 20 and ended.all(it => it.delay == lag * 1m and it.rise_time == 3m)
 }
@@ -119,7 +119,7 @@ test "a step that finds the last response out of time adds its delay to the tren
 }
 
 test "a step that follows a response which a break interrupted adds its delay to the trend" {
-  var heated = Room.new(room)
+  var heated = Room.new(thermostat)
   heated.chase([24.0], minutes: 2)
   heated.watcher.declare_break()
   heated.chase([24.0], minutes: 1)
@@ -146,7 +146,7 @@ test "every delay in a trend is the system's real lag, however quickly the targe
   }
 
   size_limits = if each(false, true) { random_limits(edit rng) } else { [] }
-  var watcher = Watcher.new(Settings { ..room, window: targets.size, size_limits })
+  var watcher = Watcher.new(Settings { ..thermostat, window: targets.size, size_limits })
   for sample in lagging(targets, lag) { watcher.observe(sample) }
   for direction in Direction.all {
     for summary in watcher.classes(direction).map(it => it.summary) + [watcher.summary(direction)] {

@@ -1,8 +1,8 @@
 // The simulated room that several files of tests watch.
 import stepwatch { Settings, Watcher }
-import ./helpers { reading, report, room }
+import ./helpers { reading, report, thermostat }
 
-pub const two_classes = Settings { ..room, window: 2, size_limits: [3.0] }
+pub const two_classes = Settings { ..thermostat, window: 2, size_limits: [3.0] }
 
 // A room with a top speed, and what was reported about it at each minute so far.
 pub data Room { watcher: Watcher, value: F64 = 20.0, reports: List<List<Text>> = [] }

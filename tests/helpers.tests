@@ -37,7 +37,7 @@ pub fn response_to(target: F64, values: [F64], settings: Settings = usual) -> Re
 }
 
 // A room's thermostat, which is sampled by the minute.
-pub const room = Settings { step_threshold: 0.25, tolerance: 0.5, hold: 2m, timeout: 30m }
+pub const thermostat = Settings { step_threshold: 0.25, tolerance: 0.5, hold: 2m, timeout: 30m }
 
 pub fn minute(n: Int) -> Moment { second(n * 60) }
 
@@ -45,10 +45,13 @@ pub fn reading(at: Int, target: F64, value: F64) -> Sample { sample(at * 60, tar
 
 pub fn report(watcher: Watcher) -> List<Text> { watcher.findings().map(finding => "{finding}") }
 
-pub const timing_out = "sluggish on upward steps: the last one to run its course timed out"
+pub fn timing_out(direction: Direction) -> Text {
+  "sluggish on {direction}ward steps: the last one to run its course timed out"
+}
 
-pub const falling_behind =
-  "sluggish on upward steps: they keep being interrupted after they should have settled"
+pub fn falling_behind(direction: Direction) -> Text {
+  "sluggish on {direction}ward steps: they keep being interrupted after they should have settled"
+}
 
 // Tells the findings apart by kind, direction and side, and leaves out their numbers.
 pub fn kind_of(finding: Finding) -> Text {

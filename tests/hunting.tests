@@ -1,6 +1,6 @@
 import random
 import stepwatch { Hunting, Sample, Settings, Watcher }
-import ./helpers { at_rest, feed, minute, reading, report, room, sample, second, usual }
+import ./helpers { at_rest, feed, minute, reading, report, sample, second, thermostat, usual }
 
 fn hunting(watcher: Watcher) -> Hunting? {
   for finding in watcher.findings() {
@@ -26,8 +26,7 @@ test "four swings around a still target are hunting" {
 
   _ = feed(edit watcher, 0.0, [3.0])
   expect hunting(watcher) == Hunting { swings: 4, since: second(2), amplitude: 4.5, period: 4s }
-  expect watcher.findings().map(finding => "{finding}")
-    == ["hunting: 4 swings of up to 4.5, with a period of 4s"]
+  expect report(watcher) == ["hunting: 4 swings of up to 4.5, with a period of 4s"]
 }
 
 test "noise within the tolerance, or swings on one side, aren't hunting" {
@@ -53,7 +52,7 @@ test "hunting ends with a step, or when the swings stop" {
 }
 
 test "a declared break ends hunting at once, and the swings are then counted afresh" {
-  var watcher = Watcher.new(room)
+  var watcher = Watcher.new(thermostat)
   for at, value in square_wave(20.0, 1.0, 10) {
     watcher.observe(reading(at, 20.0, value))
     expect (hunting(watcher) is not none) == (at is 4 | 9)
@@ -132,13 +131,12 @@ test "a target that creeps further than the tolerance starts the count again" {
 test "the amplitude is rounded in a message" {
   var watcher = at_rest()
   _ = feed(edit watcher, 0.0, square_wave(0.0, 10.0 / 3.0, 5))
-  expect watcher.findings().map(finding => "{finding}")
-    == ["hunting: 4 swings of up to 3.33, with a period of 2s"]
+  expect report(watcher) == ["hunting: 4 swings of up to 3.33, with a period of 2s"]
 }
 
 // Returns a watcher that has just seen a step from 0 to 100 at minute 1, whose band is 10.
 fn after_large_step() -> Watcher {
-  var watcher = Watcher.new(Settings { ..room, relative_tolerance: 0.1 })
+  var watcher = Watcher.new(Settings { ..thermostat, relative_tolerance: 0.1 })
   watcher.observe(reading(0, 0.0, 0.0))
   watcher.observe(reading(1, 100.0, 0.0))
   watcher
@@ -184,7 +182,7 @@ test "a large step's band outlasts a drift in the target, but not a break" {
 }
 
 test "a room that heats faster than it cools is reported with its real period" {
-  var watcher = Watcher.new(room)
+  var watcher = Watcher.new(thermostat)
   for at in 0..200 {
     phase = F64(at % 18)
     watcher.observe(reading(at, 20.0, min(19.0 + phase, 21.0 - 0.125 * (phase - 2.0))))
@@ -194,7 +192,7 @@ test "a room that heats faster than it cools is reported with its real period" {
 }
 
 test "two swings have no period" {
-  var watcher = Watcher.new(Settings { ..room, hunting_swings: 2 })
+  var watcher = Watcher.new(Settings { ..thermostat, hunting_swings: 2 })
   for at in 0..100 {
     watcher.observe(reading(at, 20.0, if at % 20 < 2 { 22.0 } else { 18.0 }))
     if at == 20 { expect report(watcher) == ["hunting: 2 swings of up to 2"] }
@@ -203,7 +201,7 @@ test "two swings have no period" {
 }
 
 test "the period is the mean of the whole cycles since the first swing" {
-  var watcher = Watcher.new(room)
+  var watcher = Watcher.new(thermostat)
   for n, at in [0, 1, 2, 5, 9] { watcher.observe(reading(at, 20.0, [21.0, 19.0][n % 2])) }
   expect hunting(watcher)?.period == 240s
   watcher.observe(reading(11, 20.0, 19.0))
@@ -211,7 +209,7 @@ test "the period is the mean of the whole cycles since the first swing" {
 }
 
 test "the period is rounded down to a microsecond" {
-  var watcher = Watcher.new(room)
+  var watcher = Watcher.new(thermostat)
   for at, value in square_wave(20.0, 1.0, 15) { watcher.observe(reading(at, 20.0, value)) }
   watcher.observe(reading(16, 20.0, 19.0))
   expect report(watcher) == ["hunting: 15 swings of up to 1, with a period of 128.571428s"]

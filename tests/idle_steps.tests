@@ -3,10 +3,10 @@ import random
 import stepwatch { Response, Sample, Settings, Watcher }
 import ./generators { ailing_stream, random_settings }
 import ./heated_room { Room }
-import ./helpers { at_rest, counts, falling_behind, feed, reading, report, room, timing_out }
+import ./helpers { at_rest, counts, falling_behind, feed, reading, report, thermostat, timing_out }
 
 test "steps that are no larger than the band don't set the settling time's baseline" {
-  var watcher = Watcher.new(room)
+  var watcher = Watcher.new(thermostat)
   for at in 0..=50 {
     watcher.observe(reading(at, if (at + 4) / 5 % 2 == 0 { 20.0 } else { 20.5 }, 20.0))
   }
@@ -22,7 +22,7 @@ test "steps that are no larger than the band don't set the settling time's basel
 }
 
 test "a target that ramps back to a dead value adds no settling time to the trend" {
-  var watcher = Watcher.new(room), ended = List<Response>()
+  var watcher = Watcher.new(thermostat), ended = List<Response>()
   watcher.observe(reading(0, 16.0, 16.0))
   for n in 0..=20 {
     if watcher.observe(reading(1 + n, 21.0 - 0.25 * F64(n), 16.0)) is some(it) { ended.push(it) }
@@ -50,7 +50,7 @@ test "a response that settles with no delay is still counted as settled, and add
 
   expect feed(edit watcher, 2.0, [0.0; 4])[0].settling_time() == 0s
   expect watcher.up.settled == 1 and watcher.up.settling_time.count == 0
-  expect watcher.up.leftover_error.latest.last() == -2.0 and report(watcher) == [timing_out]
+  expect watcher.up.leftover_error.latest.last() == -2.0 and report(watcher) == [timing_out(:up)]
 }
 
 test "a delay of zero is still a delay" {
@@ -60,18 +60,18 @@ test "a delay of zero is still a delay" {
 }
 
 test "a step that asks for nothing doesn't clear timing out" {
-  var heated = Room.new(Settings { ..room, sluggish_margin: 1m })
+  var heated = Room.new(Settings { ..thermostat, sluggish_margin: 1m })
   heated.chase([22.0], minutes: 35, speed: 0.0)
   heated.chase([20.0, 20.4], minutes: 10, speed: 0.0)
   heated.chase([22.0])
-  for at, found in heated.reports { expect found.has(timing_out) == (31 <= at < 60) }
+  for at, found in heated.reports { expect found.has(timing_out(:up)) == (31 <= at < 60) }
   expect counts(heated.watcher.up) == [3, 2, 0, 1, 0]
 }
 
 test "steps that ask for nothing don't keep falling behind away" {
-  var heated = Room.new(Settings { ..room, window: 2, sluggish_margin: 1m })
+  var heated = Room.new(Settings { ..thermostat, window: 2, sluggish_margin: 1m })
   heated.chase([22.0, 20.0, 22.0, 20.0])
   heated.chase([22.0, 20.0, 20.4, 20.0, 22.0, 20.0, 20.4, 20.0], minutes: 10, speed: 0.0)
-  expect heated.changes() == [(131, [falling_behind])]
+  expect heated.changes() == [(131, [falling_behind(:up)])]
   expect heated.watcher.classes(:up)[0].summary.overdue == 2
 }

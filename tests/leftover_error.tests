@@ -1,5 +1,5 @@
 import stepwatch { LeftoverError, Settings, Watcher }
-import ./helpers { at_rest, feed, second, usual }
+import ./helpers { at_rest, feed, report, second, usual }
 
 fn leftover_error(watcher: Watcher) -> LeftoverError? {
   for finding in watcher.findings() {
@@ -23,14 +23,14 @@ test "a value that stops short of a step is reported at the timeout, until it ar
 test "a value that's off target is reported without any step" {
   var watcher = Watcher.new(usual)
   _ = feed(edit watcher, 20.0, [23.1; 11])
-  expect watcher.findings().map(finding => "{finding}")
+  expect report(watcher)
     == ["leftover error: above the target since 1970-01-01T00:00:00.000Z, now by 3.1"]
 }
 
 test "a value that's too low is said to be below the target, and since when" {
   var watcher = at_rest()
   _ = feed(edit watcher, 0.0, List.filled(2, 0.0) + List.filled(11, -10.0 / 3.0))
-  expect watcher.findings().map(finding => "{finding}")
+  expect report(watcher)
     == ["leftover error: below the target since 1970-01-01T00:00:02.000Z, now by 3.33"]
 }
 

@@ -3,7 +3,7 @@ import stepwatch { Direction, Settings, SizeClass, Stuck, Watcher }
 import ./heated_room { Room, after_small_and_large_steps, two_classes }
 import ./helpers {
   Contents, class_counts, contents, counts, falling_behind, minute, reading, record_of, report,
-  room, timing_out,
+  thermostat, timing_out,
 }
 
 fn empty_record(settings: Settings) -> List<Contents> { record_of(Watcher.new(settings), :up) }
@@ -73,13 +73,13 @@ test "with no restart, the old baselines hide a quicker heater's wear" {
 }
 
 test "a restart ends its own direction's timing out, and leaves the leftover error" {
-  var heated = Room.new(room)
+  var heated = Room.new(thermostat)
   heated.chase([28.0], minutes: 31, speed: 0.125)
   leftover: Text = "leftover error: below the target since {minute(1)}, now by 4.25"
-  expect report(heated.watcher) == [timing_out, leftover]
+  expect report(heated.watcher) == [timing_out(:up), leftover]
 
-  expect contents(heated.watcher.restart(:down)) == empty_record(room)
-  expect report(heated.watcher) == [timing_out, leftover]
+  expect contents(heated.watcher.restart(:down)) == empty_record(thermostat)
+  expect report(heated.watcher) == [timing_out(:up), leftover]
 
   expect counts(heated.watcher.restart(:up).summary) == [1, 0, 0, 1, 0]
   expect report(heated.watcher) == [leftover]
@@ -90,7 +90,7 @@ test "a restart ends falling behind, and the other direction's response goes on"
   heated.chase([22.0, 20.0, 22.0, 20.0])
   heated.chase([28.0, 20.0, 28.0], minutes: 6)
   heated.chase([20.0], minutes: 1)
-  expect heated.watcher.latest?.at == minute(99) and report(heated.watcher) == [falling_behind]
+  expect heated.watcher.latest?.at == minute(99) and report(heated.watcher) == [falling_behind(:up)]
 
   expect counts(heated.watcher.restart(:up).summary) == [4, 2, 2, 0, 0]
   expect report(heated.watcher) == []
@@ -103,7 +103,7 @@ test "a restart ends falling behind, and the other direction's response goes on"
 }
 
 test "the sample after a restart can show a step" {
-  var watcher = Watcher.new(room)
+  var watcher = Watcher.new(thermostat)
   watcher.observe(reading(0, 20.0, 20.0))
   watcher.restart(:up)
   watcher.observe(reading(1, 22.0, 20.0))
@@ -111,14 +111,14 @@ test "the sample after a restart can show a step" {
 }
 
 test "the sample after a restart is refused if it's older than the last" {
-  var watcher = Watcher.new(room)
+  var watcher = Watcher.new(thermostat)
   watcher.observe(reading(5, 20.0, 20.0))
   watcher.restart(:up)
   expect watcher.observe(reading(4, 22.0, 20.0)) fails :out_of_order(minute(5))
 }
 
 test "the sample after a restart can end a silence" {
-  var watcher = Watcher.new(Settings { ..room, longest_silence: 10m })
+  var watcher = Watcher.new(Settings { ..thermostat, longest_silence: 10m })
   watcher.observe(reading(0, 20.0, 20.0))
   watcher.restart(:up)
   watcher.observe(reading(11, 22.0, 20.0))
@@ -126,7 +126,7 @@ test "the sample after a restart can end a silence" {
 }
 
 test "swings are counted across a restart" {
-  var watcher = Watcher.new(room)
+  var watcher = Watcher.new(thermostat)
   for at, value in [21.0, 19.0, 21.0] { watcher.observe(reading(at, 20.0, value)) }
   for direction in Direction.all { watcher.restart(direction) }
   watcher.observe(reading(3, 20.0, 19.0))
@@ -136,7 +136,7 @@ test "swings are counted across a restart" {
 }
 
 test "a dead value is stuck just as soon after a restart" {
-  var watcher = Watcher.new(room)
+  var watcher = Watcher.new(thermostat)
   is_restarted = each(true, false)
   for at in 0..=41 {
     expect report(watcher) == []
@@ -150,7 +150,7 @@ test "a dead value is stuck just as soon after a restart" {
 }
 
 test "a record lists every class with its bounds, and has the response that a break interrupted" {
-  var watcher = Watcher.new(Settings { ..room, size_limits: [2.0, 5.0] })
+  var watcher = Watcher.new(Settings { ..thermostat, size_limits: [2.0, 5.0] })
   empty = watcher.restart(:down)
   expect class_counts(empty.classes) == List.filled(3, [0; 5])
   expect empty.classes.map(it => it.size_class) == [
@@ -185,26 +185,27 @@ test "a step that's in progress moves to the new record, and is counted there wh
 }
 
 test "a response that's in progress at a restart can still time out" {
-  var heated = Room.new(room)
+  var heated = Room.new(thermostat)
   heated.chase([28.0], minutes: 30, speed: 0.125)
-  expect contents(heated.watcher.restart(:up)) == empty_record(room)
+  expect contents(heated.watcher.restart(:up)) == empty_record(thermostat)
   heated.chase([28.0], minutes: 1)
-  expect counts(heated.watcher.up) == [1, 0, 0, 1, 0] and not report(heated.watcher).has(timing_out)
+  expect counts(heated.watcher.up) == [1, 0, 0, 1, 0]
+    and not report(heated.watcher).has(timing_out(:up))
 }
 
 test "a response that was late before a restart isn't overdue by the old baseline" {
-  var heated = Room.new(Settings { ..room, window: 1 })
+  var heated = Room.new(Settings { ..thermostat, window: 1 })
   heated.chase([22.0, 20.0])
   heated.chase([28.0], minutes: 6)
   is_restarted = each(true, false)
   if is_restarted { heated.watcher.restart(:up) }
   heated.chase([20.0], minutes: 1)
   expect heated.watcher.up.interrupted == 1
-  expect report(heated.watcher).has(falling_behind) == not is_restarted
+  expect report(heated.watcher).has(falling_behind(:up)) == not is_restarted
 }
 
 test "a response that a silence interrupts is in the new record, if the restart came first" {
-  var watcher = Watcher.new(Settings { ..room, longest_silence: 10m })
+  var watcher = Watcher.new(Settings { ..thermostat, longest_silence: 10m })
   watcher.observe(reading(0, 20.0, 20.0))
   watcher.observe(reading(1, 22.0, 20.0))
   expect watcher.restart(:up).summary.steps == 0
@@ -212,7 +213,7 @@ test "a response that a silence interrupts is in the new record, if the restart 
   expect counts(watcher.up) == [1, 0, 1, 0, 0]
 }
 
-const short_memory = Settings { ..room, window: 2, sluggish_margin: 1m }
+const short_memory_and_margin = Settings { ..thermostat, window: 2, sluggish_margin: 1m }
 
 // Every trend of the upward direction and its classes has this many measurements.
 fn has_measurements(watcher: Watcher, count: Int) -> Bool {
@@ -221,7 +222,7 @@ fn has_measurements(watcher: Watcher, count: Int) -> Bool {
 
 // The heater was dead for this much of a response, and has just been repaired.
 fn repaired_after(minutes: Int) -> Room {
-  var heated = Room.new(short_memory)
+  var heated = Room.new(short_memory_and_margin)
   heated.chase([22.0], minutes, speed: 0.0)
   heated.watcher.restart(:up)
   heated
@@ -250,7 +251,7 @@ test "a response that began before a repair doesn't get the new heater called ti
 }
 
 test "a response from before an outage adds nothing to a record that was restarted during it" {
-  var heated = Room.new(Settings { ..short_memory, longest_silence: 10m })
+  var heated = Room.new(Settings { ..short_memory_and_margin, longest_silence: 10m })
   heated.chase([28.0], minutes: 26, speed: 0.3)
   heated.watcher.restart(:up)
   heated.watcher.observe(reading(2906, 20.0, 20.0))
@@ -258,7 +259,7 @@ test "a response from before an outage adds nothing to a record that was restart
 }
 
 test "a step has a head start on a response that a restart carried over" {
-  var heated = Room.new(room)
+  var heated = Room.new(thermostat)
   heated.chase([24.0], minutes: 2)
   heated.watcher.restart(:up)
   heated.chase([28.0], minutes: 8)

@@ -1,7 +1,7 @@
 import stepwatch { Direction, Settings, SizeClass, Watcher }
-import ./helpers { class_counts, counts, reading, room }
+import ./helpers { class_counts, counts, reading, thermostat }
 
-const three_classes = Settings { ..room, size_limits: [2.0, 5.0] }
+const three_classes = Settings { ..thermostat, size_limits: [2.0, 5.0] }
 const small = SizeClass { index: 0, up_to: 2.0 }
 const medium = SizeClass { index: 1, over: 2.0, up_to: 5.0 }
 const large = SizeClass { index: 2, over: 5.0 }
@@ -34,7 +34,7 @@ test "a step's class goes by the value's way from just before the step" {
 }
 
 test "with no limits, every step is in one class that has no bounds" {
-  expect class_after((20.0, 20.0), (each(21.0, -1e100), 20.0), room)
+  expect class_after((20.0, 20.0), (each(21.0, -1e100), 20.0), thermostat)
     == SizeClass { index: 0, over: none, up_to: none }
 }
 

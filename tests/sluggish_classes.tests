@@ -1,7 +1,7 @@
 // Sluggishness where there are size limits.
 import stepwatch { Direction, Settings, SizeClass, Slowdown, Sluggishness }
 import ./heated_room { Room, after_small_and_large_steps, two_classes }
-import ./helpers { class_counts, minute, report, room }
+import ./helpers { class_counts, falling_behind, minute, report, thermostat, timing_out }
 
 test "large steps aren't sluggish beside small ones" {
   heated = after_small_and_large_steps()
@@ -46,7 +46,8 @@ test "a class is sluggish until its own recent mean recovers" {
 }
 
 test "findings give their classes' bounds in full, and come in order" {
-  var heated = Room.new(Settings { ..room, window: 1, timeout: 20m, size_limits: [2.0, 5.0625] })
+  var heated =
+    Room.new(Settings { ..thermostat, window: 1, timeout: 20m, size_limits: [2.0, 5.0625] })
   targets = [28.0, 20.0, 24.0, 20.0, 22.0, 20.0]
   heated.chase(targets, speed: 2.0)
   heated.chase(targets, speed: 0.5)
@@ -54,7 +55,8 @@ test "findings give their classes' bounds in full, and come in order" {
 
   upward = report(heated.watcher).filter(text => text.starts_with("sluggish on upward"))
   expect report(heated.watcher)[..upward.size] == upward
-  expect upward.map(text => text.trim_prefix("sluggish on upward steps")) == [
+  expect upward.last() == timing_out(:up)
+  expect upward[..upward.size - 1].map(text => text.trim_prefix("sluggish on upward steps")) == [
     " of up to 2: the rise time has gone from 0s to 180s",
     " of up to 2: the settling time has gone from 60s to 180s",
     " of over 2 and up to 5.0625: the rise time has gone from 60s to 420s",
@@ -62,24 +64,20 @@ test "findings give their classes' bounds in full, and come in order" {
     " of over 5.0625: the delay has gone from 60s to 480s",
     " of over 5.0625: the rise time has gone from 180s to 780s",
     " of over 5.0625: the settling time has gone from 240s to 900s",
-    ": the last one to run its course timed out",
   ]
 }
 
-test "a timeout is the whole direction's, and a step of another class clears it" {
-  var heated = Room.new(Settings { ..room, size_limits: [3.0] })
+test "a timeout is the whole direction's, and settling with a delay in another class clears it" {
+  var heated = Room.new(Settings { ..thermostat, size_limits: [3.0] })
   heated.chase([28.0], minutes: 31, speed: 0.125)
   heated.chase([20.0, 22.0])
-  for at in 32..=55 {
-    expect heated.reports[at]
-      == ["sluggish on upward steps: the last one to run its course timed out"]
-  }
+  for at in 32..=55 { expect heated.reports[at] == [timing_out(:up)] }
 
   expect heated.reports[56..].all(found => found.is_empty())
 }
 
 test "a class stays marked as timing out after its direction has recovered, and makes no finding" {
-  var heated = Room.new(Settings { ..room, size_limits: [3.0] })
+  var heated = Room.new(Settings { ..thermostat, size_limits: [3.0] })
   heated.chase([28.0], minutes: 31, speed: 0.125)
   heated.chase([20.0])
   expect heated.watcher.latest?.at == minute(51)
@@ -110,12 +108,11 @@ test "while its class has no baseline, an interrupted response is judged by its 
   heated.chase([22.0, 20.0, 22.0, 20.0])
   heated.chase([28.0, 20.0, 28.0, 20.0], minutes: 6)
   expect heated.changes()[0].0 == 99
-  expect heated.reports[99]
-    == ["sluggish on upward steps: they keep being interrupted after they should have settled"]
+  expect heated.reports[99] == [falling_behind(:up)]
   expect heated.watcher.classes(:up).map(it => it.summary.overdue) == [0, 2]
 }
 
-test "overdue responses of different classes add up, until one of any class settles" {
+test "overdue responses of different classes add up, until one of any class settles with a delay" {
   var heated = Room.new(Settings { ..two_classes, size_limits: [3.0, 10.0] })
   heated.chase([22.0, 20.0, 22.0, 20.0])
   for target in [22.0, 28.0] {
@@ -123,8 +120,7 @@ test "overdue responses of different classes add up, until one of any class sett
     heated.chase([20.0])
   }
 
-  expect report(heated.watcher)
-    == ["sluggish on upward steps: they keep being interrupted after they should have settled"]
+  expect report(heated.watcher) == [falling_behind(:up)]
 
   heated.chase([32.0])
   expect report(heated.watcher) == []

@@ -1,6 +1,6 @@
 import stepwatch { Finding, Sample, Settings, Stuck, Watcher }
 import ./heated_room { Room }
-import ./helpers { at_rest, feed, report, room, second, usual }
+import ./helpers { at_rest, falling_behind, feed, report, second, thermostat, timing_out, usual }
 
 const short_memory = Settings { ..usual, window: 2 }
 
@@ -89,12 +89,12 @@ test "the means are rounded in a message" {
     == ["sluggish on upward steps: the settling time has gone from 1.33s to 2.33s"]
 }
 
-test "a timeout is sluggish without a baseline, until a step in that direction settles" {
+test "a timeout is sluggish without a baseline, until its direction settles with a delay" {
   var watcher = at_rest()
   _ = feed(edit watcher, -100.0, [0.0; 11])
   _ = feed(edit watcher, -200.0, [0.0])
   _ = feed(edit watcher, 0.0, [0.0; 4])
-  expect report(watcher) == ["sluggish on downward steps: the last one to run its course timed out"]
+  expect report(watcher) == [timing_out(:down)]
   _ = feed(edit watcher, -100.0, [-100.0; 4])
   expect watcher.findings().is_empty()
 }
@@ -111,38 +111,29 @@ fn cut_short(edit watcher: Watcher, values: [F64]) {
   _ = feed(edit watcher, 0.0, [0.0; 4])
 }
 
-test "a value that has stuck is reported, even if the steps come too often for any to time out" {
+test "a slow value is falling behind, even if the steps come too often for any to time out" {
   var watcher = with_baseline()
   cut_short(edit watcher, [0.0; 4])
   expect watcher.findings().is_empty()
 
   cut_short(edit watcher, [0.0; 4])
-  expect report(watcher)
-    == ["sluggish on upward steps: they keep being interrupted after they should have settled"]
+  expect report(watcher) == [falling_behind(:up)]
 
   cycle(edit watcher, 2)
   expect watcher.findings().is_empty()
 }
 
 test "downward steps can fall behind too" {
-  var heated = Room.new(Settings { ..room, window: 2 })
+  var heated = Room.new(Settings { ..thermostat, window: 2 })
   heated.chase([18.0, 20.0, 18.0, 20.0])
   heated.chase([18.0, 20.0, 18.0, 20.0], minutes: 10, speed: 0.0)
-  expect heated.changes() == [
-    (
-      111,
-      ["sluggish on downward steps: they keep being interrupted after they should have settled"],
-    ),
-  ]
+  expect heated.changes() == [(111, [falling_behind(:down)])]
 }
 
 test "a timeout doesn't excuse the responses that were overdue before it" {
   var watcher = with_baseline()
   for length in [4, 11, 4] { cut_short(edit watcher, List.filled(length, 0.0)) }
-  expect report(watcher) == [
-    "sluggish on upward steps: the last one to run its course timed out",
-    "sluggish on upward steps: they keep being interrupted after they should have settled",
-  ]
+  expect report(watcher) == [timing_out(:up), falling_behind(:up)]
 }
 
 test "a response that's interrupted early, or during its hold, isn't sluggish" {

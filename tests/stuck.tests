@@ -1,11 +1,11 @@
 import stepwatch { Settings, Stuck, Watcher }
-import ./helpers { at_rest, minute, reading, report, room, sample, second }
+import ./helpers { at_rest, minute, reading, report, sample, second, thermostat }
 
 const stuck_from_the_start = "stuck: the value has hardly moved since 1970-01-01T00:00:00.000Z"
 
 // Watches a room that stays at one value, while its target goes between 21 and 23 every 20 minutes.
 fn dead_room(value: F64, last_minute: Int) -> Watcher {
-  var watcher = Watcher.new(room)
+  var watcher = Watcher.new(thermostat)
   for at in 0..=last_minute {
     watcher.observe(reading(at, if at / 20 % 2 == 0 { 21.0 } else { 23.0 }, value))
   }
@@ -33,7 +33,7 @@ test "a dead value is stuck even if every other step comes back to it" {
 
 test "a dead value is only stuck if the tolerance covers the whole range of its noise" {
   (tolerance, can_be_stuck) = each((0.5, false), (0.7, true))
-  var watcher = Watcher.new(Settings { ..room, tolerance })
+  var watcher = Watcher.new(Settings { ..thermostat, tolerance })
   for at in 0..1440 {
     watcher.observe(reading(at, [20.0, 22.0][at / 20 % 2], [9.7, 10.3][at % 2]))
     expect report(watcher) == if can_be_stuck and at >= 60 { [stuck_from_the_start] } else { [] }
@@ -41,7 +41,7 @@ test "a dead value is only stuck if the tolerance covers the whole range of its 
 }
 
 test "a value that climbs a staircase one step behind isn't stuck" {
-  var watcher = Watcher.new(room)
+  var watcher = Watcher.new(thermostat)
   watcher.observe(reading(0, 20.0, 20.0))
   for at in 1..=60 {
     watcher.observe(reading(at, F64(20 + at), F64(19 + at)))
