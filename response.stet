@@ -28,7 +28,8 @@ pub type Response {
   pub readonly delay: Duration? = none,
   // The time from then until it had gone 90% of its way. After that, both times are fixed.
   pub readonly rise_time: Duration? = none,
-  // The furthest that the value has been past the target, as a fraction of the step.
+  // The furthest that the value has been past the target, as a fraction of the step, or of the
+  // value's way if that's longer.
   pub readonly overshoot: F64? = none,
   // The value minus the target, in the last sample that belonged to this response.
   pub readonly leftover_error: F64,
@@ -85,7 +86,7 @@ fn Response.measure_approach(edit self, sample: Sample) {
   direction = @step.direction()
   distance = @step.distance()
   traveled =
-    direction.advance(@step.start_value, sample.value) + slack(@step.start_value, sample.value)
+    direction.distance(@step.start_value, sample.value) + slack(@step.start_value, sample.value)
   if @rise_time is none {
     @delay = if traveled >= rise_start * distance { @delay else @elapsed } else { none }
     if @delay is some(delay) and traveled >= rise_end * distance { @rise_time = @elapsed - delay }
@@ -93,7 +94,7 @@ fn Response.measure_approach(edit self, sample: Sample) {
 
   // A small step can interrupt a large one, and mustn't be blamed for the speed that it inherits.
   scale = max(@step.size(), distance)
-  @overshoot = max(@overshoot else 0.0, direction.advance(sample.target, sample.value) / scale)
+  @overshoot = max(@overshoot else 0.0, direction.distance(sample.target, sample.value) / scale)
 }
 
 // Ends the response because the next step has come. That step's sample is about another target, so

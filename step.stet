@@ -34,7 +34,7 @@ internal fn Step.band(self, settings: Settings) -> F64 {
 }
 
 // How far `to` lies beyond `from` in this direction. It's negative if it lies behind.
-internal fn Direction.advance(self, from: F64, to: F64) -> F64 {
+internal fn Direction.distance(self, from: F64, to: F64) -> F64 {
   match self {
     :up => to - from
     :down => from - to
@@ -43,4 +43,4 @@ internal fn Direction.advance(self, from: F64, to: F64) -> F64 {
 
 // How far the value had to go in the step's direction. This differs from the step's size if the
 // value wasn't on the old target, and is negative if it was already past the new one.
-pub fn Step.distance(self) -> F64 { @direction().advance(@start_value, @to) }
+pub fn Step.distance(self) -> F64 { @direction().distance(@start_value, @to) }
