@@ -1,11 +1,15 @@
 // Laws about whole streams. This file is only here for its proofs, and users can't import it.
 import ./excursion { Side }
 import ./hunting as swinging { Run }
+import ./response as responses { Turn, after_turn, begun }
+import ./rounding { is_apart }
+import ./sample as samples { is_acceptable, is_outage }
+import ./step as steps { jump_direction }
 import ./stepwatch {
   BadSample, Direction, Finding, Hunting, Response, Sample, Settings, SizeLimits, Step, Summary,
-  Turn, Watcher, after_turn, are_updated, begun, is_acceptable, is_apart, is_outage, jump_direction,
-  trends_of,
+  Watcher, are_updated,
 }
+import ./summary as summaries { trends_of }
 
 pub type Event = sample(Sample) | declared_break | restart(Direction)
 

@@ -2,7 +2,7 @@
 import ./rounding { differ_by_over, slack }
 import ./sample { Sample }
 import ./settings { Settings }
-import ./size_class { SizeClass }
+import ./size_class { SizeClass, has_bounds_of, is_longer }
 import ./step { Step }
 
 // The rise is the part of the value's way between these two fractions.
@@ -112,4 +112,64 @@ internal fn Response.break_off(edit self) { @outcome = :interrupted }
 // A value that entered the band in time may finish its hold after the timeout.
 fn Response.is_out_of_time(self, timeout: Duration) -> Bool {
   if @in_band_since is some(entry) { entry - @step.at > timeout } else { @elapsed >= timeout }
+}
+
+// What can happen to the response in progress. The last two always end it.
+internal type Turn = next_sample(Sample) | next_step(Moment) | stream_break
+
+// The rest is for claims, and is never compiled. Keep it apart from the code that it checks.
+
+// What a turn makes of a response. A turn that's earlier than the response's last has no answer.
+internal spec fn after_turn(current: Response?, turn: Turn, settings: Settings) -> Response? {
+  var response = try current
+  match turn {
+    :next_sample(sample) => {
+      if sample.at - response.step.at < response.elapsed { return none }
+      response.follow(sample, settings)
+    }
+    :next_step(now) => {
+      if now - response.step.at < response.elapsed { return none }
+      response.cut_off(now, settings.timeout)
+    }
+    :stream_break => response.break_off()
+  }
+
+  response
+}
+
+internal spec fn begun(step: Step, sample: Sample, settings: Settings) -> Response? {
+  after_turn(Response.new(step, settings), :next_sample(sample), settings)
+}
+
+internal spec fn if_in_progress(response: Response?) -> Response? {
+  if response?.outcome == :in_progress { response } else { none }
+}
+
+internal spec fn if_ended(response: Response?) -> Response? {
+  if response?.outcome == :in_progress { none } else { response }
+}
+
+// The response that was in progress, if any, has been interrupted with its measures as they were.
+internal spec fn is_broken_off(current: Response?, ended: Response?) -> Bool {
+  was = current else return ended is none
+  ended is some(now)
+    and now.outcome is :interrupted
+    and now.is_unfinished()
+    and identical((now.step, now.size_class, now.band), (was.step, was.size_class, was.band))
+    and (now.elapsed, now.in_band_since) == (was.elapsed, was.in_band_since)
+    and (now.delay, now.rise_time) == (was.delay, was.rise_time)
+    and identical((now.overshoot, now.leftover_error), (was.overshoot, was.leftover_error))
+}
+
+// The value's way is over the lower bound of the response's class, and not over the upper one.
+internal spec fn is_in_its_class(response: Response, limits: [F64]) -> Bool {
+  class = response.size_class
+  has_bounds_of(class, class.index, limits)
+    and (if class.over is some(limit) { is_longer(response.step, limit) })
+    and (if class.up_to is some(limit) { not is_longer(response.step, limit) })
+}
+
+// The response, if it's in the class at this position.
+internal spec fn in_class(response: Response?, at: Int) -> Response? {
+  if response?.size_class.index == at { response } else { none }
 }

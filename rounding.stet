@@ -21,3 +21,10 @@ internal fn rounded(number: F64) -> F64 {
 expect rounded(0.30000000000000004) == 0.3
 expect rounded(1235.5) == 1240.0 and rounded(-0.000012349) == -0.0000123
 expect rounded(9.996) == 10.0 and rounded(0.0) == 0.0
+
+// The rest is for claims, and is never compiled. Keep it apart from the code that it checks.
+
+// Two readings differ by more than the limit, and by more than rounding could have added to it.
+internal spec fn is_apart(a: F64, b: F64, limit: F64) -> Bool {
+  (a - b).abs() > limit + 1e-15 * (a.abs() + b.abs())
+}

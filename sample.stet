@@ -1,5 +1,5 @@
 // The stream's samples, and the reasons to refuse one.
-import ./settings { largest_number }
+import ./settings { Settings, largest_number }
 
 // The target and the measured value at one time.
 pub data Sample { at: Moment, target: F64, value: F64 }
@@ -30,3 +30,18 @@ internal fn Sample.refusal(self, previous: Sample?) -> BadSample? {
 
 // This is false for a NaN too.
 fn is_usable(number: F64) -> Bool { number.abs() <= largest_number }
+
+// The rest is for claims, and is never compiled. Keep it apart from the code that it checks.
+
+internal spec fn is_acceptable(previous: Sample?, sample: Sample) -> Bool {
+  -1e100 <= sample.target <= 1e100
+    and -1e100 <= sample.value <= 1e100
+    and if previous is some(latest) { latest.at <= sample.at }
+}
+
+// The wait between two samples in a row was long enough to break the stream.
+internal spec fn is_outage(previous: Sample?, sample: Sample, settings: Settings) -> Bool {
+  previous is some(before)
+    and settings.longest_silence is some(longest)
+    and sample.at - before.at > longest
+}

@@ -34,3 +34,19 @@ SizeClass is Shown {
     }
   }
 }
+
+// The rest is for claims, and is never compiled. Keep it apart from the code that it checks.
+
+// The class is the one at this position, between these limits.
+internal spec fn has_bounds_of(class: SizeClass, at: Int, limits: [F64]) -> Bool {
+  class.index == at
+    and 0 <= at <= limits.size
+    and identical(class.over, if at == 0 { none } else { limits[at - 1] })
+    and identical(class.up_to, if at == limits.size { none } else { limits[at] })
+}
+
+// The value had further to go than the limit, and by more than rounding could have added to it.
+internal spec fn is_longer(step: Step, limit: F64) -> Bool {
+  way = if step.to > step.from { step.to - step.start_value } else { step.start_value - step.to }
+  way > limit + 1e-15 * (step.to.abs() + step.start_value.abs())
+}

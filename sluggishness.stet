@@ -86,7 +86,7 @@ Slowdown is Shown {
   fn text(self) -> Text { "has gone from {rounded(@baseline)}s to {rounded(@recent)}s" }
 }
 
-// The claims here and in stepwatch.stet use these definitions, which are never compiled.
+// The rest is for claims, and is never compiled. Keep it apart from the code that it checks.
 
 // A time has grown in the class that the symptom names. The other symptoms are the direction's.
 internal spec fn is_founded(

@@ -1,6 +1,6 @@
 // Recognizes the steps in a target.
-import ./rounding { differ_by_over }
-import ./sample { Sample }
+import ./rounding { differ_by_over, is_apart }
+import ./sample { Sample, is_outage }
 import ./settings { Settings }
 
 pub type Direction = up | down
@@ -44,3 +44,17 @@ internal fn Direction.distance(self, from: F64, to: F64) -> F64 {
 // How far the value had to go in the step's direction. This differs from the step's size if the
 // value wasn't on the old target, and is negative if it was already past the new one.
 pub fn Step.distance(self) -> F64 { @direction().distance(@start_value, @to) }
+
+// The rest is for claims, and is never compiled. Keep it apart from the code that it checks.
+
+// Which way the target stepped between two samples, or none if it didn't or they span a break.
+internal spec fn jump_direction(
+  previous: Sample?,
+  sample: Sample,
+  settings: Settings,
+) -> Direction? {
+  before = try previous
+  if is_outage(previous, sample, settings) { return none }
+  if not is_apart(sample.target, before.target, settings.step_threshold) { return none }
+  if sample.target > before.target { :up } else { :down }
+}

@@ -5,14 +5,18 @@ pub module
 
 import ./excursion as excursions { Excursion }
 import ./hunting { SwingCounter }
-import ./response as responses
-import ./sample as samples
+import ./response as responses {
+  Turn, after_turn, begun, if_ended, if_in_progress, in_class, is_broken_off, is_in_its_class,
+}
+import ./sample as samples { is_acceptable, is_outage }
 import ./settings as setup
 import ./size_class as size_classes
 import ./sluggishness
-import ./step as steps
-import ./stuck { StillSpell }
-import ./summary as summaries { Standing, adds_up, is_updated, one_if }
+import ./step as steps { jump_direction }
+import ./stuck { StillSpell, with_step }
+import ./summary as summaries {
+  Standing, adds_up, are_classes, is_blank, is_split, is_updated, one_if,
+}
 import ./trend as trends
 
 pub type Settings = setup.Settings
@@ -445,9 +449,6 @@ fn Watcher.switch_to(edit self, step: Step, sample: Sample) -> Response? {
   ended
 }
 
-// What can happen to the response in progress. The last two always end it.
-internal type Turn = next_sample(Sample) | next_step(Moment) | stream_break
-
 // Moves the response in progress on, if there is one. If it has now ended, this folds it into its
 // summaries and returns it. It's inline, and edits in place, because it runs for every sample.
 inline fn Watcher.advance(edit self, turn: Turn) -> Response? {
@@ -503,37 +504,7 @@ fn Watcher.begin(edit self, step: Step, sample: Sample, standing: Standing) {
   @swings = none
 }
 
-// The claims above are written in terms of these definitions, which are never compiled.
-
-internal spec fn is_acceptable(previous: Sample?, sample: Sample) -> Bool {
-  -1e100 <= sample.target <= 1e100
-    and -1e100 <= sample.value <= 1e100
-    and if previous is some(latest) { latest.at <= sample.at }
-}
-
-// The wait between two samples in a row was long enough to break the stream.
-internal spec fn is_outage(previous: Sample?, sample: Sample, settings: Settings) -> Bool {
-  previous is some(before)
-    and settings.longest_silence is some(longest)
-    and sample.at - before.at > longest
-}
-
-// Which way the target stepped between two samples, or none if it didn't or they span a break.
-internal spec fn jump_direction(
-  previous: Sample?,
-  sample: Sample,
-  settings: Settings,
-) -> Direction? {
-  before = try previous
-  if is_outage(previous, sample, settings) { return none }
-  if not is_apart(sample.target, before.target, settings.step_threshold) { return none }
-  if sample.target > before.target { :up } else { :down }
-}
-
-// Two readings differ by more than the limit, and by more than rounding could have added to it.
-internal spec fn is_apart(a: F64, b: F64, limit: F64) -> Bool {
-  (a - b).abs() > limit + 1e-15 * (a.abs() + b.abs())
-}
+// The rest is for claims, and is never compiled. Keep it apart from the code that it checks.
 
 // The findings have the direction's timing out and falling behind, if its summary does.
 spec fn lists_failures(found: [Finding], watcher: Watcher, direction: Direction) -> Bool {
@@ -546,124 +517,6 @@ spec fn lists(found: [Finding], direction: Direction, symptom: Symptom) -> Bool 
   any finding in found {
     identical(finding, :sluggish(Sluggishness { direction, symptom }))
   }
-}
-
-// The response that was in progress, if any, has been interrupted with its measures as they were.
-spec fn is_broken_off(current: Response?, ended: Response?) -> Bool {
-  was = current else return ended is none
-  ended is some(now)
-    and now.outcome is :interrupted
-    and now.is_unfinished()
-    and identical((now.step, now.size_class, now.band), (was.step, was.size_class, was.band))
-    and (now.elapsed, now.in_band_since) == (was.elapsed, was.in_band_since)
-    and (now.delay, now.rise_time) == (was.delay, was.rise_time)
-    and identical((now.overshoot, now.leftover_error), (was.overshoot, was.leftover_error))
-}
-
-// What a turn makes of a response. A turn that's earlier than the response's last has no answer.
-internal spec fn after_turn(current: Response?, turn: Turn, settings: Settings) -> Response? {
-  var response = try current
-  match turn {
-    :next_sample(sample) => {
-      if sample.at - response.step.at < response.elapsed { return none }
-      response.follow(sample, settings)
-    }
-    :next_step(now) => {
-      if now - response.step.at < response.elapsed { return none }
-      response.cut_off(now, settings.timeout)
-    }
-    :stream_break => response.break_off()
-  }
-
-  response
-}
-
-internal spec fn begun(step: Step, sample: Sample, settings: Settings) -> Response? {
-  after_turn(Response.new(step, settings), :next_sample(sample), settings)
-}
-
-spec fn if_in_progress(response: Response?) -> Response? {
-  if response?.outcome == :in_progress { response } else { none }
-}
-
-spec fn if_ended(response: Response?) -> Response? {
-  if response?.outcome == :in_progress { none } else { response }
-}
-
-spec fn with_step(spell: StillSpell, ended: Response?) -> StillSpell {
-  var counted = spell
-  counted.count_step(ended)
-  counted
-}
-
-// The class is the one at this position, between these limits.
-spec fn has_bounds_of(class: SizeClass, at: Int, limits: [F64]) -> Bool {
-  class.index == at
-    and 0 <= at <= limits.size
-    and identical(class.over, if at == 0 { none } else { limits[at - 1] })
-    and identical(class.up_to, if at == limits.size { none } else { limits[at] })
-}
-
-spec fn are_classes(classes: [ClassSummary], settings: Settings) -> Bool {
-  classes.size == settings.size_limits.size + 1
-    and every at, class in classes { has_bounds_of(class.size_class, at, settings.size_limits) }
-}
-
-// The value's way is over the lower bound of the response's class, and not over the upper one.
-spec fn is_in_its_class(response: Response, limits: [F64]) -> Bool {
-  class = response.size_class
-  has_bounds_of(class, class.index, limits)
-    and (if class.over is some(limit) { is_longer(response.step, limit) })
-    and (if class.up_to is some(limit) { not is_longer(response.step, limit) })
-}
-
-// The value had further to go than the limit, and by more than rounding could have added to it.
-spec fn is_longer(step: Step, limit: F64) -> Bool {
-  way = if step.to > step.from { step.to - step.start_value } else { step.start_value - step.to }
-  way > limit + 1e-15 * (step.to.abs() + step.start_value.abs())
-}
-
-// The response, if it's in the class at this position.
-spec fn in_class(response: Response?, at: Int) -> Response? {
-  if response?.size_class.index == at { response } else { none }
-}
-
-// A summary has no steps and no measurements yet, and its trends have this window.
-spec fn is_blank(summary: Summary, window: Int) -> Bool {
-  summary.steps == 0 and has_empty_trends(summary, window)
-}
-
-spec fn has_empty_trends(summary: Summary, window: Int) -> Bool {
-  every trend in trends_of(summary) { trend.count == 0 and trend.window == window }
-}
-
-internal spec fn trends_of(summary: Summary) -> [Trend] {
-  [
-    summary.delay,
-    summary.rise_time,
-    summary.settling_time,
-    summary.overshoot,
-    summary.leftover_error,
-  ]
-}
-
-// A restart returns all that a summary had, but for the step of a response that it carries over.
-// That step is all that's left.
-spec fn is_split(
-  was: Summary,
-  returned: Summary,
-  now: Summary,
-  carried: Response?,
-  settings: Settings,
-) -> Bool {
-  (returned.settled, returned.interrupted, returned.timed_out, returned.in_progress)
-      == (was.settled, was.interrupted, was.timed_out, 0)
-    and (returned.is_timing_out, returned.overdue) == (was.is_timing_out, was.overdue)
-    and identical(trends_of(returned), trends_of(was))
-    and now.steps == now.in_progress == one_if(carried is not none)
-    and not now.is_timing_out
-    and now.overdue == 0
-    and has_empty_trends(now, settings.window)
 }
 
 // A direction's summary takes in all of its steps and responses, and each class's just its own.

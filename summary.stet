@@ -1,7 +1,7 @@
 // Adds up the responses to the steps in one direction, or in one of its size classes.
 import ./response { Response }
 import ./settings { Settings, Window }
-import ./size_class { SizeClass }
+import ./size_class { SizeClass, has_bounds_of }
 import ./step { Direction }
 import ./trend { Trend }
 
@@ -214,7 +214,7 @@ fn is_overdue(response: Response, baseline: F64?, settings: Settings) -> Bool {
     and settings.is_sluggish(response.best_settling_time().float_seconds(), usual)
 }
 
-// The claims here and in stepwatch.stet use these definitions, which are never compiled.
+// The rest is for claims, and is never compiled. Keep it apart from the code that it checks.
 
 // Nothing has changed but the summary at this position.
 spec fn is_only_change(was: [ClassSummary], now: [ClassSummary], changed: Int) -> Bool {
@@ -277,4 +277,47 @@ spec fn gains(was: Trend, now: Trend, measurement: F64?) -> Bool {
 
 internal spec fn one_if(condition: Bool) -> Int {
   if condition { 1 } else { 0 }
+}
+
+internal spec fn are_classes(classes: [ClassSummary], settings: Settings) -> Bool {
+  classes.size == settings.size_limits.size + 1
+    and every at, class in classes { has_bounds_of(class.size_class, at, settings.size_limits) }
+}
+
+// A summary has no steps and no measurements yet, and its trends have this window.
+internal spec fn is_blank(summary: Summary, window: Int) -> Bool {
+  summary.steps == 0 and has_empty_trends(summary, window)
+}
+
+spec fn has_empty_trends(summary: Summary, window: Int) -> Bool {
+  every trend in trends_of(summary) { trend.count == 0 and trend.window == window }
+}
+
+internal spec fn trends_of(summary: Summary) -> [Trend] {
+  [
+    summary.delay,
+    summary.rise_time,
+    summary.settling_time,
+    summary.overshoot,
+    summary.leftover_error,
+  ]
+}
+
+// A restart returns all that a summary had, but for the step of a response that it carries over.
+// That step is all that's left.
+internal spec fn is_split(
+  was: Summary,
+  returned: Summary,
+  now: Summary,
+  carried: Response?,
+  settings: Settings,
+) -> Bool {
+  (returned.settled, returned.interrupted, returned.timed_out, returned.in_progress)
+      == (was.settled, was.interrupted, was.timed_out, 0)
+    and (returned.is_timing_out, returned.overdue) == (was.is_timing_out, was.overdue)
+    and identical(trends_of(returned), trends_of(was))
+    and now.steps == now.in_progress == one_if(carried is not none)
+    and not now.is_timing_out
+    and now.overdue == 0
+    and has_empty_trends(now, settings.window)
 }

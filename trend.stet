@@ -56,7 +56,7 @@ pub fn Trend.recent(self) -> F64? {
   total / F64(@latest.size)
 }
 
-// The claims above are written in terms of these definitions, which are never compiled.
+// The rest is for claims, and is never compiled. Keep it apart from the code that it checks.
 
 spec fn mean_of(numbers: [F64]) -> F64? {
   if numbers.size == 0 { none } else { total_of(numbers) / F64(numbers.size) }
