@@ -7,9 +7,10 @@ import ./sample as samples { is_acceptable, is_outage }
 import ./step as steps { jump_direction }
 import ./stepwatch {
   BadSample, Direction, Finding, Hunting, Response, Sample, Settings, SizeLimits, Step, Summary,
-  Watcher, are_updated,
+  Watcher,
 }
 import ./summary as summaries { trends_of }
+import ./watcher as watchers { are_updated }
 
 pub type Event = sample(Sample) | declared_break | restart(Direction)
 

@@ -1,580 +1,54 @@
 // Watches a target and the value that chases it, and grades the response to each step in the
-// target.
+// target. This file lists all that other programs can use. Start with Watcher, in watcher.stet.
 
 pub module
 
-import ./excursion as excursions { Excursion }
-import ./hunting { SwingCounter }
-import ./response as responses {
-  Turn, after_turn, begun, if_ended, if_in_progress, in_class, is_broken_off, is_in_its_class,
-}
-import ./sample as samples { is_acceptable, is_outage }
-import ./settings as setup
-import ./size_class as size_classes
+import ./excursion
+import ./finding
+import ./hunting
+import ./response
+import ./sample
+import ./settings
+import ./size_class
 import ./sluggishness
-import ./step as steps { jump_direction }
-import ./stuck { StillSpell, with_step }
-import ./summary as summaries {
-  Standing, adds_up, are_classes, is_blank, is_split, is_updated, one_if,
-}
-import ./trend as trends
+import ./step
+import ./stuck
+import ./summary
+import ./trend
+import ./watcher
 
-pub type Settings = setup.Settings
-pub type Threshold = setup.Threshold
-pub type Tolerance = setup.Tolerance
-pub type Fraction = setup.Fraction
-pub type Span = setup.Span
-pub type Window = setup.Window
-pub type Margin = setup.Margin
-pub type Factor = setup.Factor
-pub type SwingCount = setup.SwingCount
-pub type SizeLimits = setup.SizeLimits
-pub type Sample = samples.Sample
-pub type BadSample = samples.BadSample
-pub type Step = steps.Step
-pub type Direction = steps.Direction
-pub type SizeClass = size_classes.SizeClass
-pub type Response = responses.Response
-pub type Outcome = responses.Outcome
-pub type Summary = summaries.Summary
-pub type ClassSummary = summaries.ClassSummary
-pub type Record = summaries.Record
-pub type Trend = trends.Trend
+pub type Watcher = watcher.Watcher
+
+// What it's given.
+pub type Settings = settings.Settings
+pub type Threshold = settings.Threshold
+pub type Tolerance = settings.Tolerance
+pub type Fraction = settings.Fraction
+pub type Span = settings.Span
+pub type Window = settings.Window
+pub type Margin = settings.Margin
+pub type Factor = settings.Factor
+pub type SwingCount = settings.SwingCount
+pub type SizeLimits = settings.SizeLimits
+pub type Sample = sample.Sample
+pub type BadSample = sample.BadSample
+
+// What it measures.
+pub type Step = step.Step
+pub type Direction = step.Direction
+pub type SizeClass = size_class.SizeClass
+pub type Response = response.Response
+pub type Outcome = response.Outcome
+pub type Summary = summary.Summary
+pub type ClassSummary = summary.ClassSummary
+pub type Record = summary.Record
+pub type Trend = trend.Trend
+
+// What it reports.
+pub type Finding = finding.Finding
 pub type Sluggishness = sluggishness.Sluggishness
 pub type Symptom = sluggishness.Symptom
 pub type Slowdown = sluggishness.Slowdown
-pub type LeftoverError = excursions.LeftoverError
+pub type LeftoverError = excursion.LeftoverError
 pub type Hunting = hunting.Hunting
 pub type Stuck = stuck.Stuck
-
-// Something that's wrong with how the value follows the target.
-pub type Finding =
-  | sluggish(Sluggishness)
-  | leftover_error(LeftoverError)
-  | hunting(Hunting)
-  | stuck(Stuck)
-
-Finding is Shown {
-  fn text(self) -> Text {
-    match self {
-      :sluggish(details) => "{details}"
-      :leftover_error(details) => "{details}"
-      :hunting(details) => "{details}"
-      :stuck(details) => "{details}"
-    }
-  }
-}
-
-// Watches one target and one value.
-pub type Watcher {
-  pub readonly settings: Settings,
-  // The last sample that was accepted, unless a break has come since.
-  pub readonly latest: Sample? = none,
-  // The response that's in progress, as measured so far.
-  pub readonly current: Response? = none,
-  pub readonly up: Summary,
-  pub readonly down: Summary,
-  up_classes: List<ClassSummary>,
-  down_classes: List<ClassSummary>,
-  // The laws in proved.stet read these.
-  internal readonly latest_step: Step? = none,
-  internal readonly excursion: Excursion? = none,
-  internal readonly swings: SwingCounter? = none,
-  internal readonly spell: StillSpell? = none,
-  // How the response in progress will count when it ends.
-  internal readonly standing: Standing = :ordinary,
-}
-  // The only step that's counted as in progress is the current one.
-  claim @up.in_progress == if @current?.step.direction() == :up { 1 } else { 0 }
-  claim @down.in_progress == if @current?.step.direction() == :down { 1 } else { 0 }
-  claim if @current is some(response) { response.outcome is :in_progress }
-  claim if @current is some(response) and response.in_band_since is some(entry) {
-    entry - response.step.at <= @settings.timeout
-  }
-
-  claim if @current is some(response) {
-    @latest is some(sample) and response.elapsed <= sample.at - response.step.at
-  }
-
-  // Each step is counted in one class, and the current one in the class that its way calls for.
-  claim are_classes(@up_classes, @settings) and are_classes(@down_classes, @settings)
-  claim adds_up(@up_classes, @up) and adds_up(@down_classes, @down)
-  claim if @current is some(response) { is_in_its_class(response, @settings.size_limits) }
-  claim every at, class in @up_classes {
-    class.summary.in_progress == one_if(in_class(@current, at)?.step.direction() == :up)
-  }
-
-  claim every at, class in @down_classes {
-    class.summary.in_progress == one_if(in_class(@current, at)?.step.direction() == :down)
-  }
-
-  // A step that was carried over is the first in its record.
-  claim if @standing == :carried_over and @current is some(response) {
-    match response.step.direction() {
-      :up => @up.steps == @up_classes[response.size_class.index].summary.steps == 1
-      :down => @down.steps == @down_classes[response.size_class.index].summary.steps == 1
-    }
-  }
-
-  // With no limits, the one class is the whole direction.
-  claim if @settings.size_limits.is_empty() {
-    identical(@up_classes[0].summary, @up) and identical(@down_classes[0].summary, @down)
-  }
-
-  // Nothing counts swings during a response.
-  claim @current is none or @swings is none
-
-  // Only the summaries outlast a break.
-  claim if @latest is none {
-    @current is none
-      and @latest_step is none
-      and @excursion is none
-      and @swings is none
-      and @spell is none
-  }
-
-pub fn Watcher.new(settings: Settings) -> Watcher {
-  claim identical(result.settings, settings) and result.latest is none
-  claim every direction: Direction { is_blank(result.summary(direction), settings.window) }
-  claim every direction: Direction {
-    every class in result.classes(direction) { is_blank(class.summary, settings.window) }
-  }
-
-  Watcher {
-    settings,
-    up: Summary.new(settings.window),
-    down: Summary.new(settings.window),
-    up_classes: ClassSummary.all_new(settings),
-    down_classes: ClassSummary.all_new(settings),
-  }
-}
-
-// Returns `up` or `down`.
-pub fn Watcher.summary(self, direction: Direction) -> read Summary {
-  match direction {
-    :up => @up
-    :down => @down
-  }
-}
-
-// Returns a direction's size classes with their summaries, smallest first, even those with no
-// steps.
-pub fn Watcher.classes(self, direction: Direction) -> [ClassSummary] {
-  match direction {
-    :up => @up_classes
-    :down => @down_classes
-  }
-}
-
-// Returns all that's wrong as of the latest sample. A finding is listed for as long as it holds.
-pub fn Watcher.findings(self) -> List<Finding> {
-  claim if @current is not none { result.all(finding => finding is not :hunting(_)) }
-  claim every finding in result {
-    if finding is :hunting(details) { identical(@swings?.hunting(@settings), some(details)) }
-  }
-
-  claim if @swings?.hunting(@settings) is not none { result.any(finding => finding is :hunting(_)) }
-  claim if @spell?.stuck(@settings) is not none { result.any(finding => finding is :stuck(_)) }
-  claim every at, finding in result {
-    if finding is :stuck(details) {
-      at == result.size - 1 and identical(@spell?.stuck(@settings), some(details))
-    }
-  }
-
-  claim every finding in result {
-    if finding is :sluggish(Sluggishness { direction, symptom }) {
-      sluggishness.is_founded(symptom, @summary(direction), @classes(direction), @settings)
-    }
-  }
-
-  claim every direction: Direction { lists_failures(result, self, direction) }
-
-  spec leftover = if @latest is some(sample) {
-    @excursion?.leftover_error(sample, @settings)
-  } else {
-    none
-  }
-
-  claim result.any(finding => finding is :leftover_error(_)) == (leftover is not none)
-  claim every finding in result {
-    if finding is :leftover_error(details) { identical(leftover, some(details)) }
-  }
-
-  var found = List<Finding>()
-  for at, direction in Direction.all {
-    invariant every done in Direction.all[..at] { lists_failures(found, self, done) }
-
-    for symptom in sluggishness.symptoms(@summary(direction), @classes(direction), @settings) {
-      found.push(:sluggish(Sluggishness { direction, symptom }))
-    }
-  }
-
-  latest = @latest else return found
-  if @excursion?.leftover_error(latest, @settings) is some(details) {
-    found.push(:leftover_error(details))
-  }
-
-  if @swings?.hunting(@settings) is some(details) { found.push(:hunting(details)) }
-  if @spell?.stuck(@settings) is some(details) { found.push(:stuck(details)) }
-  found
-}
-
-// Takes the next sample, and returns the response that it ended, if any.
-pub fn Watcher.observe(edit self, sample: Sample) -> ignorable Response? fails BadSample {
-  claim succeeds == is_acceptable(old @latest, sample)
-  claim if succeeds { identical(@latest, some(sample)) } else { identical(self, old self) }
-  claim identical(@settings, old @settings)
-
-  spec jump = jump_direction(old @latest, sample, old @settings)
-  spec is_break = is_outage(old @latest, sample, old @settings)
-
-  claim if succeeds {
-    every direction: Direction { are_updated(old self, self, direction, jump, result) }
-  }
-
-  // A response has a head start just when its step interrupts one in the same direction.
-  claim if succeeds and jump is none { @standing == old @standing }
-  claim if succeeds and jump is not none {
-    interrupted = if result?.outcome == :interrupted { result?.step.direction() } else { none }
-    @standing == if interrupted == jump { :head_start } else { :ordinary }
-  }
-
-  // A response's class is fixed when its step is recognized.
-  claim if succeeds and result is some(ended) {
-    identical(some(ended.size_class), old @current?.size_class)
-  }
-
-  claim if succeeds and jump is none and @current is some(response) {
-    identical(some(response.size_class), old @current?.size_class)
-  }
-
-  // No response outlives the next step or settles on it. One that's in the band got there in time,
-  // so it's interrupted however late the step comes.
-  claim if succeeds and jump is not none and old @current is some(response) {
-    result is some(ended)
-      and identical(ended.step, response.step)
-      and ended.settling_time() is none
-      and if response.in_band_since is not none
-          or sample.at - response.step.at < @settings.timeout {
-            ended.outcome is :interrupted and ended.is_unfinished()
-          } else {
-            ended.outcome is :timed_out
-          }
-  }
-
-  // A response ends at the sample that shows it, unless a break came first, and never times out
-  // early.
-  claim if succeeds and not is_break and result is some(ended) {
-    ended.elapsed == sample.at - ended.step.at
-  }
-
-  claim if succeeds and result is some(ended) and ended.outcome is :timed_out {
-    ended.elapsed >= @settings.timeout
-  }
-
-  // The only other thing that interrupts a response is a break.
-  claim if succeeds and is_break { @current is none and is_broken_off(old @current, result) }
-  claim if succeeds and result?.outcome == :interrupted { jump is not none or is_break }
-
-  // A response that has finished its hold is never left in progress.
-  claim if succeeds and @current?.in_band_since is some(entry) {
-    sample.at - entry < @settings.hold
-  }
-
-  // The rest says just what becomes of each part, so that the laws needn't look at this code.
-  spec settings = old @settings
-  spec turn = if is_break {
-    Turn.stream_break
-  } else if jump is none {
-    Turn.next_sample(sample)
-  } else {
-    Turn.next_step(sample.at)
-  }
-
-  spec moved = after_turn(old @current, turn, settings)
-  spec is_afresh = is_break or jump is not none
-
-  claim if succeeds { identical(result, if_ended(moved)) }
-  claim if succeeds and jump is none {
-    identical(@current, if_in_progress(moved))
-      and identical(@latest_step, if is_break { none } else { old @latest_step })
-  }
-
-  claim if succeeds and jump is not none and old @latest is some(before) {
-    started = Step {
-      at: sample.at,
-      from: before.target,
-      to: sample.target,
-      start_value: before.value,
-    }
-
-    identical(@latest_step, some(started)) and identical(@current, begun(started, sample, settings))
-  }
-
-  claim if succeeds {
-    identical(
-      @excursion,
-      Excursion.after(if is_afresh { none } else { old @excursion }, sample, settings.tolerance),
-    )
-  }
-
-  claim if succeeds and @current is none {
-    identical(
-      @swings,
-      some(
-        SwingCounter.after(
-          if is_afresh { none } else { old @swings },
-          sample,
-          @latest_step,
-          settings,
-        )
-      ),
-    )
-  }
-
-  claim if succeeds {
-    still = StillSpell.after(if is_break { none } else { old @spell }, sample, settings.tolerance)
-    identical(@spell, some(if jump is none { still } else { with_step(still, result) }))
-  }
-
-  if sample.refusal(@latest) is some(reason) { fail reason }
-  broken_off = if @is_after_outage(sample) { @declare_break() } else { none }
-  step = @step_to(sample)
-  @latest = sample
-  ended = if step is some(new_step) {
-    @switch_to(new_step, sample)
-  } else {
-    @advance(:next_sample(sample))
-  }
-
-  @excursion = Excursion.after(@excursion, sample, @settings.tolerance)
-
-  var spell = StillSpell.after(@spell, sample, @settings.tolerance)
-  if step is not none { spell.count_step(ended) }
-  @spell = spell
-
-  // Swings during a response are its ringing, and not hunting, since the target has just moved.
-  if @current is none {
-    @swings = SwingCounter.after(@swings, sample, @latest_step, @settings)
-  }
-
-  broken_off else ended
-}
-
-// Breaks the stream, and returns the response that this interrupted, if any. The next sample is
-// like a stream's first, and may have any time. The summaries are kept.
-pub fn Watcher.declare_break(edit self) -> ignorable Response? {
-  claim @latest is none and identical(@settings, old @settings)
-  claim is_broken_off(old @current, result)
-  claim identical(result, after_turn(old @current, :stream_break, @settings))
-  claim every direction: Direction { are_updated(old self, self, direction, none, result) }
-
-  ended = @advance(:stream_break)
-  @latest = none
-  @latest_step = none
-  @excursion = none
-  @swings = none
-  @spell = none
-  ended
-}
-
-// Starts one direction's record afresh, as after a repair, and returns the record so far. It isn't
-// a break, so a response in progress goes on. If that's in this direction, its step is counted in
-// the new record, and not in the one that's returned, but it adds nothing else to either.
-pub fn Watcher.restart(edit self, direction: Direction) -> ignorable Record {
-  spec was = old self
-  spec other = if direction == :up { Direction.down } else { Direction.up }
-  spec carried = if old @current?.step.direction() == direction { old @current } else { none }
-
-  // The direction and each of its classes are split in two, and keep their bounds.
-  claim is_split(was.summary(direction), result.summary, @summary(direction), carried, @settings)
-  claim are_classes(result.classes, @settings) and adds_up(result.classes, result.summary)
-  claim every at in 0..result.classes.size {
-    is_split(
-      was.classes(direction)[at].summary,
-      result.classes[at].summary,
-      @classes(direction)[at].summary,
-      in_class(carried, at),
-      @settings,
-    )
-  }
-
-  claim @standing == if carried is none { was.standing } else { :carried_over }
-
-  // Nothing else changes.
-  claim identical(@summary(other), was.summary(other))
-  claim identical(@classes(other), was.classes(other))
-  claim identical((@settings, @latest, @current), (was.settings, was.latest, was.current))
-  claim identical(
-    (@latest_step, @excursion, @swings, @spell),
-    (was.latest_step, was.excursion, was.swings, was.spell),
-  )
-
-  pending = if @current?.step.direction() == direction { @current?.size_class } else { none }
-  if pending is not none { @standing = :carried_over }
-  match direction {
-    :up => summaries.start_afresh(edit @up, edit @up_classes, pending, @settings)
-    :down => summaries.start_afresh(edit @down, edit @down_classes, pending, @settings)
-  }
-}
-
-fn Watcher.is_after_outage(self, sample: Sample) -> Bool {
-  @settings.longest_silence is some(longest)
-    and @latest is some(latest)
-    and sample.at - latest.at > longest
-}
-
-fn Watcher.step_to(self, sample: Sample) -> Step? {
-  Step.between(try @latest, sample, @settings.step_threshold)
-}
-
-// Starts on the response to a new step, and returns the one that it cut off, if any.
-fn Watcher.switch_to(edit self, step: Step, sample: Sample) -> Response? {
-  proved require @latest?.at == sample.at, sample.at == step.at
-
-  claim every direction: Direction {
-    are_updated(old self, self, direction, step.direction(), result)
-  }
-
-  claim identical(result, after_turn(old @current, :next_step(sample.at), @settings))
-  claim identical(@current, begun(step, sample, @settings)) and identical(@latest_step, some(step))
-  claim @excursion is none
-
-  ended = @advance(:next_step(sample.at))
-  spec between = self
-  has_head_start = ended?.outcome == :interrupted and ended?.step.direction() == step.direction()
-  @begin(step, sample, if has_head_start { :head_start } else { :ordinary })
-  proof updates_join(old self, between, self, :up, step.direction(), ended)
-  proof updates_join(old self, between, self, :down, step.direction(), ended)
-  ended
-}
-
-// Moves the response in progress on, if there is one. If it has now ended, this folds it into its
-// summaries and returns it. It's inline, and edits in place, because it runs for every sample.
-inline fn Watcher.advance(edit self, turn: Turn) -> Response? {
-  proved require if turn is :next_sample(sample) { @latest?.at == sample.at }
-  proved require if turn is :next_step(now) { @latest?.at == now }
-
-  claim every direction: Direction { are_updated(old self, self, direction, none, result) }
-  claim identical(result, if_ended(after_turn(old @current, turn, @settings)))
-  claim identical(@current, if_in_progress(after_turn(old @current, turn, @settings)))
-
-  edit response = try @current
-  match turn {
-    :next_sample(sample) => response.follow(sample, @settings)
-    :next_step(now) => response.cut_off(now, @settings.timeout)
-    :stream_break => response.break_off()
-  }
-
-  if response.outcome is :in_progress { return none }
-  ended = copy response
-  @current = none
-  match ended.step.direction() {
-    :up => summaries.fold_into(edit @up, edit @up_classes, ended, @standing, @settings)
-    :down => summaries.fold_into(edit @down, edit @down_classes, ended, @standing, @settings)
-  }
-
-  ended
-}
-
-fn Watcher.begin(edit self, step: Step, sample: Sample, standing: Standing) {
-  proved require @current is none, @latest?.at == sample.at, sample.at == step.at
-  proved require standing != :carried_over
-
-  claim every direction: Direction {
-    are_updated(old self, self, direction, step.direction(), none)
-  }
-
-  claim identical(@current, begun(step, sample, @settings)) and identical(@latest_step, some(step))
-  claim @excursion is none
-
-  // Neither the hold nor the timeout is zero, so a response can't end on its first sample.
-  var response = Response.new(step, @settings)
-  response.follow(sample, @settings)
-  @current = response
-  @standing = standing
-  @latest_step = step
-  match step.direction() {
-    :up => summaries.count_in(edit @up, edit @up_classes, response.size_class)
-    :down => summaries.count_in(edit @down, edit @down_classes, response.size_class)
-  }
-
-  // These were measured from the old target.
-  @excursion = none
-  @swings = none
-}
-
-// The rest is for claims, and is never compiled. Keep it apart from the code that it checks.
-
-// The findings have the direction's timing out and falling behind, if its summary does.
-spec fn lists_failures(found: [Finding], watcher: Watcher, direction: Direction) -> Bool {
-  summary = watcher.summary(direction)
-  (if summary.is_timing_out { lists(found, direction, :timing_out) })
-    and (if summary.overdue >= watcher.settings.window { lists(found, direction, :falling_behind) })
-}
-
-spec fn lists(found: [Finding], direction: Direction, symptom: Symptom) -> Bool {
-  any finding in found {
-    identical(finding, :sluggish(Sluggishness { direction, symptom }))
-  }
-}
-
-// A direction's summary takes in all of its steps and responses, and each class's just its own.
-internal spec fn are_updated(
-  was: Watcher,
-  now: Watcher,
-  direction: Direction,
-  jump: Direction?,
-  ended: Response?,
-) -> Bool {
-  opaque
-  before = was.classes(direction)
-  after = now.classes(direction)
-  is_updated(was.summary(direction), now.summary(direction), direction, jump, ended, was.standing)
-    and after.size == before.size
-    and every at in 0..after.size {
-      is_updated(
-        before[at].summary,
-        after[at].summary,
-        direction,
-        if now.current?.size_class.index == at { jump } else { none },
-        in_class(ended, at),
-        was.standing,
-      )
-    }
-}
-
-// Folding in a response and then counting a step is the same as doing both at once.
-proof fn updates_join(
-  was: Watcher,
-  between: Watcher,
-  now: Watcher,
-  direction: Direction,
-  jump: Direction?,
-  ended: Response?,
-) {
-  require are_updated(was, between, direction, none, ended)
-  require are_updated(between, now, direction, jump, none)
-
-  claim are_updated(was, now, direction, jump, ended)
-
-  prove every at in 0..now.classes(direction).size {
-    is_updated(
-      was.classes(direction)[at].summary,
-      now.classes(direction)[at].summary,
-      direction,
-      if now.current?.size_class.index == at { jump } else { none },
-      in_class(ended, at),
-      was.standing,
-    )
-  } by {
-    prove is_updated(
-      between.classes(direction)[at].summary,
-      now.classes(direction)[at].summary,
-      direction,
-      if now.current?.size_class.index == at { jump } else { none },
-      none,
-      between.standing,
-    )
-  }
-}
