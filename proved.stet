@@ -603,7 +603,13 @@ pub fn find_after_restart(
       :sample(sample) => {
         ended = watcher.observe(sample) catch BadSample(_) { continue }
         spec jump = jump_direction(was.latest, sample, was.settings)
-        proof adds_only_counts(was, watcher, direction, jump, ended)
+        proof adds_only_counts(
+          was,
+          watcher,
+          direction,
+          if jump is none { none } else { watcher.current },
+          ended,
+        )
         if ended is not none { break }
       }
       :declared_break => {
@@ -627,10 +633,10 @@ proof fn adds_only_counts(
   was: Watcher,
   now: Watcher,
   direction: Direction,
-  jump: Direction?,
+  started: Response?,
   ended: Response?,
 ) {
-  require has_only_counts(was, direction), are_updated(was, now, direction, jump, ended)
+  require has_only_counts(was, direction), are_updated(was, now, started, ended)
   require if ended?.step.direction() == direction { was.standing == :carried_over }
 
   claim has_only_counts(now, direction)

@@ -3,7 +3,7 @@ import ./rounding { differ_by_over, slack }
 import ./sample { Sample }
 import ./settings { Settings }
 import ./size_class { SizeClass, has_bounds_of, is_longer }
-import ./step { Step }
+import ./step { Direction, Step }
 
 // The rise is the part of the value's way between these two fractions.
 const rise_start = 0.1
@@ -172,4 +172,9 @@ internal spec fn is_in_its_class(response: Response, limits: [F64]) -> Bool {
 // The response, if it's in the class at this position.
 internal spec fn in_class(response: Response?, at: Int) -> Response? {
   if response?.size_class.index == at { response } else { none }
+}
+
+// The response, if its step is in this direction.
+internal spec fn in_direction(response: Response?, direction: Direction) -> Response? {
+  if response?.step.direction() == direction { response } else { none }
 }

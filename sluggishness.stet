@@ -1,9 +1,10 @@
 // Decides whether the responses in one direction have become sluggish.
+import ./record { ClassSummary, Record }
 import ./rounding { rounded }
 import ./settings { Settings }
 import ./size_class { SizeClass }
 import ./step { Direction }
-import ./summary { ClassSummary, Summary }
+import ./summary { Summary }
 import ./trend { Trend }
 
 pub data Sluggishness { direction: Direction, symptom: Symptom }
@@ -28,18 +29,13 @@ pub fn Sluggishness.size_class(self) -> SizeClass? {
   }
 }
 
-internal fn symptoms(
-  overall: Summary,
-  classes: [ClassSummary],
-  settings: Settings,
-) -> List<Symptom> {
-  claim every symptom in result { is_founded(symptom, overall, classes, settings) }
-  claim if overall.is_timing_out { result.any(symptom => symptom is :timing_out) }
-  claim if overall.overdue >= settings.window { result.any(symptom => symptom is :falling_behind) }
+// Returns the times that have grown, judging each class by its own baselines.
+internal fn slowdowns(classes: [ClassSummary], settings: Settings) -> List<Symptom> {
+  claim every symptom in result { has_slowed(symptom, classes, settings) }
 
   var found = List<Symptom>()
   for ClassSummary { size_class, summary } in classes {
-    invariant every symptom in found { is_founded(symptom, overall, classes, settings) }
+    invariant every symptom in found { has_slowed(symptom, classes, settings) }
 
     if slowdown(summary.delay, size_class, settings) is some(by) { found.push(:longer_delay(by)) }
     if slowdown(summary.rise_time, size_class, settings) is some(by) {
@@ -51,10 +47,13 @@ internal fn symptoms(
     }
   }
 
-  // The slowest responses of all never reach the settling averages.
-  if overall.is_timing_out { found.push(:timing_out) }
-  if overall.overdue >= settings.window { found.push(:falling_behind) }
   found
+}
+
+// Adds a whole direction's symptoms, since its slowest responses never reach the settling averages.
+internal fn add_failures(edit found: List<Symptom>, summary: Summary, settings: Settings) {
+  if summary.is_timing_out { found.push(:timing_out) }
+  if summary.overdue >= settings.window { found.push(:falling_behind) }
 }
 
 fn slowdown(trend: Trend, size_class: SizeClass, settings: Settings) -> Slowdown? {
@@ -88,25 +87,25 @@ Slowdown is Shown {
 
 // The rest is for claims, and is never compiled. Keep it apart from the code that it checks.
 
-// A time has grown in the class that the symptom names. The other symptoms are the direction's.
-internal spec fn is_founded(
-  symptom: Symptom,
-  overall: Summary,
-  classes: [ClassSummary],
-  settings: Settings,
-) -> Bool {
+// The direction's record bears the symptom out.
+internal spec fn is_founded(symptom: Symptom, record: Record, settings: Settings) -> Bool {
   match symptom {
-    :longer_delay(by) => any class in classes {
-      has_grown(by, class.size_class, class.summary.delay, settings)
+    :longer_delay(_) | :slower_rise(_) | :slower_settling(_) =>
+      has_slowed(symptom, record.classes, settings)
+    :timing_out => record.summary.is_timing_out
+    :falling_behind => record.summary.overdue >= settings.window
+  }
+}
+
+// The symptom is of a time that has grown, in the class that it names.
+spec fn has_slowed(symptom: Symptom, classes: [ClassSummary], settings: Settings) -> Bool {
+  any class in classes {
+    match symptom {
+      :longer_delay(by) => has_grown(by, class.size_class, class.summary.delay, settings)
+      :slower_rise(by) => has_grown(by, class.size_class, class.summary.rise_time, settings)
+      :slower_settling(by) => has_grown(by, class.size_class, class.summary.settling_time, settings)
+      :timing_out | :falling_behind => false
     }
-    :slower_rise(by) => any class in classes {
-      has_grown(by, class.size_class, class.summary.rise_time, settings)
-    }
-    :slower_settling(by) => any class in classes {
-      has_grown(by, class.size_class, class.summary.settling_time, settings)
-    }
-    :timing_out => overall.is_timing_out
-    :falling_behind => overall.overdue >= settings.window
   }
 }
 

@@ -6,6 +6,7 @@ pub module
 import ./excursion
 import ./finding
 import ./hunting
+import ./record
 import ./response
 import ./sample
 import ./settings
@@ -40,8 +41,8 @@ pub type SizeClass = size_class.SizeClass
 pub type Response = response.Response
 pub type Outcome = response.Outcome
 pub type Summary = summary.Summary
-pub type ClassSummary = summary.ClassSummary
-pub type Record = summary.Record
+pub type ClassSummary = record.ClassSummary
+pub type Record = record.Record
 pub type Trend = trend.Trend
 
 // What it reports.

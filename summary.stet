@@ -1,8 +1,6 @@
 // Adds up the responses to the steps in one direction, or in one of its size classes.
 import ./response { Response }
 import ./settings { Settings, Window }
-import ./size_class { SizeClass, has_bounds_of }
-import ./step { Direction }
 import ./trend { Trend }
 
 // A response that was in progress when its direction was restarted only enters the counts of steps.
@@ -50,62 +48,6 @@ internal fn Summary.new(window: Window) -> Summary {
   }
 }
 
-// The summary of a direction's steps in one size class.
-pub data ClassSummary { size_class: SizeClass, summary: Summary }
-
-// Returns an empty summary for each class, smallest first.
-internal fn ClassSummary.all_new(settings: Settings) -> List<ClassSummary> {
-  List.filled_by(settings.size_limits.size + 1, index => ClassSummary {
-    size_class: SizeClass.at(index, settings.size_limits),
-    summary: Summary.new(settings.window),
-  })
-}
-
-// A direction's summary, and its classes' summaries with their bounds, smallest first.
-pub data Record { summary: Summary, classes: List<ClassSummary> }
-
-// Starts a direction's summaries afresh, and returns the old ones. `pending` is the class of its
-// step that's in progress, if it has one.
-internal fn start_afresh(
-  edit overall: Summary,
-  edit classes: List<ClassSummary>,
-  pending: SizeClass?,
-  settings: Settings,
-) -> Record {
-  proved require adds_up(classes, overall), classes.size == settings.size_limits.size + 1
-  proved require if pending is some(class) {
-    class.index < classes.size
-      and overall.in_progress > 0
-      and classes[class.index].summary.in_progress > 0
-  }
-
-  claim adds_up(classes, overall) and adds_up(result.classes, result.summary)
-
-  var record = Record {
-    summary: replace(edit overall, Summary.new(settings.window)),
-    classes: replace(edit classes, ClassSummary.all_new(settings)),
-  }
-
-  // The old record can never learn that step's outcome, so the step moves to the new one.
-  if pending is some(class) {
-    record.summary.uncount_step()
-    record.classes[class.index].summary.uncount_step()
-    count_in(edit overall, edit classes, class)
-  }
-
-  record
-}
-
-// Counts a new step in its direction's summary and in its class's.
-internal fn count_in(edit overall: Summary, edit classes: List<ClassSummary>, class: SizeClass) {
-  proved require class.index < classes.size, adds_up(classes, overall)
-
-  claim adds_up(classes, overall)
-
-  overall.count_step()
-  classes[class.index].summary.count_step()
-}
-
 // What came before or during a response, which decides how much of it the summaries take in.
 internal type Standing =
   | ordinary
@@ -114,51 +56,12 @@ internal type Standing =
   // Its direction was restarted while it was in progress, so part of it is the old system's.
   | carried_over
 
-// Folds a response that has ended into its direction's summary and its class's.
-internal fn fold_into(
-  edit overall: Summary,
-  edit classes: List<ClassSummary>,
-  ended: Response,
-  standing: Standing,
-  settings: Settings,
-) {
-  proved require ended.size_class.index < classes.size, adds_up(classes, overall)
-  proved require overall.in_progress > 0, classes[ended.size_class.index].summary.in_progress > 0
-  proved require ended.outcome is not :in_progress
-  proved require if standing == :carried_over {
-    overall.steps == classes[ended.size_class.index].summary.steps == 1
-  }
-
-  claim adds_up(classes, overall)
-  claim is_updated(old overall, overall, ended.step.direction(), none, ended, standing)
-  claim is_only_change(old classes, classes, ended.size_class.index)
-  claim is_updated(
-    (old classes)[ended.size_class.index].summary,
-    classes[ended.size_class.index].summary,
-    ended.step.direction(),
-    none,
-    ended,
-    standing,
-  )
-
-  claim if identical((old classes)[ended.size_class.index].summary, old overall) {
-    identical(classes[ended.size_class.index].summary, overall)
-  }
-
-  edit own = classes[ended.size_class.index].summary
-
-  // A failing system mustn't hide in a class where nothing settles, and which so has no baseline.
-  baseline = own.settling_time.baseline else overall.settling_time.baseline
-  overall.fold(ended, standing, baseline, settings)
-  own.fold(ended, standing, baseline, settings)
-}
-
-fn Summary.count_step(edit self) {
+internal fn Summary.count_step(edit self) {
   @steps += 1
   @in_progress += 1
 }
 
-fn Summary.uncount_step(edit self) {
+internal fn Summary.uncount_step(edit self) {
   proved require @in_progress > 0
 
   @steps -= 1
@@ -167,7 +70,7 @@ fn Summary.uncount_step(edit self) {
 
 // Folds in the response to a step that was counted as in progress, and has now ended. If it was
 // interrupted, it's judged against `baseline`, which is a settling time.
-fn Summary.fold(
+internal fn Summary.fold(
   edit self,
   response: Response,
   standing: Standing,
@@ -176,6 +79,8 @@ fn Summary.fold(
 ) {
   proved require @in_progress > 0, response.outcome is not :in_progress
   proved require if standing == :carried_over { @steps == 1 }
+
+  claim is_updated(old self, self, none, response, standing)
 
   @in_progress -= 1
   match response.outcome {
@@ -216,43 +121,24 @@ fn is_overdue(response: Response, baseline: F64?, settings: Settings) -> Bool {
 
 // The rest is for claims, and is never compiled. Keep it apart from the code that it checks.
 
-// Nothing has changed but the summary at this position.
-spec fn is_only_change(was: [ClassSummary], now: [ClassSummary], changed: Int) -> Bool {
-  now.size == was.size and every at, class in now {
-    identical(class.size_class, was[at].size_class)
-      and (at == changed or identical(class.summary, was[at].summary))
-  }
-}
-
-// The classes' counts add up to their direction's, outcome by outcome.
-internal spec fn adds_up(classes: [ClassSummary], overall: Summary) -> Bool {
-  classes.sum(class => class.summary.steps) == overall.steps
-    and classes.sum(class => class.summary.settled) == overall.settled
-    and classes.sum(class => class.summary.interrupted) == overall.interrupted
-    and classes.sum(class => class.summary.timed_out) == overall.timed_out
-    and classes.sum(class => class.summary.in_progress) == overall.in_progress
-}
-
-// What a sample or a break does to a summary in this direction, given the step that it showed and
-// the response that it ended, with that response's standing.
+// What a sample or a break does to a summary, given the response of its own that began, and the one
+// that ended with this standing.
 internal spec fn is_updated(
   was: Summary,
   now: Summary,
-  direction: Direction,
-  jump: Direction?,
+  begun: Response?,
   ended: Response?,
   standing: Standing,
 ) -> Bool {
   opaque
-  own = if ended?.step.direction() == direction { ended } else { none }
-  outcome = own?.outcome
-  judged = if standing == :carried_over { none } else { own }
+  outcome = ended?.outcome
+  judged = if standing == :carried_over { none } else { ended }
   finished = if outcome == :interrupted { none } else { judged }
   delay = if standing == :head_start { none } else { judged?.delay }
   is_answered = judged?.delay is not none
   settling_time = if is_answered and outcome is some(:settled(time)) { time } else { none }
 
-  now.steps == was.steps + one_if(jump == direction)
+  now.steps == was.steps + one_if(begun is not none)
     and now.settled == was.settled + one_if(outcome is some(:settled(_)))
     and now.interrupted == was.interrupted + one_if(outcome == :interrupted)
     and now.timed_out == was.timed_out + one_if(outcome == :timed_out)
@@ -277,11 +163,6 @@ spec fn gains(was: Trend, now: Trend, measurement: F64?) -> Bool {
 
 internal spec fn one_if(condition: Bool) -> Int {
   if condition { 1 } else { 0 }
-}
-
-internal spec fn are_classes(classes: [ClassSummary], settings: Settings) -> Bool {
-  classes.size == settings.size_limits.size + 1
-    and every at, class in classes { has_bounds_of(class.size_class, at, settings.size_limits) }
 }
 
 // A summary has no steps and no measurements yet, and its trends have this window.

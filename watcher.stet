@@ -2,8 +2,9 @@
 import ./excursion { Excursion }
 import ./finding { Finding }
 import ./hunting { SwingCounter }
+import ./record { ClassSummary, Record, is_record_split, is_record_updated, updates_join }
 import ./response {
-  Response, Turn, after_turn, begun, if_ended, if_in_progress, in_class, is_broken_off,
+  Response, Turn, after_turn, begun, if_ended, if_in_progress, in_direction, is_broken_off,
   is_in_its_class,
 }
 import ./sample { BadSample, Sample, is_acceptable, is_outage }
@@ -11,10 +12,7 @@ import ./settings { Settings }
 import ./sluggishness { Sluggishness, Symptom }
 import ./step { Direction, Step, jump_direction }
 import ./stuck { StillSpell, with_step }
-import ./summary as summaries {
-  ClassSummary, Record, Standing, Summary, adds_up, are_classes, is_blank, is_split, is_updated,
-  one_if,
-}
+import ./summary { Standing, Summary }
 
 // Watches one target and one value.
 pub type Watcher {
@@ -23,6 +21,8 @@ pub type Watcher {
   pub readonly latest: Sample? = none,
   // The response that's in progress, as measured so far.
   pub readonly current: Response? = none,
+  // A direction's Record is stored in halves, since programs read `up` and `down` as summaries.
+  // The code reaches them by `summary_place` and `classes_place`, and the claims by `record`.
   pub readonly up: Summary,
   pub readonly down: Summary,
   up_classes: List<ClassSummary>,
@@ -35,9 +35,6 @@ pub type Watcher {
   // How the response in progress will count when it ends.
   internal readonly standing: Standing = :ordinary,
 }
-  // The only step that's counted as in progress is the current one.
-  claim @up.in_progress == if @current?.step.direction() == :up { 1 } else { 0 }
-  claim @down.in_progress == if @current?.step.direction() == :down { 1 } else { 0 }
   claim if @current is some(response) { response.outcome is :in_progress }
   claim if @current is some(response) and response.in_band_since is some(entry) {
     entry - response.step.at <= @settings.timeout
@@ -48,28 +45,17 @@ pub type Watcher {
   }
 
   // Each step is counted in one class, and the current one in the class that its way calls for.
-  claim are_classes(@up_classes, @settings) and are_classes(@down_classes, @settings)
-  claim adds_up(@up_classes, @up) and adds_up(@down_classes, @down)
+  claim every direction: Direction { @record(direction).adds_up(@settings) }
   claim if @current is some(response) { is_in_its_class(response, @settings.size_limits) }
-  claim every at, class in @up_classes {
-    class.summary.in_progress == one_if(in_class(@current, at)?.step.direction() == :up)
-  }
-
-  claim every at, class in @down_classes {
-    class.summary.in_progress == one_if(in_class(@current, at)?.step.direction() == :down)
-  }
-
-  // A step that was carried over is the first in its record.
-  claim if @standing == :carried_over and @current is some(response) {
-    match response.step.direction() {
-      :up => @up.steps == @up_classes[response.size_class.index].summary.steps == 1
-      :down => @down.steps == @down_classes[response.size_class.index].summary.steps == 1
-    }
+  claim every direction: Direction {
+    @record(direction).awaits(in_direction(@current, direction), @standing)
   }
 
   // With no limits, the one class is the whole direction.
   claim if @settings.size_limits.is_empty() {
-    identical(@up_classes[0].summary, @up) and identical(@down_classes[0].summary, @down)
+    every direction: Direction {
+      identical(@classes(direction)[0].summary, @summary(direction))
+    }
   }
 
   // Nothing counts swings during a response.
@@ -86,10 +72,7 @@ pub type Watcher {
 
 pub fn Watcher.new(settings: Settings) -> Watcher {
   claim identical(result.settings, settings) and result.latest is none
-  claim every direction: Direction { is_blank(result.summary(direction), settings.window) }
-  claim every direction: Direction {
-    every class in result.classes(direction) { is_blank(class.summary, settings.window) }
-  }
+  claim every direction: Direction { result.record(direction).is_blank(settings.window) }
 
   Watcher {
     settings,
@@ -101,20 +84,18 @@ pub fn Watcher.new(settings: Settings) -> Watcher {
 }
 
 // Returns `up` or `down`.
-pub fn Watcher.summary(self, direction: Direction) -> read Summary {
-  match direction {
-    :up => @up
-    :down => @down
-  }
-}
+pub fn Watcher.summary(self, direction: Direction) -> read Summary { @summary_place(direction) }
 
 // Returns a direction's size classes with their summaries, smallest first, even those with no
 // steps.
-pub fn Watcher.classes(self, direction: Direction) -> [ClassSummary] {
-  match direction {
-    :up => @up_classes
-    :down => @down_classes
-  }
+pub fn Watcher.classes(self, direction: Direction) -> [ClassSummary] { @classes_place(direction) }
+
+fn Watcher.summary_place(self, direction: Direction) -> edit Summary {
+  if direction == :up { @up } else { @down }
+}
+
+fn Watcher.classes_place(self, direction: Direction) -> edit List<ClassSummary> {
+  if direction == :up { @up_classes } else { @down_classes }
 }
 
 // Returns all that's wrong as of the latest sample. A finding is listed for as long as it holds.
@@ -134,7 +115,7 @@ pub fn Watcher.findings(self) -> List<Finding> {
 
   claim every finding in result {
     if finding is :sluggish(Sluggishness { direction, symptom }) {
-      sluggishness.is_founded(symptom, @summary(direction), @classes(direction), @settings)
+      sluggishness.is_founded(symptom, @record(direction), @settings)
     }
   }
 
@@ -155,9 +136,9 @@ pub fn Watcher.findings(self) -> List<Finding> {
   for at, direction in Direction.all {
     invariant every done in Direction.all[..at] { lists_failures(found, self, done) }
 
-    for symptom in sluggishness.symptoms(@summary(direction), @classes(direction), @settings) {
-      found.push(:sluggish(Sluggishness { direction, symptom }))
-    }
+    var symptoms = sluggishness.slowdowns(@classes(direction), @settings)
+    sluggishness.add_failures(edit symptoms, @summary(direction), @settings)
+    for symptom in symptoms { found.push(:sluggish(Sluggishness { direction, symptom })) }
   }
 
   latest = @latest else return found
@@ -179,8 +160,9 @@ pub fn Watcher.observe(edit self, sample: Sample) -> ignorable Response? fails B
   spec jump = jump_direction(old @latest, sample, old @settings)
   spec is_break = is_outage(old @latest, sample, old @settings)
 
+  claim if succeeds and jump is not none { @current?.step.direction() == jump }
   claim if succeeds {
-    every direction: Direction { are_updated(old self, self, direction, jump, result) }
+    are_updated(old self, self, if jump is none { none } else { @current }, result)
   }
 
   // A response has a head start just when its step interrupts one in the same direction.
@@ -318,7 +300,7 @@ pub fn Watcher.declare_break(edit self) -> ignorable Response? {
   claim @latest is none and identical(@settings, old @settings)
   claim is_broken_off(old @current, result)
   claim identical(result, after_turn(old @current, :stream_break, @settings))
-  claim every direction: Direction { are_updated(old self, self, direction, none, result) }
+  claim are_updated(old self, self, none, result)
 
   ended = @advance(:stream_break)
   @latest = none
@@ -335,38 +317,36 @@ pub fn Watcher.declare_break(edit self) -> ignorable Response? {
 pub fn Watcher.restart(edit self, direction: Direction) -> ignorable Record {
   spec was = old self
   spec other = if direction == :up { Direction.down } else { Direction.up }
-  spec carried = if old @current?.step.direction() == direction { old @current } else { none }
+  spec carried = in_direction(old @current, direction)
 
-  // The direction and each of its classes are split in two, and keep their bounds.
-  claim is_split(was.summary(direction), result.summary, @summary(direction), carried, @settings)
-  claim are_classes(result.classes, @settings) and adds_up(result.classes, result.summary)
-  claim every at in 0..result.classes.size {
-    is_split(
-      was.classes(direction)[at].summary,
-      result.classes[at].summary,
-      @classes(direction)[at].summary,
-      in_class(carried, at),
-      @settings,
-    )
-  }
-
+  claim is_record_split(was.record(direction), result, @record(direction), carried, @settings)
+  claim result.adds_up(@settings)
   claim @standing == if carried is none { was.standing } else { :carried_over }
 
   // Nothing else changes.
-  claim identical(@summary(other), was.summary(other))
-  claim identical(@classes(other), was.classes(other))
+  claim identical(@record(other), was.record(other))
   claim identical((@settings, @latest, @current), (was.settings, was.latest, was.current))
   claim identical(
     (@latest_step, @excursion, @swings, @spell),
     (was.latest_step, was.excursion, was.swings, was.spell),
   )
 
-  pending = if @current?.step.direction() == direction { @current?.size_class } else { none }
-  if pending is not none { @standing = :carried_over }
-  match direction {
-    :up => summaries.start_afresh(edit @up, edit @up_classes, pending, @settings)
-    :down => summaries.start_afresh(edit @down, edit @down_classes, pending, @settings)
+  var record = Record {
+    summary: replace(edit @summary_place(direction), Summary.new(@settings.window)),
+    classes: replace(edit @classes_place(direction), ClassSummary.all_new(@settings)),
   }
+
+  // The old record can never learn the outcome of a step in progress, so that moves to the new one.
+  if @current is some(response) and response.step.direction() == direction {
+    index = response.size_class.index
+    record.summary.uncount_step()
+    record.classes[index].summary.uncount_step()
+    @summary_place(direction).count_step()
+    @classes_place(direction)[index].summary.count_step()
+    @standing = :carried_over
+  }
+
+  record
 }
 
 fn Watcher.is_after_outage(self, sample: Sample) -> Bool {
@@ -383,10 +363,7 @@ fn Watcher.step_to(self, sample: Sample) -> Step? {
 fn Watcher.switch_to(edit self, step: Step, sample: Sample) -> Response? {
   proved require @latest?.at == sample.at, sample.at == step.at
 
-  claim every direction: Direction {
-    are_updated(old self, self, direction, step.direction(), result)
-  }
-
+  claim are_updated(old self, self, @current, result)
   claim identical(result, after_turn(old @current, :next_step(sample.at), @settings))
   claim identical(@current, begun(step, sample, @settings)) and identical(@latest_step, some(step))
   claim @excursion is none
@@ -395,8 +372,7 @@ fn Watcher.switch_to(edit self, step: Step, sample: Sample) -> Response? {
   spec between = self
   has_head_start = ended?.outcome == :interrupted and ended?.step.direction() == step.direction()
   @begin(step, sample, if has_head_start { :head_start } else { :ordinary })
-  proof updates_join(old self, between, self, :up, step.direction(), ended)
-  proof updates_join(old self, between, self, :down, step.direction(), ended)
+  prove are_updated(old self, self, @current, ended)
   ended
 }
 
@@ -406,7 +382,7 @@ inline fn Watcher.advance(edit self, turn: Turn) -> Response? {
   proved require if turn is :next_sample(sample) { @latest?.at == sample.at }
   proved require if turn is :next_step(now) { @latest?.at == now }
 
-  claim every direction: Direction { are_updated(old self, self, direction, none, result) }
+  claim are_updated(old self, self, none, result)
   claim identical(result, if_ended(after_turn(old @current, turn, @settings)))
   claim identical(@current, if_in_progress(after_turn(old @current, turn, @settings)))
 
@@ -420,11 +396,13 @@ inline fn Watcher.advance(edit self, turn: Turn) -> Response? {
   if response.outcome is :in_progress { return none }
   ended = copy response
   @current = none
-  match ended.step.direction() {
-    :up => summaries.fold_into(edit @up, edit @up_classes, ended, @standing, @settings)
-    :down => summaries.fold_into(edit @down, edit @down_classes, ended, @standing, @settings)
-  }
+  edit overall = @summary_place(ended.step.direction())
+  edit own = @classes_place(ended.step.direction())[ended.size_class.index].summary
 
+  // A failing system mustn't hide in a class where nothing settles, and which so has no baseline.
+  baseline = own.settling_time.baseline else overall.settling_time.baseline
+  overall.fold(ended, @standing, baseline, @settings)
+  own.fold(ended, @standing, baseline, @settings)
   ended
 }
 
@@ -432,10 +410,7 @@ fn Watcher.begin(edit self, step: Step, sample: Sample, standing: Standing) {
   proved require @current is none, @latest?.at == sample.at, sample.at == step.at
   proved require standing != :carried_over
 
-  claim every direction: Direction {
-    are_updated(old self, self, direction, step.direction(), none)
-  }
-
+  claim are_updated(old self, self, @current, none)
   claim identical(@current, begun(step, sample, @settings)) and identical(@latest_step, some(step))
   claim @excursion is none
 
@@ -445,10 +420,8 @@ fn Watcher.begin(edit self, step: Step, sample: Sample, standing: Standing) {
   @current = response
   @standing = standing
   @latest_step = step
-  match step.direction() {
-    :up => summaries.count_in(edit @up, edit @up_classes, response.size_class)
-    :down => summaries.count_in(edit @down, edit @down_classes, response.size_class)
-  }
+  @summary_place(step.direction()).count_step()
+  @classes_place(step.direction())[response.size_class.index].summary.count_step()
 
   // These were measured from the old target.
   @excursion = none
@@ -470,62 +443,25 @@ spec fn lists(found: [Finding], direction: Direction, symptom: Symptom) -> Bool 
   }
 }
 
-// A direction's summary takes in all of its steps and responses, and each class's just its own.
+internal spec fn Watcher.record(self, direction: Direction) -> Record {
+  Record { summary: @summary(direction), classes: @classes(direction) }
+}
+
+// Each direction's record has taken in the response that began and the one that ended, if they're
+// its own.
 internal spec fn are_updated(
   was: Watcher,
   now: Watcher,
-  direction: Direction,
-  jump: Direction?,
+  begun: Response?,
   ended: Response?,
 ) -> Bool {
-  opaque
-  before = was.classes(direction)
-  after = now.classes(direction)
-  is_updated(was.summary(direction), now.summary(direction), direction, jump, ended, was.standing)
-    and after.size == before.size
-    and every at in 0..after.size {
-      is_updated(
-        before[at].summary,
-        after[at].summary,
-        direction,
-        if now.current?.size_class.index == at { jump } else { none },
-        in_class(ended, at),
-        was.standing,
-      )
-    }
-}
-
-// Folding in a response and then counting a step is the same as doing both at once.
-proof fn updates_join(
-  was: Watcher,
-  between: Watcher,
-  now: Watcher,
-  direction: Direction,
-  jump: Direction?,
-  ended: Response?,
-) {
-  require are_updated(was, between, direction, none, ended)
-  require are_updated(between, now, direction, jump, none)
-
-  claim are_updated(was, now, direction, jump, ended)
-
-  prove every at in 0..now.classes(direction).size {
-    is_updated(
-      was.classes(direction)[at].summary,
-      now.classes(direction)[at].summary,
-      direction,
-      if now.current?.size_class.index == at { jump } else { none },
-      in_class(ended, at),
+  every direction: Direction {
+    is_record_updated(
+      was.record(direction),
+      now.record(direction),
+      in_direction(begun, direction),
+      in_direction(ended, direction),
       was.standing,
-    )
-  } by {
-    prove is_updated(
-      between.classes(direction)[at].summary,
-      now.classes(direction)[at].summary,
-      direction,
-      if now.current?.size_class.index == at { jump } else { none },
-      none,
-      between.standing,
     )
   }
 }
