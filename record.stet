@@ -2,7 +2,7 @@
 import ./response { Response, in_class }
 import ./settings { Settings }
 import ./size_class { SizeClass, has_bounds_of }
-import ./summary { Standing, Summary, is_blank, is_split, is_updated, one_if }
+import ./summary { Standing, Summary, is_blank, is_split, is_updated }
 
 // A direction's summary, and its classes' summaries with their bounds, smallest first.
 pub data Record { summary: Summary, classes: List<ClassSummary> }
@@ -33,15 +33,10 @@ internal spec fn Record.adds_up(self, settings: Settings) -> Bool {
 }
 
 // The only step that it counts as in progress is this response's, and that's in its own class.
-internal spec fn Record.awaits(self, current: Response?, standing: Standing) -> Bool {
-  @summary.in_progress == one_if(current is not none)
-    and (if standing == :carried_over and current is not none { @summary.steps == 1 })
-    and every at, class in @classes {
-      class.summary.in_progress == one_if(in_class(current, at) is not none)
-        and if standing == :carried_over and in_class(current, at) is not none {
-          class.summary.steps == 1
-        }
-    }
+internal spec fn Record.awaits(self, current: Response?, standing: Standing?) -> Bool {
+  @summary.awaits(if current is none { none } else { standing }) and every at, class in @classes {
+    class.summary.awaits(if in_class(current, at) is none { none } else { standing })
+  }
 }
 
 internal spec fn Record.is_blank(self, window: Int) -> Bool {
@@ -55,7 +50,7 @@ internal spec fn is_record_updated(
   now: Record,
   begun: Response?,
   ended: Response?,
-  standing: Standing,
+  standing: Standing?,
 ) -> Bool {
   opaque
   is_updated(was.summary, now.summary, begun, ended, standing)
@@ -78,7 +73,7 @@ internal proof fn updates_join(
   now: Record,
   begun: Response?,
   ended: Response?,
-  standing: Standing,
+  standing: Standing?,
 ) {
   require is_record_updated(was, between, none, ended, standing)
   require is_record_updated(between, now, begun, none, standing)

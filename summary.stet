@@ -77,8 +77,7 @@ internal fn Summary.fold(
   baseline: F64?,
   settings: Settings,
 ) {
-  proved require @in_progress > 0, response.outcome is not :in_progress
-  proved require if standing == :carried_over { @steps == 1 }
+  proved require @awaits(standing), response.outcome is not :in_progress
 
   claim is_updated(old self, self, none, response, standing)
 
@@ -91,35 +90,42 @@ internal fn Summary.fold(
   }
 
   if standing == :carried_over { return }
-  match response.outcome {
-    :settled(time) => {
-      // With no delay, the value was never seen to answer, so this says nothing of its health.
-      if response.delay is not none {
-        @settling_time.add(time.float_seconds())
-        @is_timing_out = false
-        @overdue = 0
-      }
-    }
-    :interrupted => if is_overdue(response, baseline, settings) { @overdue += 1 }
-    :timed_out => @is_timing_out = true
-    :in_progress => never
-  }
 
   if response.delay is some(time) and standing != :head_start { @delay.add(time.float_seconds()) }
   if response.rise_time is some(time) { @rise_time.add(time.float_seconds()) }
 
   // An unfinished response may not have reached its peak, and its error isn't left over yet.
-  if response.is_unfinished() { return }
-  if response.overshoot is some(fraction) { @overshoot.add(fraction) }
-  @leftover_error.add(response.leftover_error)
+  if not response.is_unfinished() {
+    if response.overshoot is some(fraction) { @overshoot.add(fraction) }
+    @leftover_error.add(response.leftover_error)
+  }
+
+  // With no delay, the value was never seen to answer, so its settling says nothing of its health.
+  if response.settling_time() is some(time) and response.delay is not none {
+    @settling_time.add(time.float_seconds())
+    @is_timing_out = false
+    @overdue = 0
+  }
+
+  if response.outcome is :timed_out { @is_timing_out = true }
+  if is_overdue(response, baseline, settings) { @overdue += 1 }
 }
 
+// Whether the response was interrupted when it was already sluggish.
 fn is_overdue(response: Response, baseline: F64?, settings: Settings) -> Bool {
-  baseline is some(usual)
+  response.outcome is :interrupted
+    and baseline is some(usual)
     and settings.is_sluggish(response.best_settling_time().float_seconds(), usual)
 }
 
 // The rest is for claims, and is never compiled. Keep it apart from the code that it checks.
+
+// The summary has one step in progress, with this standing, or else has none.
+internal spec fn Summary.awaits(self, standing: Standing?) -> Bool {
+  // A step that was carried over is the summary's first, so there's never a second. That's why at
+  // most one response is missing from `leftover_error`, as Summary claims.
+  @in_progress == one_if(standing is not none) and if standing == :carried_over { @steps == 1 }
+}
 
 // What a sample or a break does to a summary, given the response of its own that began, and the one
 // that ended with this standing.
@@ -128,7 +134,7 @@ internal spec fn is_updated(
   now: Summary,
   begun: Response?,
   ended: Response?,
-  standing: Standing,
+  standing: Standing?,
 ) -> Bool {
   opaque
   outcome = ended?.outcome
@@ -161,7 +167,7 @@ spec fn gains(was: Trend, now: Trend, measurement: F64?) -> Bool {
   identical(now.measurements, was.measurements + [number]) and now.window == was.window
 }
 
-internal spec fn one_if(condition: Bool) -> Int {
+spec fn one_if(condition: Bool) -> Int {
   if condition { 1 } else { 0 }
 }
 

@@ -21,6 +21,9 @@ pub type Watcher {
   pub readonly latest: Sample? = none,
   // The response that's in progress, as measured so far.
   pub readonly current: Response? = none,
+  // How that response will count when it ends. It isn't a field of Response, since other programs
+  // compare responses, and a restart mustn't make one differ from itself.
+  internal readonly standing: Standing? = none,
   // A direction's Record is stored in halves, since programs read `up` and `down` as summaries.
   // The code reaches them by `summary_place` and `classes_place`, and the claims by `record`.
   pub readonly up: Summary,
@@ -32,9 +35,8 @@ pub type Watcher {
   internal readonly excursion: Excursion? = none,
   internal readonly swings: SwingCounter? = none,
   internal readonly spell: StillSpell? = none,
-  // How the response in progress will count when it ends.
-  internal readonly standing: Standing = :ordinary,
 }
+  claim (@standing is none) == (@current is none)
   claim if @current is some(response) { response.outcome is :in_progress }
   claim if @current is some(response) and response.in_band_since is some(entry) {
     entry - response.step.at <= @settings.timeout
@@ -166,7 +168,7 @@ pub fn Watcher.observe(edit self, sample: Sample) -> ignorable Response? fails B
   }
 
   // A response has a head start just when its step interrupts one in the same direction.
-  claim if succeeds and jump is none { @standing == old @standing }
+  claim if succeeds and jump is none and @current is not none { @standing == old @standing }
   claim if succeeds and jump is not none {
     interrupted = if result?.outcome == :interrupted { result?.step.direction() } else { none }
     @standing == if interrupted == jump { :head_start } else { :ordinary }
@@ -396,13 +398,14 @@ inline fn Watcher.advance(edit self, turn: Turn) -> Response? {
   if response.outcome is :in_progress { return none }
   ended = copy response
   @current = none
+  standing = @standing.take() else never
   edit overall = @summary_place(ended.step.direction())
   edit own = @classes_place(ended.step.direction())[ended.size_class.index].summary
 
   // A failing system mustn't hide in a class where nothing settles, and which so has no baseline.
   baseline = own.settling_time.baseline else overall.settling_time.baseline
-  overall.fold(ended, @standing, baseline, @settings)
-  own.fold(ended, @standing, baseline, @settings)
+  overall.fold(ended, standing, baseline, @settings)
+  own.fold(ended, standing, baseline, @settings)
   ended
 }
 
