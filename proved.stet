@@ -1,7 +1,7 @@
 // Laws about whole streams. This file is only here for its proofs, and users can't import it.
-import ./excursion { Side }
-import ./hunting as swinging { Run }
-import ./response as responses { Turn, after_turn, begun }
+import ./excursion { Excursion, Side }
+import ./hunting as swinging { Run, SwingCounter }
+import ./response as responses { Turn, after_turn, begun, if_ended, if_in_progress }
 import ./rounding { is_apart }
 import ./sample as samples { is_acceptable, is_outage }
 import ./step as steps { jump_direction }
@@ -9,6 +9,7 @@ import ./stepwatch {
   BadSample, Direction, Finding, Hunting, Response, Sample, Settings, SizeLimits, Step, Summary,
   Watcher,
 }
+import ./stuck as stillness { StillSpell }
 import ./summary as summaries { trends_of }
 import ./watcher as watchers { are_updated }
 
@@ -148,7 +149,7 @@ pub fn respond(edit watcher: Watcher, samples: [Sample]) -> (Response, Size)? {
             or samples[used - 1].at - samples[0].at < settings.timeout)))
   }
 
-  watcher.observe(samples[0])
+  observe_exactly(edit watcher, samples[0])
   spec var entry = if is_in_band(samples[0], band) { 0 } else { 1 }
   for at in 1..samples.size {
     invariant identical(watcher.latest, some(samples[at - 1]))
@@ -177,7 +178,7 @@ pub fn respond(edit watcher: Watcher, samples: [Sample]) -> (Response, Size)? {
       if is_last_entry(samples[..at + 1], first, band) { first == entry }
     }
 
-    if watcher.observe(samples[at]) is some(ended) {
+    if observe_exactly(edit watcher, samples[at]) is some(ended) {
       prove if not is_step(samples, at, settings) and not is_break(samples, at, settings) {
         ended.in_band_since == samples[..at + 1].get(entry)?.at
       }
@@ -298,7 +299,7 @@ pub fn find_hunting(edit watcher: Watcher, samples: [Sample]) -> List<Finding> {
     }
 
     spec before = watcher.swings
-    watcher.observe(sample)
+    observe_exactly(edit watcher, sample)
     spec has_stayed = before is some(counter)
       and not is_break(samples, at, settings)
       and not is_apart(
@@ -503,7 +504,7 @@ pub fn find_leftover_error(edit watcher: Watcher, samples: [Sample]) -> List<Fin
       and not is_step(samples, at, settings)
       and not is_break(samples, at, settings)
     spec began = if goes_on { began } else { at }
-    watcher.observe(sample)
+    observe_exactly(edit watcher, sample)
   }
 
   watcher.findings()
@@ -563,7 +564,7 @@ pub fn find_stuck(edit watcher: Watcher, samples: [Sample]) -> List<Finding> {
       and not is_apart(sample.value, spell.first.value, settings.tolerance)
       and not is_break(samples, at, settings)
     spec began = if goes_on { began } else { at }
-    watcher.observe(sample)
+    observe_exactly(edit watcher, sample)
   }
 
   watcher.findings()
@@ -700,7 +701,7 @@ fn observe_both(edit one: Watcher, edit other: Watcher, sample: Sample) -> (Resp
 
   spec was = one
   spec other_was = other
-  ended = (one.observe(sample), other.observe(sample))
+  ended = (observe_exactly(edit one, sample), observe_exactly(edit other, sample))
   proof turns_alike(
     was.current,
     other_was.current,
@@ -763,4 +764,65 @@ spec fn is_same_response(one: Response?, other: Response?) -> Bool {
     and (a.elapsed, a.in_band_since) == (b.elapsed, b.in_band_since)
     and (a.delay, a.rise_time) == (b.delay, b.rise_time)
     and identical((a.overshoot, a.leftover_error), (b.overshoot, b.leftover_error))
+}
+
+// Calls `observe`, and says just what becomes of each part of the watcher. These claims aren't
+// rules, since they're written in terms of the parts' own code. They only spare the laws from
+// reading `observe` again, when they follow a part through a stream or compare two watchers.
+fn observe_exactly(edit watcher: Watcher, sample: Sample) -> ignorable Response? fails BadSample {
+  spec was = old watcher
+  spec settings = was.settings
+  spec is_jump = jump_direction(was.latest, sample, settings) is not none
+  spec is_break = is_outage(was.latest, sample, settings)
+  spec is_afresh = is_break or is_jump
+  spec turn = if is_break {
+    Turn.stream_break
+  } else if is_jump {
+    Turn.next_step(sample.at)
+  } else {
+    Turn.next_sample(sample)
+  }
+
+  spec moved = after_turn(was.current, turn, settings)
+
+  claim succeeds == is_acceptable(was.latest, sample)
+  claim identical(watcher.settings, settings)
+  claim if succeeds { identical(watcher.latest, some(sample)) }
+  claim if succeeds { identical(result, if_ended(moved)) }
+  claim if succeeds and not is_jump {
+    identical(watcher.current, if_in_progress(moved))
+      and identical(watcher.latest_step, if is_break { none } else { was.latest_step })
+  }
+
+  claim if succeeds and is_jump and was.latest is some(before) {
+    step = Step { at: sample.at, from: before.target, to: sample.target, start_value: before.value }
+    identical(watcher.latest_step, some(step))
+      and identical(watcher.current, begun(step, sample, settings))
+  }
+
+  claim if succeeds {
+    previous = if is_afresh { none } else { was.excursion }
+    identical(watcher.excursion, Excursion.after(previous, sample, settings.tolerance))
+  }
+
+  claim if succeeds and watcher.current is none {
+    previous = if is_afresh { none } else { was.swings }
+    identical(
+      watcher.swings,
+      some(SwingCounter.after(previous, sample, watcher.latest_step, settings)),
+    )
+  }
+
+  claim if succeeds {
+    still = StillSpell.after(if is_break { none } else { was.spell }, sample, settings.tolerance)
+    identical(watcher.spell, some(if is_jump { with_step(still, result) } else { still }))
+  }
+
+  watcher.observe(sample)
+}
+
+spec fn with_step(spell: StillSpell, ended: Response?) -> StillSpell {
+  var counted = spell
+  counted.count_step(ended)
+  counted
 }

@@ -67,16 +67,17 @@ internal spec fn is_record_updated(
 }
 
 // Folding in a response and then counting a step is the same as doing both at once.
-internal proof fn updates_join(
+internal proof fn record_updates_join(
   was: Record,
   between: Record,
   now: Record,
   begun: Response?,
   ended: Response?,
   standing: Standing?,
+  later_standing: Standing?,
 ) {
   require is_record_updated(was, between, none, ended, standing)
-  require is_record_updated(between, now, begun, none, standing)
+  require is_record_updated(between, now, begun, none, later_standing)
 
   claim is_record_updated(was, now, begun, ended, standing)
 
@@ -94,7 +95,7 @@ internal proof fn updates_join(
       class.summary,
       in_class(begun, at),
       none,
-      standing,
+      later_standing,
     )
   }
 }

@@ -161,6 +161,25 @@ internal spec fn is_broken_off(current: Response?, ended: Response?) -> Bool {
     and identical((now.overshoot, now.leftover_error), (was.overshoot, was.leftover_error))
 }
 
+// The response that was in progress, if any, hasn't outlived the next step or settled on it. One
+// that's in the band got there in time, so it's interrupted however late the step comes.
+internal spec fn is_cut_off(
+  current: Response?,
+  ended: Response?,
+  at: Moment,
+  settings: Settings,
+) -> Bool {
+  was = current else return ended is none
+  ended is some(now)
+    and identical(now.step, was.step)
+    and now.settling_time() is none
+    and if was.in_band_since is not none or at - was.step.at < settings.timeout {
+      now.outcome is :interrupted and now.is_unfinished()
+    } else {
+      now.outcome is :timed_out
+    }
+}
+
 // The value's way is over the lower bound of the response's class, and not over the upper one.
 internal spec fn is_in_its_class(response: Response, limits: [F64]) -> Bool {
   class = response.size_class

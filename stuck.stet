@@ -46,11 +46,3 @@ internal fn StillSpell.count_step(edit self, ended: Response?) {
 internal fn StillSpell.stuck(self, settings: Settings) -> Stuck? {
   if @unanswered >= settings.timeout { Stuck { since: @first.at } } else { none }
 }
-
-// The rest is for claims, and is never compiled. Keep it apart from the code that it checks.
-
-internal spec fn with_step(spell: StillSpell, ended: Response?) -> StillSpell {
-  var counted = spell
-  counted.count_step(ended)
-  counted
-}

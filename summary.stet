@@ -1,6 +1,7 @@
 // Adds up the responses to the steps in one direction, or in one of its size classes.
 import ./response { Response }
 import ./settings { Settings, Window }
+import ./step { Direction }
 import ./trend { Trend }
 
 // A response that was in progress when its direction was restarted only enters the counts of steps.
@@ -119,6 +120,12 @@ fn is_overdue(response: Response, baseline: F64?, settings: Settings) -> Bool {
 }
 
 // The rest is for claims, and is never compiled. Keep it apart from the code that it checks.
+
+// A response has a head start just when its step interrupts one in the same direction.
+internal spec fn first_standing(direction: Direction, cut_off: Response?) -> Standing {
+  interrupted = if cut_off?.outcome == :interrupted { cut_off?.step.direction() } else { none }
+  if interrupted == direction { :head_start } else { :ordinary }
+}
 
 // The summary has one step in progress, with this standing, or else has none.
 internal spec fn Summary.awaits(self, standing: Standing?) -> Bool {

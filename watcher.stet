@@ -2,17 +2,17 @@
 import ./excursion { Excursion }
 import ./finding { Finding }
 import ./hunting { SwingCounter }
-import ./record { ClassSummary, Record, is_record_split, is_record_updated, updates_join }
+import ./record { ClassSummary, Record, is_record_split, is_record_updated, record_updates_join }
 import ./response {
   Response, Turn, after_turn, begun, if_ended, if_in_progress, in_direction, is_broken_off,
-  is_in_its_class,
+  is_cut_off, is_in_its_class,
 }
 import ./sample { BadSample, Sample, is_acceptable, is_outage }
 import ./settings { Settings }
 import ./sluggishness { Sluggishness, Symptom }
 import ./step { Direction, Step, jump_direction }
-import ./stuck { StillSpell, with_step }
-import ./summary { Standing, Summary }
+import ./stuck { StillSpell }
+import ./summary { Standing, Summary, first_standing }
 
 // Watches one target and one value.
 pub type Watcher {
@@ -155,121 +155,43 @@ pub fn Watcher.findings(self) -> List<Finding> {
 
 // Takes the next sample, and returns the response that it ended, if any.
 pub fn Watcher.observe(edit self, sample: Sample) -> ignorable Response? fails BadSample {
+  spec jump = jump_direction(old @latest, sample, old @settings)
+  spec is_break = is_outage(old @latest, sample, old @settings)
+
+  // A sample that's refused changes nothing.
   claim succeeds == is_acceptable(old @latest, sample)
   claim if succeeds { identical(@latest, some(sample)) } else { identical(self, old self) }
   claim identical(@settings, old @settings)
 
-  spec jump = jump_direction(old @latest, sample, old @settings)
-  spec is_break = is_outage(old @latest, sample, old @settings)
-
-  claim if succeeds and jump is not none { @current?.step.direction() == jump }
-  claim if succeeds {
-    are_updated(old self, self, if jump is none { none } else { @current }, result)
-  }
-
-  // A response has a head start just when its step interrupts one in the same direction.
-  claim if succeeds and jump is none and @current is not none { @standing == old @standing }
-  claim if succeeds and jump is not none {
-    interrupted = if result?.outcome == :interrupted { result?.step.direction() } else { none }
-    @standing == if interrupted == jump { :head_start } else { :ordinary }
-  }
-
-  // A response's class is fixed when its step is recognized.
-  claim if succeeds and result is some(ended) {
-    identical(some(ended.size_class), old @current?.size_class)
+  // A step begins a response, which keeps its class and its standing from one sample to the next.
+  claim if succeeds and jump is some(direction) {
+    @current?.step.direction() == direction and @standing == first_standing(direction, result)
   }
 
   claim if succeeds and jump is none and @current is some(response) {
-    identical(some(response.size_class), old @current?.size_class)
+    identical(some(response.size_class), old @current?.size_class) and @standing == old @standing
   }
 
-  // No response outlives the next step or settles on it. One that's in the band got there in time,
-  // so it's interrupted however late the step comes.
-  claim if succeeds and jump is not none and old @current is some(response) {
-    result is some(ended)
-      and identical(ended.step, response.step)
-      and ended.settling_time() is none
-      and if response.in_band_since is not none
-          or sample.at - response.step.at < @settings.timeout {
-            ended.outcome is :interrupted and ended.is_unfinished()
-          } else {
-            ended.outcome is :timed_out
-          }
-  }
-
-  // A response ends at the sample that shows it, unless a break came first, and never times out
-  // early.
-  claim if succeeds and not is_break and result is some(ended) {
-    ended.elapsed == sample.at - ended.step.at
-  }
-
-  claim if succeeds and result is some(ended) and ended.outcome is :timed_out {
-    ended.elapsed >= @settings.timeout
-  }
-
-  // The only other thing that interrupts a response is a break.
+  // A break or a step ends the response in progress, and nothing else interrupts one.
   claim if succeeds and is_break { @current is none and is_broken_off(old @current, result) }
+  claim if succeeds and jump is not none { is_cut_off(old @current, result, sample.at, @settings) }
   claim if succeeds and result?.outcome == :interrupted { jump is not none or is_break }
 
-  // A response that has finished its hold is never left in progress.
+  // A response ends in its own class, and at this sample unless a break came first. It never times
+  // out early, and is never left in progress once it has finished its hold.
+  claim if succeeds and result is some(ended) {
+    identical(some(ended.size_class), old @current?.size_class)
+      and (is_break or ended.elapsed == sample.at - ended.step.at)
+      and if ended.outcome is :timed_out { ended.elapsed >= @settings.timeout }
+  }
+
   claim if succeeds and @current?.in_band_since is some(entry) {
     sample.at - entry < @settings.hold
   }
 
-  // The rest says just what becomes of each part, so that the laws needn't look at this code.
-  spec settings = old @settings
-  spec turn = if is_break {
-    Turn.stream_break
-  } else if jump is none {
-    Turn.next_sample(sample)
-  } else {
-    Turn.next_step(sample.at)
-  }
-
-  spec moved = after_turn(old @current, turn, settings)
-  spec is_afresh = is_break or jump is not none
-
-  claim if succeeds { identical(result, if_ended(moved)) }
-  claim if succeeds and jump is none {
-    identical(@current, if_in_progress(moved))
-      and identical(@latest_step, if is_break { none } else { old @latest_step })
-  }
-
-  claim if succeeds and jump is not none and old @latest is some(before) {
-    started = Step {
-      at: sample.at,
-      from: before.target,
-      to: sample.target,
-      start_value: before.value,
-    }
-
-    identical(@latest_step, some(started)) and identical(@current, begun(started, sample, settings))
-  }
-
+  // The records take in just the response that began and the one that ended.
   claim if succeeds {
-    identical(
-      @excursion,
-      Excursion.after(if is_afresh { none } else { old @excursion }, sample, settings.tolerance),
-    )
-  }
-
-  claim if succeeds and @current is none {
-    identical(
-      @swings,
-      some(
-        SwingCounter.after(
-          if is_afresh { none } else { old @swings },
-          sample,
-          @latest_step,
-          settings,
-        )
-      ),
-    )
-  }
-
-  claim if succeeds {
-    still = StillSpell.after(if is_break { none } else { old @spell }, sample, settings.tolerance)
-    identical(@spell, some(if jump is none { still } else { with_step(still, result) }))
+    are_updated(old self, self, if jump is none { none } else { @current }, result)
   }
 
   if sample.refusal(@latest) is some(reason) { fail reason }
@@ -301,7 +223,6 @@ pub fn Watcher.observe(edit self, sample: Sample) -> ignorable Response? fails B
 pub fn Watcher.declare_break(edit self) -> ignorable Response? {
   claim @latest is none and identical(@settings, old @settings)
   claim is_broken_off(old @current, result)
-  claim identical(result, after_turn(old @current, :stream_break, @settings))
   claim are_updated(old self, self, none, result)
 
   ended = @advance(:stream_break)
@@ -338,6 +259,8 @@ pub fn Watcher.restart(edit self, direction: Direction) -> ignorable Record {
     classes: replace(edit @classes_place(direction), ClassSummary.all_new(@settings)),
   }
 
+  prove @record(direction).adds_up(@settings)
+
   // The old record can never learn the outcome of a step in progress, so that moves to the new one.
   if @current is some(response) and response.step.direction() == direction {
     index = response.size_class.index
@@ -368,13 +291,14 @@ fn Watcher.switch_to(edit self, step: Step, sample: Sample) -> Response? {
   claim are_updated(old self, self, @current, result)
   claim identical(result, after_turn(old @current, :next_step(sample.at), @settings))
   claim identical(@current, begun(step, sample, @settings)) and identical(@latest_step, some(step))
+  claim @standing == first_standing(step.direction(), result)
   claim @excursion is none
 
   ended = @advance(:next_step(sample.at))
   spec between = self
   has_head_start = ended?.outcome == :interrupted and ended?.step.direction() == step.direction()
   @begin(step, sample, if has_head_start { :head_start } else { :ordinary })
-  prove are_updated(old self, self, @current, ended)
+  proof updates_join(old self, between, self, @current, ended)
   ended
 }
 
@@ -385,6 +309,10 @@ inline fn Watcher.advance(edit self, turn: Turn) -> Response? {
   proved require if turn is :next_step(now) { @latest?.at == now }
 
   claim are_updated(old self, self, none, result)
+  claim if result is none {
+    every direction: Direction { identical(@record(direction), (old self).record(direction)) }
+  }
+
   claim identical(result, if_ended(after_turn(old @current, turn, @settings)))
   claim identical(@current, if_in_progress(after_turn(old @current, turn, @settings)))
 
@@ -465,6 +393,39 @@ internal spec fn are_updated(
       in_direction(begun, direction),
       in_direction(ended, direction),
       was.standing,
+    )
+  }
+}
+
+// This applies `record_updates_join` to both directions.
+proof fn updates_join(
+  was: Watcher,
+  between: Watcher,
+  now: Watcher,
+  begun: Response?,
+  ended: Response?,
+) {
+  require are_updated(was, between, none, ended), are_updated(between, now, begun, none)
+
+  claim are_updated(was, now, begun, ended)
+
+  prove every direction: Direction {
+    is_record_updated(
+      was.record(direction),
+      now.record(direction),
+      in_direction(begun, direction),
+      in_direction(ended, direction),
+      was.standing,
+    )
+  } by {
+    record_updates_join(
+      was.record(direction),
+      between.record(direction),
+      now.record(direction),
+      in_direction(begun, direction),
+      in_direction(ended, direction),
+      was.standing,
+      between.standing,
     )
   }
 }
