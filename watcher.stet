@@ -30,7 +30,7 @@ pub type Watcher {
   pub readonly down: Summary,
   up_classes: List<ClassSummary>,
   down_classes: List<ClassSummary>,
-  // The laws in proved.stet read these.
+  // The laws read these.
   internal readonly latest_step: Step? = none,
   internal readonly excursion: Excursion? = none,
   internal readonly swings: SwingCounter? = none,
