@@ -13,11 +13,11 @@ import ./hunting as swinging { Run, SwingCounter }
 import ./response as responses { Turn, after_turn, begun, if_ended, if_in_progress }
 import ./rounding { is_apart }
 import ./sample as samples { is_acceptable, is_outage }
+import ./sluggishness { is_founded }
 import ./step as steps { jump_direction }
 import ./stepwatch {
-  BadSample, Direction, Finding, Hunting, Response, Sample, Settings, SizeLimits, Step, Summary,
-  Watcher,
+  BadSample, Direction, Finding, Hunting, Record, Response, Sample, Settings, SizeLimits, Step,
+  Summary, Symptom, Watcher,
 }
 import ./stuck as stillness { StillSpell }
-import ./summary as summaries { trends_of }
 import ./watcher as watchers { are_updated }

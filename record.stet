@@ -2,7 +2,7 @@
 import ./response { Response, in_class }
 import ./settings { Settings }
 import ./size_class { SizeClass, has_bounds_of }
-import ./summary { Standing, Summary, is_blank, is_split, is_updated }
+import ./summary { Standing, Summary, is_split, is_unmeasured, is_updated }
 
 // A direction's summary, and its classes' summaries with their bounds, smallest first.
 pub data Record { summary: Summary, classes: List<ClassSummary> }
@@ -39,8 +39,17 @@ internal spec fn Record.awaits(self, current: Response?, standing: Standing?) ->
   }
 }
 
+// It has at most counts of steps, and its trends have this window.
+internal spec fn Record.has_only_counts(self, window: Int) -> Bool {
+  opaque
+  is_unmeasured(@summary, window)
+    and every class in @classes { is_unmeasured(class.summary, window) }
+}
+
 internal spec fn Record.is_blank(self, window: Int) -> Bool {
-  is_blank(@summary, window) and every class in @classes { is_blank(class.summary, window) }
+  @has_only_counts(window)
+    and @summary.steps == 0
+    and every class in @classes { class.summary.steps == 0 }
 }
 
 // The direction's summary has taken in the response that began and the one that ended, and each
@@ -100,7 +109,8 @@ internal proof fn record_updates_join(
   }
 }
 
-// A restart has split the direction's summary in two, and each class's too.
+// A restart has split the direction's summary in two, and each class's too, and left no
+// measurement.
 internal spec fn is_record_split(
   was: Record,
   returned: Record,
@@ -108,7 +118,8 @@ internal spec fn is_record_split(
   carried: Response?,
   settings: Settings,
 ) -> Bool {
-  is_split(was.summary, returned.summary, now.summary, carried, settings)
+  is_split(was.summary, returned.summary, now.summary, carried)
+    and now.has_only_counts(settings.window)
     and was.classes.size == returned.classes.size == now.classes.size
     and every at, class in returned.classes {
       is_split(
@@ -116,7 +127,6 @@ internal spec fn is_record_split(
         class.summary,
         now.classes[at].summary,
         in_class(carried, at),
-        settings,
       )
     }
 }

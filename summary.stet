@@ -178,16 +178,14 @@ spec fn one_if(condition: Bool) -> Int {
   if condition { 1 } else { 0 }
 }
 
-// A summary has no steps and no measurements yet, and its trends have this window.
-internal spec fn is_blank(summary: Summary, window: Int) -> Bool {
-  summary.steps == 0 and has_empty_trends(summary, window)
+// A summary has at most counts of steps, and its trends have this window.
+internal spec fn is_unmeasured(summary: Summary, window: Int) -> Bool {
+  not summary.is_timing_out
+    and summary.overdue == 0
+    and every trend in trends_of(summary) { trend.count == 0 and trend.window == window }
 }
 
-spec fn has_empty_trends(summary: Summary, window: Int) -> Bool {
-  every trend in trends_of(summary) { trend.count == 0 and trend.window == window }
-}
-
-internal spec fn trends_of(summary: Summary) -> [Trend] {
+spec fn trends_of(summary: Summary) -> [Trend] {
   [
     summary.delay,
     summary.rise_time,
@@ -198,20 +196,16 @@ internal spec fn trends_of(summary: Summary) -> [Trend] {
 }
 
 // A restart returns all that a summary had, but for the step of a response that it carries over.
-// That step is all that's left.
+// That step is all that's left in its counts.
 internal spec fn is_split(
   was: Summary,
   returned: Summary,
   now: Summary,
   carried: Response?,
-  settings: Settings,
 ) -> Bool {
   (returned.settled, returned.interrupted, returned.timed_out, returned.in_progress)
       == (was.settled, was.interrupted, was.timed_out, 0)
     and (returned.is_timing_out, returned.overdue) == (was.is_timing_out, was.overdue)
     and identical(trends_of(returned), trends_of(was))
     and now.steps == now.in_progress == one_if(carried is not none)
-    and not now.is_timing_out
-    and now.overdue == 0
-    and has_empty_trends(now, settings.window)
 }

@@ -1,24 +1,16 @@
 // Every step is counted exactly once.
 part of proved
 
-// After any stream, with any breaks and restarts, each of the target's jumps has been counted once,
-// under one of the four outcomes. This also returns the summaries that the direction's restarts
-// returned, which leave no step in progress for good.
-pub fn watch(
-  settings: Settings,
-  events: [Event],
-  direction: Direction,
-) -> (Watcher, List<Summary>) {
-  claim if (every at, event in events {
-    if event is :sample(sample) { is_acceptable(latest_sample(events[..at]), sample) }
-  }) {
-    succeeds
-  }
+// A watcher, and the summaries that one direction's restarts have returned.
+pub data Tally { watcher: Watcher, returned: List<Summary> }
 
+// After any stream, with any breaks and restarts, each of the target's jumps has been counted once,
+// under one of the four outcomes. The returned summaries leave no step in progress for good.
+pub fn watch(settings: Settings, events: [Event], direction: Direction) -> Tally {
+  claim if are_all_acceptable(events) { succeeds }
   claim if succeeds {
-    result.1.sum(summary => count_ended(summary))
-        + count_ended(result.0.summary(direction))
-        + result.0.summary(direction).in_progress
+    kept = result.watcher.summary(direction)
+    result.returned.sum(summary => count_ended(summary)) + count_ended(kept) + kept.in_progress
       == count_jumps(events, settings, direction)
   }
 
@@ -38,7 +30,7 @@ pub fn watch(
     }
   }
 
-  (watcher, returned)
+  Tally { watcher, returned }
 }
 
 spec fn count_ended(summary: Summary) -> Int {

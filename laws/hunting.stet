@@ -43,8 +43,8 @@ pub fn find_hunting(edit watcher: Watcher, samples: [Sample]) -> List<Finding> {
       calm <= first < at
         and run.first_swing == samples[first].at
         and run.swings
-          == count_swings(samples[calm..at], step, settings)
-            - count_swings(samples[calm..first], step, settings)
+          == swing_times(samples[calm..at], step, settings).size
+            - swing_times(samples[calm..first], step, settings).size
     }
 
     invariant if watcher.swings?.run is some(run) {
@@ -64,6 +64,9 @@ pub fn find_hunting(edit watcher: Watcher, samples: [Sample]) -> List<Finding> {
     spec step = latest_step(samples[..at + 1], settings)
     spec calm = if has_stayed { calm } else { at }
     spec first = if has_swung and watcher.swings?.run?.swings == 1 { at } else { first }
+    prove swing_times(samples[calm..at + 1], step, settings).size
+      == swing_times(samples[calm..at], step, settings).size
+        + if ends_with_swing(samples[calm..at + 1], step, settings) { 1 } else { 0 }
   }
 
   prove if watcher.swings?.hunting(settings) is some(hunting) {
@@ -88,8 +91,8 @@ spec fn is_hunting(
     and hunting.since == samples[first].at
     and hunting.swings >= settings.hunting_swings
     and hunting.swings
-      == count_swings(samples[calm..], step, settings)
-        - count_swings(samples[calm..first], step, settings)
+      == swing_times(samples[calm..], step, settings).size
+        - swing_times(samples[calm..first], step, settings).size
     and has_period(hunting, swing_times(samples[calm..], step, settings))
 }
 
@@ -168,14 +171,8 @@ spec fn latest_step(samples: [Sample], settings: Settings) -> Step? {
   Step { at: last.at, from: before.target, to: last.target, start_value: before.value }
 }
 
-// How often the value went from off target on one side to off target on the other, after this step.
-spec fn count_swings(samples: [Sample], step: Step?, settings: Settings) -> Int {
-  if samples.is_empty() { return 0 }
-  earlier = count_swings(samples[..samples.size - 1], step, settings)
-  if ends_with_swing(samples, step, settings) { earlier + 1 } else { earlier }
-}
-
-// When each of those swings came.
+// Each time that the value went from off target on one side to off target on the other, after this
+// step.
 spec fn swing_times(samples: [Sample], step: Step?, settings: Settings) -> [Moment] {
   last = samples.last() else return []
   earlier = swing_times(samples[..samples.size - 1], step, settings)

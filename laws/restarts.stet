@@ -9,14 +9,17 @@ pub fn find_after_restart(
   direction: Direction,
   events: [Event],
 ) -> List<Finding> {
-  claim has_only_counts(watcher, direction)
+  spec window = old watcher.settings.window
+
+  claim watcher.record(direction).has_only_counts(window)
   claim every finding in result {
     if finding is :sluggish(details) { details.direction != direction }
   }
 
   watcher.restart(direction)
   for event in events {
-    invariant has_only_counts(watcher, direction)
+    invariant watcher.settings.window == window
+    invariant watcher.record(direction).has_only_counts(window)
     invariant if watcher.current?.step.direction() == direction {
       watcher.standing == :carried_over
     }
@@ -44,12 +47,7 @@ pub fn find_after_restart(
     }
   }
 
-  prove every class in watcher.classes(direction) {
-    class.summary.delay.baseline is none
-      and class.summary.rise_time.baseline is none
-      and class.summary.settling_time.baseline is none
-  }
-
+  proof counts_show_no_symptom(watcher.record(direction), watcher.settings)
   watcher.findings()
 }
 
@@ -60,19 +58,22 @@ proof fn adds_only_counts(
   started: Response?,
   ended: Response?,
 ) {
-  require has_only_counts(was, direction), are_updated(was, now, started, ended)
+  spec window = was.settings.window
+
+  require was.record(direction).has_only_counts(window), are_updated(was, now, started, ended)
   require if ended?.step.direction() == direction { was.standing == :carried_over }
 
-  claim has_only_counts(now, direction)
+  claim now.record(direction).has_only_counts(window)
 }
 
-spec fn has_only_counts(watcher: Watcher, direction: Direction) -> Bool {
-  is_unmeasured(watcher.summary(direction))
-    and every class in watcher.classes(direction) { is_unmeasured(class.summary) }
-}
+proof fn counts_show_no_symptom(record: Record, settings: Settings) {
+  require record.has_only_counts(settings.window)
 
-spec fn is_unmeasured(summary: Summary) -> Bool {
-  not summary.is_timing_out
-    and summary.overdue == 0
-    and every trend in trends_of(summary) { trend.count == 0 }
+  claim every symptom: Symptom { not is_founded(symptom, record, settings) }
+
+  prove every class in record.classes {
+    class.summary.delay.baseline is none
+      and class.summary.rise_time.baseline is none
+      and class.summary.settling_time.baseline is none
+  }
 }

@@ -1,49 +1,59 @@
 // Size limits and restarts only change the summaries and sluggishness.
 part of proved
 
-// Gives one stream to two watchers, and returns each with the response that the last event ended.
-// Any stream can stop there, so this covers every response. The second watcher may have other size
-// limits, and may skip the restarts.
+// A watcher, and the response that the last event ended.
+pub data Watched { watcher: Watcher, ended: Response? }
+
+pub data Twins { one: Watched, other: Watched }
+
+// Gives one stream to two watchers, each with its own size limits and its own restarts. The first
+// makes the stream's restarts, and the other makes those that are listed by their positions in it,
+// which may be the same, others or none. Any stream can stop here, so this covers every response.
 pub fn watch_twice(
   settings: Settings,
-  size_limits: SizeLimits,
-  skips_restarts: Bool,
   events: [Event],
-) -> (Watched, Watched) {
+  other_limits: SizeLimits,
+  other_restarts: Map<Int, Direction>,
+) -> Twins {
   claim if are_all_acceptable(events) { succeeds }
   claim if succeeds {
-    are_alike(result.0.watcher, result.1.watcher)
-      and is_same_response(result.0.ended, result.1.ended)
+    are_alike(result.one.watcher, result.other.watcher)
+      and is_same_response(result.one.ended, result.other.ended)
   }
 
-  var one = Watcher.new(settings), other = Watcher.new(Settings { ..settings, size_limits })
+  var one = Watcher.new(settings)
+  var other = Watcher.new(Settings { ..settings, size_limits: other_limits })
   var one_ended: Response? = none, other_ended: Response? = none
   for at, event in events {
     invariant identical(one.latest, latest_sample(events[..at]))
     invariant are_alike(one, other) and is_same_response(one_ended, other_ended)
 
+    if other_restarts.get(at) is some(direction) { other.restart(direction) }
     (one_ended, other_ended) = match event {
       :sample(sample) => observe_both(edit one, edit other, sample)
       :declared_break => (one.declare_break(), other.declare_break())
       :restart(direction) => {
         one.restart(direction)
-        if not skips_restarts { other.restart(direction) }
         (none, none)
       }
     }
   }
 
-  (Watched { watcher: one, ended: one_ended }, Watched { watcher: other, ended: other_ended })
+  Twins {
+    one: Watched { watcher: one, ended: one_ended },
+    other: Watched { watcher: other, ended: other_ended },
+  }
 }
-
-pub data Watched { watcher: Watcher, ended: Response? }
 
 fn observe_both(edit one: Watcher, edit other: Watcher, sample: Sample) -> (Response?, Response?) {
   proved require are_alike(one, other)
 
   claim succeeds == is_acceptable(old one.latest, sample)
   claim if succeeds { identical(one.latest, some(sample)) }
-  claim if succeeds { is_same_response(result.0, result.1) }
+  claim if succeeds and result is (one_ended, other_ended) {
+    is_same_response(one_ended, other_ended)
+  }
+
   claim if succeeds { are_alike(one, other) }
 
   spec was = one
@@ -67,7 +77,11 @@ fn observe_both(edit one: Watcher, edit other: Watcher, sample: Sample) -> (Resp
 
   prove identical(one.excursion, other.excursion)
   prove identical(one.swings, other.swings)
-  prove identical(one.spell, other.spell)
+  prove is_same_response(ended.0, ended.1)
+  prove identical(one.spell, other.spell) by {
+    cases jump_direction(was.latest, sample, was.settings) is none
+  }
+
   ended
 }
 
@@ -78,7 +92,7 @@ proof fn turns_alike(a: Response?, b: Response?, turn: Turn, settings: Settings,
 }
 
 // Two such watchers report the same leftover error, hunting and stuck value.
-pub proof fn limits_only_change_sluggishness(one: Watcher, other: Watcher) {
+pub proof fn limits_and_restarts_only_change_sluggishness(one: Watcher, other: Watcher) {
   require are_alike(one, other)
 
   claim every finding in one.findings() {
@@ -86,7 +100,8 @@ pub proof fn limits_only_change_sluggishness(one: Watcher, other: Watcher) {
   }
 }
 
-// They're the same but for their size limits, their summaries and the class of a response.
+// They're the same but for their size limits, their records, and a response's class and
+// standing.
 spec fn are_alike(one: Watcher, other: Watcher) -> Bool {
   identical(one.settings, Settings { ..other.settings, size_limits: one.settings.size_limits })
     and identical((one.latest, one.latest_step), (other.latest, other.latest_step))
