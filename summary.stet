@@ -69,9 +69,29 @@ internal fn Summary.uncount_step(edit self) {
   @in_progress -= 1
 }
 
+// Folds a response that has ended into its direction's summary and its own class's.
+internal fn fold_into(
+  edit overall: Summary,
+  edit own: Summary,
+  ended: Response,
+  standing: Standing,
+  settings: Settings,
+) {
+  proved require overall.awaits(standing), own.awaits(standing), ended.outcome is not :in_progress
+
+  claim is_updated(old overall, overall, none, ended, standing)
+  claim is_updated(old own, own, none, ended, standing)
+  claim if identical(old own, old overall) { identical(own, overall) }
+
+  // A failing system mustn't hide in a class where nothing settles, and which so has no baseline.
+  baseline = own.settling_time.baseline else overall.settling_time.baseline
+  overall.fold(ended, standing, baseline, settings)
+  own.fold(ended, standing, baseline, settings)
+}
+
 // Folds in the response to a step that was counted as in progress, and has now ended. If it was
 // interrupted, it's judged against `baseline`, which is a settling time.
-internal fn Summary.fold(
+fn Summary.fold(
   edit self,
   response: Response,
   standing: Standing,
@@ -79,8 +99,6 @@ internal fn Summary.fold(
   settings: Settings,
 ) {
   proved require @awaits(standing), response.outcome is not :in_progress
-
-  claim is_updated(old self, self, none, response, standing)
 
   @in_progress -= 1
   match response.outcome {

@@ -12,7 +12,7 @@ import ./settings { Settings }
 import ./sluggishness { Sluggishness, Symptom }
 import ./step { Direction, Step, jump_direction }
 import ./stuck { StillSpell }
-import ./summary { Standing, Summary, first_standing }
+import ./summary { Standing, Summary, first_standing, fold_into }
 
 // Watches one target and one value.
 pub type Watcher {
@@ -28,8 +28,7 @@ pub type Watcher {
   // The code reaches them by `summary_place` and `classes_place`, and the claims by `record`.
   pub readonly up: Summary,
   pub readonly down: Summary,
-  up_classes: List<ClassSummary>,
-  down_classes: List<ClassSummary>,
+  classes_by_direction: [List<ClassSummary>; 2],
   // The laws read these.
   internal readonly latest_step: Step? = none,
   internal readonly excursion: Excursion? = none,
@@ -80,8 +79,7 @@ pub fn Watcher.new(settings: Settings) -> Watcher {
     settings,
     up: Summary.new(settings.window),
     down: Summary.new(settings.window),
-    up_classes: ClassSummary.all_new(settings),
-    down_classes: ClassSummary.all_new(settings),
+    classes_by_direction: [ClassSummary.all_new(settings), ClassSummary.all_new(settings)],
   }
 }
 
@@ -97,7 +95,7 @@ fn Watcher.summary_place(self, direction: Direction) -> edit Summary {
 }
 
 fn Watcher.classes_place(self, direction: Direction) -> edit List<ClassSummary> {
-  if direction == :up { @up_classes } else { @down_classes }
+  @classes_by_direction[Int(direction)]
 }
 
 // Returns all that's wrong as of the latest sample. A finding is listed for as long as it holds.
@@ -326,14 +324,16 @@ inline fn Watcher.advance(edit self, turn: Turn) -> Response? {
   if response.outcome is :in_progress { return none }
   ended = copy response
   @current = none
-  standing = @standing.take() else never
-  edit overall = @summary_place(ended.step.direction())
-  edit own = @classes_place(ended.step.direction())[ended.size_class.index].summary
+  direction = ended.step.direction()
+  fold_into(
+    edit @summary_place(direction),
+    edit @classes_place(direction)[ended.size_class.index].summary,
+    ended,
+    @standing.take() else never,
+    @settings,
+  )
 
-  // A failing system mustn't hide in a class where nothing settles, and which so has no baseline.
-  baseline = own.settling_time.baseline else overall.settling_time.baseline
-  overall.fold(ended, standing, baseline, @settings)
-  own.fold(ended, standing, baseline, @settings)
+  prove @record(direction).adds_up(@settings) by { cases direction }
   ended
 }
 

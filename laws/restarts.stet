@@ -43,7 +43,10 @@ pub fn find_after_restart(
         ended = watcher.declare_break()
         proof adds_only_counts(was, watcher, direction, none, ended)
       }
-      :restart(restarted) => watcher.restart(restarted)
+      :restart(restarted) => {
+        watcher.restart(restarted)
+        prove restarted == direction or identical(watcher.record(direction), was.record(direction))
+      }
     }
   }
 
