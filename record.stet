@@ -75,40 +75,6 @@ internal spec fn is_record_updated(
     }
 }
 
-// Folding in a response and then counting a step is the same as doing both at once.
-internal proof fn record_updates_join(
-  was: Record,
-  between: Record,
-  now: Record,
-  begun: Response?,
-  ended: Response?,
-  standing: Standing?,
-  later_standing: Standing?,
-) {
-  require is_record_updated(was, between, none, ended, standing)
-  require is_record_updated(between, now, begun, none, later_standing)
-
-  claim is_record_updated(was, now, begun, ended, standing)
-
-  prove every at, class in now.classes {
-    is_updated(
-      was.classes[at].summary,
-      class.summary,
-      in_class(begun, at),
-      in_class(ended, at),
-      standing,
-    )
-  } by {
-    prove is_updated(
-      between.classes[at].summary,
-      class.summary,
-      in_class(begun, at),
-      none,
-      later_standing,
-    )
-  }
-}
-
 // A restart has split the direction's summary in two, and each class's too, and left no
 // measurement.
 internal spec fn is_record_split(

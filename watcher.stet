@@ -1,18 +1,20 @@
 // Takes the stream a sample at a time, and passes each to the parts that measure and judge it.
+part proofs/watcher
+
 import ./excursion { Excursion }
-import ./finding { Finding }
+import ./finding { Finding, lists_failures }
 import ./hunting { SwingCounter }
-import ./record { ClassSummary, Record, is_record_split, is_record_updated, record_updates_join }
+import ./record { ClassSummary, Record, is_record_split, is_record_updated }
 import ./response {
-  Response, Turn, after_turn, begun, if_ended, if_in_progress, in_direction, is_broken_off,
-  is_cut_off, is_in_its_class,
+  Response, Turn, after_turn, begun, if_ended, if_in_progress, in_class, in_direction,
+  is_broken_off, is_cut_off, is_in_its_class,
 }
 import ./sample { BadSample, Sample, is_acceptable, is_outage }
 import ./settings { Settings }
-import ./sluggishness { Sluggishness, Symptom }
+import ./sluggishness { Sluggishness }
 import ./step { Direction, Step, jump_direction }
 import ./stuck { StillSpell }
-import ./summary { Standing, Summary, first_standing, fold_into }
+import ./summary { Standing, Summary, first_standing, fold_into, is_updated }
 
 // Watches one target and one value.
 pub type Watcher {
@@ -35,6 +37,7 @@ pub type Watcher {
   internal readonly swings: SwingCounter? = none,
   internal readonly spell: StillSpell? = none,
 }
+  // The current response has a standing, made any entry in time, and isn't ahead of the stream.
   claim (@standing is none) == (@current is none)
   claim if @current is some(response) { response.outcome is :in_progress }
   claim if @current is some(response) and response.in_band_since is some(entry) {
@@ -55,7 +58,7 @@ pub type Watcher {
   // With no limits, the one class is the whole direction.
   claim if @settings.size_limits.is_empty() {
     every direction: Direction {
-      identical(@classes(direction)[0].summary, @summary(direction))
+      identical(@record(direction).classes[0].summary, @record(direction).summary)
     }
   }
 
@@ -100,6 +103,7 @@ fn Watcher.classes_place(self, direction: Direction) -> edit List<ClassSummary> 
 
 // Returns all that's wrong as of the latest sample. A finding is listed for as long as it holds.
 pub fn Watcher.findings(self) -> List<Finding> {
+  // Hunting and stuck are listed just when their parts find them, and stuck comes last.
   claim if @current is not none { result.all(finding => finding is not :hunting(_)) }
   claim every finding in result {
     if finding is :hunting(details) { identical(@swings?.hunting(@settings), some(details)) }
@@ -113,14 +117,18 @@ pub fn Watcher.findings(self) -> List<Finding> {
     }
   }
 
+  // The records bear out any sluggishness. Timing out and falling behind are never left out.
   claim every finding in result {
     if finding is :sluggish(Sluggishness { direction, symptom }) {
       sluggishness.is_founded(symptom, @record(direction), @settings)
     }
   }
 
-  claim every direction: Direction { lists_failures(result, self, direction) }
+  claim every direction: Direction {
+    lists_failures(result, direction, @summary(direction), @settings)
+  }
 
+  // Leftover error is listed just when the excursion has lasted long enough.
   spec leftover = if @latest is some(sample) {
     @excursion?.leftover_error(sample, @settings)
   } else {
@@ -134,7 +142,9 @@ pub fn Watcher.findings(self) -> List<Finding> {
 
   var found = List<Finding>()
   for at, direction in Direction.all {
-    invariant every done in Direction.all[..at] { lists_failures(found, self, done) }
+    invariant every done in Direction.all[..at] {
+      lists_failures(found, done, @summary(done), @settings)
+    }
 
     var symptoms = sluggishness.slowdowns(@classes(direction), @settings)
     sluggishness.add_failures(edit symptoms, @summary(direction), @settings)
@@ -361,21 +371,12 @@ fn Watcher.begin(edit self, step: Step, sample: Sample, standing: Standing) {
 
 // The rest is for claims, and is never compiled. Keep it apart from the code that it checks.
 
-// The findings have the direction's timing out and falling behind, if its summary does.
-spec fn lists_failures(found: [Finding], watcher: Watcher, direction: Direction) -> Bool {
-  summary = watcher.summary(direction)
-  (if summary.is_timing_out { lists(found, direction, :timing_out) })
-    and (if summary.overdue >= watcher.settings.window { lists(found, direction, :falling_behind) })
-}
-
-spec fn lists(found: [Finding], direction: Direction, symptom: Symptom) -> Bool {
-  any finding in found {
-    identical(finding, :sluggish(Sluggishness { direction, symptom }))
-  }
-}
-
+// This reads the fields for itself, so that the claims would notice code that mixed them up.
 internal spec fn Watcher.record(self, direction: Direction) -> Record {
-  Record { summary: @summary(direction), classes: @classes(direction) }
+  match direction {
+    :up => Record { summary: @up, classes: @classes_by_direction[0] }
+    :down => Record { summary: @down, classes: @classes_by_direction[1] }
+  }
 }
 
 // Each direction's record has taken in the response that began and the one that ended, if they're
@@ -393,39 +394,6 @@ internal spec fn are_updated(
       in_direction(begun, direction),
       in_direction(ended, direction),
       was.standing,
-    )
-  }
-}
-
-// This applies `record_updates_join` to both directions.
-proof fn updates_join(
-  was: Watcher,
-  between: Watcher,
-  now: Watcher,
-  begun: Response?,
-  ended: Response?,
-) {
-  require are_updated(was, between, none, ended), are_updated(between, now, begun, none)
-
-  claim are_updated(was, now, begun, ended)
-
-  prove every direction: Direction {
-    is_record_updated(
-      was.record(direction),
-      now.record(direction),
-      in_direction(begun, direction),
-      in_direction(ended, direction),
-      was.standing,
-    )
-  } by {
-    record_updates_join(
-      was.record(direction),
-      between.record(direction),
-      now.record(direction),
-      in_direction(begun, direction),
-      in_direction(ended, direction),
-      was.standing,
-      between.standing,
     )
   }
 }

@@ -28,7 +28,11 @@ pub fn find_after_restart(
     spec was = watcher
     match event {
       :sample(sample) => {
-        ended = watcher.observe(sample) catch BadSample(_) { continue }
+        ended = watcher.observe(sample) catch BadSample(_) {
+          prove identical(watcher.record(direction), was.record(direction))
+          continue
+        }
+
         spec jump = jump_direction(was.latest, sample, was.settings)
         proof adds_only_counts(
           was,
@@ -45,7 +49,7 @@ pub fn find_after_restart(
       }
       :restart(restarted) => {
         watcher.restart(restarted)
-        prove restarted == direction or identical(watcher.record(direction), was.record(direction))
+        prove watcher.record(direction).has_only_counts(window) by { cases restarted, direction }
       }
     }
   }
