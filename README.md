@@ -1,11 +1,27 @@
 # stepwatch
-Tells you when a thermostat, a motor or an autoscaler starts to follow its target less well. Stream
-it the target and the measured value, with times. It recognizes each step in the target, measures the
-response as it unfolds, keeps separate summaries for upward and downward steps and for steps of
-different sizes, and reports sluggishness, leftover error, hunting and a value that's stuck. It reads
-no clock and no files, and its memory doesn't grow with the stream, or with restarts.
+stepwatch tells you when a thermostat, a motor or an autoscaler starts to follow its target less well.
+You stream it the target and the measured value, with their times. It measures how the value answers
+each change in the target, keeps a record of how that trends, and reports what has gone wrong. It reads
+no clock and no files, and its memory doesn't grow with the stream.
 
-Add it to your program with `stet add PATH/TO/stepwatch control/stepwatch`.
+## Five terms
+- A **step** is a jump in the target between two samples in a row, either upward or downward. A target
+  that ramps by small moves makes no step.
+- A **response** is what the value does after a step.
+- The **band** is the range around the target in which the value counts as having arrived. A response
+  *settles* once the value has stayed there for a while. It *times out* if the value doesn't get there
+  in time, and it's *interrupted* if the next step comes first.
+- The value's **way** is how far it has to go in the step's direction, from where it was just before
+  the step. If the target steps from 16 to 21 while the room is at 18, the way is 3.
+- A **baseline** is the mean of the first few measurements of one kind, such as upward settling times.
+  Later ones are judged against it. It never moves, so start watching while the system is sound.
+
+## Watching a system
+Add the package to your program with `stet add PATH/TO/stepwatch control/stepwatch`. Make a `Watcher`,
+pass each sample to `observe`, and ask for the `findings()` whenever you like. Send samples at a steady
+rate, even when nothing changes, since it takes a sample to show that a response has settled.
+
+This program watches a simulated room whose heater wears out:
 
 ```stet
 import control/stepwatch { Sample, Settings, Watcher }
@@ -16,16 +32,21 @@ fn main() {
     tolerance: 0.5,
     hold: 2m,
     timeout: 30m,
+    window: 2,
     sluggish_margin: 1m,
   })
 
-  targets = [16.0, 21.0, 21.0, 21.0, 21.0, 21.0, 21.0, 21.0, 21.0]
-  values = [16.0, 16.0, 18.0, 20.8, 22.0, 21.4, 21.1, 21.0, 21.0]
-  for minute, value in values {
-    sample = Sample { at: Moment.epoch() + minute * 1m, target: targets[minute], value }
+  var temperature = 16.0
+  for minute in 0..360 {
+    target = if minute / 60 % 2 == 0 { 16.0 } else { 21.0 }
+    sample = Sample { at: Moment.epoch() + minute * 1m, target, value: temperature }
     if watcher.observe(sample) is some(response) and response.settling_time() is some(time) {
-      Console.print("settled in {time}")  // Prints "settled in 240s".
+      Console.print("the step to {response.step.to} settled in {time}")
     }
+
+    // After four hours, the room warms at a quarter of its old speed.
+    heating = if minute < 240 { 1.0 } else { 0.25 }
+    temperature += (target - temperature).clamp(-1.0, heating)
   }
 
   Console.print("{watcher.up.settled} of {watcher.up.steps} upward steps settled")
@@ -33,53 +54,121 @@ fn main() {
 }
 ```
 
-demo/main.stet watches a simulated room for ten days, as its heating wears out. Build it with
+It prints:
+
+```text
+the step to 21 settled in 300s
+the step to 16 settled in 300s
+the step to 21 settled in 300s
+the step to 16 settled in 300s
+the step to 21 settled in 1080s
+3 of 3 upward steps settled
+sluggish on upward steps: the rise time has gone from 240s to 600s
+sluggish on upward steps: the settling time has gone from 300s to 690s
+```
+
+For a longer example, demo/main.stet watches a room for ten days. Build it with
 `stet build demo/main.stet -o tmp/demo`, and run `tmp/demo`.
 
-## The watcher
 | Use | To |
 |-|-|
-| `observe(sample)` | Give it the next sample, and get the `Response` that this ended, if any |
-| `declare_break()` | Break the stream, and get the `Response` that this interrupted, if any |
-| `restart(direction)` | Start a direction's record afresh after a repair or a retune, and get its `Record` so far |
-| `current` | Read the response that's in progress, as measured so far |
-| `up`, `down`, `summary(direction)` | Read a direction's counts and trends |
-| `classes(direction)` | List its size classes, smallest first, each with its `size_class` and `summary` |
-| `findings()` | List what's wrong now. Each `Finding` can be matched or printed |
+| `observe(sample)` | Give the watcher the next sample, and get the `Response` that this ended, if any. |
+| `findings()` | List what's wrong now. Each `Finding` can be matched or printed. |
+| `current` | Read the response that's in progress, as measured so far. |
+| `up`, `down`, `summary(direction)` | Read a direction's counts and trends. |
+| `classes(direction)` | Read those for each [size of step](#size-classes). |
+| `declare_break()` | Mark a [break in the stream](#breaks). |
+| `restart(direction)` | Learn new baselines [after a repair](#after-a-repair-or-a-retune). |
 
 `observe` fails with `BadSample` if a sample is older than the last one, or has a NaN or a number
-beyond ±1e100, which could overflow the averages. You can go on with the next sample. A sample
-that's dated in the future is believed, and those before its time are refused until you declare a
-break.
+beyond ±1e100, which could overflow the averages. You can go on with the next sample.
 
-Send samples at a steady rate, even when nothing changes, since it takes a sample to end a hold.
-
+### Settings
 | Setting | Default | Meaning |
 |-|-|-|
-| `step_threshold` | | A step is a change of more than this in the target, between two samples. Choose it between the target's jitter and its smallest real step |
-| `tolerance` | | How far off a value can be and still be on target. Set it above the sensor's noise and the whole range of the target's jitter |
-| `relative_tolerance` | 0 | Widens a step's tolerance band to this fraction of its size, such as 0.05 |
-| `hold` | | How long the value has to stay in the band to have settled. Make it longer than a swing takes to pass through |
-| `timeout` | | How long after a step the value may make its last entry into the band |
-| `window` | 5 | How many measurements make a baseline, and a recent mean |
-| `sluggish_factor` | 1.5 | A time is sluggish if it's over this many times its baseline, plus the margin |
-| `sluggish_margin` | 0s | That margin. Set it to the time between samples, or one late sample can make a quick system look sluggish |
-| `hunting_swings` | 4 | How many swings in a row are hunting |
-| `swing_gap` | `timeout` | The longest wait between two swings in a row |
-| `longest_silence` | none | A longer wait between two samples is a break. Set it above the time between samples, so that an outage isn't blamed on the system |
-| `size_limits` | `[]` | The limits between size classes. Each is above zero, at most 1e100, and larger than the one before |
+| `step_threshold` | | A step is a change of more than this in the target. Choose it between the target's jitter and its smallest real step. |
+| `tolerance` | | A value is on target if it's no further off than this, so the band reaches this far on each side. |
+| `relative_tolerance` | 0 | This widens a step's band to a fraction of the step's size, such as 0.05. |
+| `hold` | | The value has to stay in the band for this long to have settled. Make it longer than a swing takes to pass through. |
+| `timeout` | | The value has this long after a step to make its last entry into the band. |
+| `window` | 5 | This many measurements make a baseline, and the recent mean that's compared with it. |
+| `sluggish_factor` | 1.5 | A time is sluggish if it's over this many times its baseline, plus the margin. |
+| `sluggish_margin` | 0s | This is that margin. Set it to the time between samples, or one late sample can make a quick system look sluggish. |
+| `hunting_swings` | 4 | This many swings in a row, from one side of the target to the other, are hunting. |
+| `swing_gap` | `timeout` | A longer wait than this between two swings ends a run of them. |
+| `longest_silence` | none | A longer wait between two samples is a [break](#breaks). Set it above the time between samples, so that an outage isn't blamed on the system. |
+| `size_limits` | `[]` | These divide steps into [size classes](#size-classes). Each is above zero, at most 1e100, and larger than the one before. |
+
+**Set the tolerance above the whole range of the sensor's noise,** and of the target's jitter. Noise of
+±0.3 needs more than 0.6, or a dead value may never be called stuck.
 
 A setting that's out of range panics. To check one first, use its type, as in `SizeLimits.of(list)`,
 which is none for a list that would be refused.
+
+## What's measured
+A response's `outcome` is `settled`, `interrupted`, `timed_out` or `in_progress`. `is_unfinished()`
+is true if it was interrupted or is in progress. It has these measures:
+
+| Measure | Meaning | Averaged over |
+|-|-|-|
+| `delay` | The time from the step until the value last reached 10% of its way | Ended responses that have one, unless they had a head start |
+| `rise_time` | The time from then until it has gone 90% of its way | Ended responses that have one |
+| `overshoot` | The furthest that it went past the target, as a fraction of the step, or of the value's way if that's longer | Responses that settled or timed out |
+| `settling_time()` | The time from the step to its last entry into the band | Responses that settled with a delay |
+| `leftover_error` | The value minus the target, in the response's last sample | Responses that settled or timed out |
+
+A response has a *head start* if its step interrupted a response in the same direction, as in a quick
+ramp. The value may already be on its way, so its delay would be misleading in an average.
+
+If the value falls back short of 10% before it has gone 90%, the delay is none again until it gets back
+there, and a response that ends meanwhile has neither time. Once it has gone 90%, both are fixed.
+
+If the value began in the band or past it, the first three measures are none. A response can therefore
+settle with no delay, as when its step is no larger than the band. It counts as settled and has its own
+settling time, but it says nothing about the system's health. A delay of 0s is still a delay.
+
+Each direction has a `Summary`, which counts its `steps` and each outcome, and has a `Trend` for each
+measure, with times in seconds. A trend has the `mean()` of all its measurements, the `baseline` mean
+of the first window of them, the `recent()` mean of the last window, and those `latest` measurements
+themselves. For a longer history, keep the responses that `observe` returns.
+
+## What's reported
+A finding is listed for as long as it holds. They come in this order, with upward sluggishness before
+downward.
+
+- **Sluggishness** means that one direction's responses have become slow, in one of three ways:
+  - *A time has grown.* The recent mean of the delay, the rise time or the settling time is over
+    `sluggish_factor` times its baseline, plus the margin.
+  - *They're timing out.* A response has timed out since the last one that settled with a delay. The
+    message says "the last one to run its course timed out", and passes over responses that settle with
+    no delay.
+  - *They're falling behind.* Since the last response that settled with a delay, a window's worth were
+    interrupted when they were already sluggish by the baseline for settling time.
+- **Leftover error** means that the value has been beyond the tolerance on one side of the target for
+  as long as the timeout, with no step or [break](#breaks) in that time.
+- **Hunting** means that the value keeps swinging from beyond the tolerance on one side to beyond it on
+  the other, while the target stays put. Swings only count once the latest response has ended. Until
+  the timeout has passed since that step, or a break comes, they also have to leave its band, which may
+  be wider. The `period` is the time from the first swing to the latest one to that same side, divided
+  by the whole cycles between them. With only two swings it's none, and the message leaves it out.
+- **Stuck** means that the value has stayed within the tolerance of one reading, through steps that it
+  should have answered. The responses to those that were interrupted outside their band have to add up
+  to at least the timeout, counting both directions. The finding gives that reading's time, and lasts
+  until the value moves further off.
 
 ## Size classes
 A room takes longer to warm by 5 degrees than by 1, so against one baseline a run of large steps looks
 sluggish. With `size_limits`, each step is compared with steps of its own size. Limits of 2 and 5 make
 three classes: up to 2, over 2 and up to 5, and over 5. With no limits there's one.
 
-A step's class goes by the value's way, `step.distance()`, and not by the target's jump. That's how far
-the value had to go in the step's direction, from where it was just before the step. Every response
-has a `size_class`, with its bounds `over` and `up_to`, and its `index` in `classes(direction)`.
+A step's class goes by the value's way, `step.distance()`, and not by the target's jump. Every response
+has a `size_class`, with its bounds `over` and `up_to`, and its `index` in `classes(direction)`. That
+lists the classes smallest first, each with a `summary` of just its own steps.
+
+Delay, rise time and settling time are judged within each class, and such a finding's `size_class()`
+says which. They're listed in that order, for the smallest class first. Timing out and falling behind
+belong to the whole direction, so they have no class, and come after those. An interrupted response is
+judged by its class's baseline, or by its direction's while the class has none.
 
 To choose limits:
 1. Watch the system while it's sound, and note each response's `step.distance()` and times. The same
@@ -90,9 +179,8 @@ To choose limits:
 4. Use no more than that. A class says nothing about a time until it has a `window` of them, and its
    finding only clears when it gets more steps, or its direction is restarted.
 
-**A class that's first used after the system has worn learns a worn baseline,** and won't report the
-wear that came before. So take the system through a window of steps in each class and direction while
-it's sound. A class's `baseline` is none until it has had enough.
+While the system is sound, take it through a window of steps in each class and direction. A class's
+`baseline` is none until it has had enough.
 
 This room has steps of 2 and of 8 degrees, so one limit between them is enough:
 
@@ -149,14 +237,15 @@ sluggish on upward steps of up to 3: the settling time has gone from 120s to 240
 ```
 
 ## Breaks
-There's a break between two accepted samples in a row that are more than `longest_silence` apart.
-You can also call `declare_break()` at any time, such as when you reset the clock.
+A break keeps the watcher from measuring across a gap in the stream. There's one between two accepted
+samples in a row that are more than `longest_silence` apart. You can also call `declare_break()` at any
+time, such as when you reset the clock.
 
 - A response in progress ends as interrupted, as measured at the last sample before the break. The
   call that made the break returns it, and it counts like any other interrupted response.
 - The sample after a break is like a stream's first, so it shows no step. After a declared break it
-  may have any time, even an earlier one.
-- Leftover error, hunting and the wait for a stuck value start afresh. The summaries are kept, the
+  may have any time, even an earlier one, and the watcher's `latest` sample is none until it comes.
+- Leftover error, hunting and stuck are gone at once, and start afresh. The summaries are kept, the
   classes' too, with their baselines and any sluggishness.
 
 ## After a repair or a retune
@@ -176,66 +265,43 @@ still counted once, under its real outcome. The new summary then begins with 1 s
 the returned one leaves it out. The response is returned with its measures as usual. But it began
 before the repair, so it adds nothing to any trend, and has no effect on timing out or falling behind.
 
-## What's measured
-A response's `outcome` is `settled`, `interrupted`, `timed_out` or `in_progress`. `is_unfinished()`
-is true if it was interrupted or is in progress.
+## Known limits
+These faults can go unreported:
+- A value that moves, but never settles between quick steps, may get no finding however bad it is,
+  since falling behind needs a baseline to be late by. So also watch the `interrupted` counts.
+- A dead value isn't called stuck if its noise has a wider range than the tolerance. It even counts as
+  settled if the target steps away and then ramps back to it.
+- A value that's mostly off target on one side has no leftover error if it ever comes within the
+  tolerance, even once in each timeout.
+- Swings aren't hunting if they're further apart than `swing_gap`, or if the target wanders by more
+  than the tolerance.
+- Frequent breaks can hide any fault, and nothing counts them. If `longest_silence` is shorter than the
+  time between samples, nothing is ever measured.
+- Wear that came before a baseline becomes the norm, as in a class that's first used late. A watcher
+  can't be saved, so its baselines are lost when your program ends.
+- Growing overshoot shows in its trend, but makes no finding.
 
-| Measure | Meaning | Averaged over |
-|-|-|-|
-| `delay` | From the step until the value last reached 10% of its way | Ended responses that have one, and had no head start |
-| `rise_time` | From then until it has gone 90% of its way | Ended responses that have one |
-| `overshoot` | The furthest past the target, as a fraction of the step, or of the value's way if that's longer | Settled and timed out |
-| `settling_time` | From the step to the last entry into the band | Settled, with a delay that isn't none |
-| `leftover_error` | The value minus the target, in the response's last sample | Settled and timed out |
+These can get a sound system blamed:
+- One response that looks too quick can spoil a baseline until you restart its direction. That can
+  come from noise that stays at 10% of the way until the real move, from one reading that reaches 90%,
+  or from samples that are missing around a step.
+- A sample that's dated in the future is believed, and earlier ones are refused until you declare a
+  break. With no `longest_silence`, it or an outage can time a response out and put a huge time in a
+  trend.
+- A source that only sends changes may never show that a response has settled.
+- Steps that are too brief to answer add up, so a value at rest can be called stuck in the end.
+- A timeout is blamed on its step's direction, even if the value had to go the other way. So slow
+  cooling can get the heating reported.
+- A value that lags behind a target which eases back after a step is measured as overshooting.
+- A reading that was a 32-bit float can just miss the band's edge, as 20.1 does with a tolerance of 0.1.
 
-If the value falls back short of 10% before it has gone 90%, the delay is none again until it gets back
-there, and a response that ends meanwhile has neither time. Once it has gone 90%, both are fixed. So
-**noise can still shorten a delay** if it stays at 10% or more until the real move, or if it reaches
-90% even once. In a baseline, that can make a sound system look sluggish.
-
-If the value began in the band or past it, the first three are none. A response that settles with no
-delay, such as one to a step that's no larger than the band, still counts as settled and has its own
-settling time. But it stays out of that time's trend, and neither clears timing out nor resets the
-count towards falling behind.
-
-A response has a *head start* if its step interrupted a response in the same direction, as in a quick
-ramp, since the value may already be on its way. It still has its delay, and counts as usual in every
-other way.
-
-A `Summary` counts its `steps` and each outcome, and has a `Trend` for each measure, with times in
-seconds. A trend has the `mean()` of all its measurements, the `baseline` mean of the first window of
-them, the `recent()` mean of the last window, and those `latest` measurements themselves. For a longer
-record, keep the responses that `observe` returns. A direction's summary covers all its steps since
-it was last restarted, and each class's just its own.
-
-## What's reported
-- **Sluggishness,** for one class of a direction: its recent delay, rise time or settling time is
-  sluggish beside its own baseline. The finding's `size_class()` says which class.
-- **Sluggishness,** for a whole direction, with no class: since the last response that settled with a
-  delay, one has timed out (timing out), or a window's worth were interrupted when they were already
-  sluggish (falling behind). That goes by the baseline for settling time of the response's class, or of
-  its direction while the class has none. Timing out's message says "the last one to run its course
-  timed out", and passes over responses that settle with no delay.
-- **Leftover error:** the value has been beyond the tolerance on one side of the target for as long as
-  the timeout, with no step or break in that time.
-- **Hunting:** the value keeps swinging from beyond the tolerance on one side to beyond it on the
-  other, while the target stays put and no response is in progress. Until the timeout has passed
-  since the latest step, or a break comes, it has to swing beyond that step's band, which may be wider.
-  Its `period` is the time from the first swing to the latest one to that same side, divided by the
-  whole cycles between them. With only two swings it's none, and the message leaves it out.
-- **Stuck:** the value has stayed within the tolerance of one reading, and the responses to the steps
-  since then that were interrupted outside their band add up to at least the timeout, counting both
-  directions. The finding gives that reading's time, and lasts until the value moves further off. It's
-  listed last.
-
-Upward sluggishness is listed before downward. Within a direction, classes come smallest first, each
-with delay, rise and settling in that order, and then timing out and falling behind.
-
-A value that moves, but never settles between quick steps, can still go unreported however bad it
-is. So also watch the `interrupted` counts.
+`findings()` takes longer as the window grows, so with a window of thousands, don't call it after every
+sample.
 
 ## What's proved
-Steps and responses:
+These rules are proved for every stream and all settings.
+
+### Steps and responses
 - **Counts.** Every step is counted exactly once, in its own direction, as settled, interrupted, timed
   out or in progress. That holds across breaks and restarts, if you add in the records that restarts
   returned. Those never have a step in progress.
@@ -253,7 +319,7 @@ Steps and responses:
 - **Refusals.** A sample is refused just when it's older than the last, or has a NaN or a number
   beyond ±1e100. It then changes nothing.
 
-Summaries:
+### Summaries
 - **Averages.** A response that ends adds its measures once to the trends of its own direction and
   class, as the table in "What's measured" says. So an interrupted one never enters the settling
   averages, and a delay with a head start never enters a trend. One that was in progress when its
@@ -265,7 +331,7 @@ Summaries:
   the same summary as its direction.
 - **Size limits** never change a response's measures or outcome, or leftover error, hunting or stuck.
 
-Breaks and restarts:
+### Breaks and restarts
 - **A break** ends a response with its measures as they were, so no response's times span one. The
   next sample shows no step. Leftover error, hunting and stuck never reach back past a break.
 - **A restart** returns the direction's counts, trends and classes, and leaves them empty, with no
@@ -276,7 +342,7 @@ Breaks and restarts:
   includes one from before an outage, which is in progress until a sample ends the silence or you
   declare a break. That falling behind then goes by the new baselines is only tested.
 
-Findings:
+### Findings
 - **Leftover error** is reported just when "What's reported" says, and its `error` is the latest one.
 - **A sluggish delay, rise time or settling time** is only reported if its recent mean is over the
   factor times its baseline, plus the margin. Both means are those of the direction and class named.
@@ -301,27 +367,27 @@ on a reading allows for rounding in about its 15th digit. They say nothing of a 
 settings' ranges, and counts that could overflow, are checked at run time.
 
 ## What's only tested
-- The values of a response's delay, rise time, overshoot and leftover error, and the exact sample at
-  which it times out. These are compared with a slow model on random streams, and the times and the
-  overshoot with textbook systems too. Random noise that's short of 90%, and is over before the real
-  move, must change no time.
-- The rest of sluggishness: that a time which has grown is always reported, when falling behind begins
-  and the baseline that it goes by, and the findings' order. For hunting: that it's reported whenever
-  it should be, that a run ends after `swing_gap`, that swings made during a response are left out once
-  it has ended, and its start and amplitude. For leftover error: that `since` is when it began.
-  A slow model checks the findings after every sample and break of random streams, under random
-  settings, with and without size limits.
-- That a value which hardly moves, just copies a wandering target or rings down inside its band is
-  never hunting, in random runs. With no noise, a prompt one must never be at fault, nor one with a top
-  speed in narrow classes.
-- That later on, a restarted direction's falling behind goes only by its new baselines, and the other
-  direction's is as with no restart. Both slow models also run with random restarts, and the returned
-  records are checked at the end of each stream.
-- That a value is called stuck just when its interrupted responses add up to the timeout, by the slow
-  model. In random runs, a dead value that has no noise and is far from its targets must get some
-  finding within two timeouts.
-- That the allowance for rounding is enough, so that 20.7 is within 0.3 of 21. Random streams must be
-  graded the same in whole numbers and in decimals.
-- That the averages stay finite, on generated samples and settings.
-- The defaults, which lists of limits are refused, which reason a refusal gives, and the wording of
-  messages, by examples. test/readme.sh runs the example of size classes, and checks what it prints.
+- **The measures.** A slow model checks the values of a response's delay, rise time, overshoot and
+  leftover error on random streams, and the exact sample at which it times out. The times and the
+  overshoot are compared with textbook systems too. Random noise that's short of 90%, and is over before
+  the real move, must change no time.
+- **The rest of the findings.** A second slow model checks them after every sample and break of random
+  streams, under random settings, with and without size limits. It covers these:
+  - A time that has grown is always reported, falling behind begins when it should and goes by the right
+    baseline, and the findings come in order.
+  - Hunting is reported whenever it should be, with the right start and amplitude. A run ends after
+    `swing_gap`, and swings that were made during a response are left out once it has ended.
+  - Leftover error's `since` is when it began.
+  - A value is called stuck just when its interrupted responses add up to the timeout.
+- **Sound and dead systems.** In random runs, a value that hardly moves, just copies a wandering target
+  or rings down inside its band must never be hunting. With no noise, a prompt one must never be at
+  fault, nor one with a top speed in narrow classes. A dead value that has no noise and is far from its
+  targets must get some finding within two timeouts.
+- **Restarts.** Both slow models also run with random restarts. They check that a restarted direction's
+  falling behind goes only by its new baselines, that the other direction's is as with no restart, and
+  that the returned records stay as they were.
+- **Rounding.** Random streams must be graded the same in whole numbers and in decimals, so that 20.7 is
+  within 0.3 of 21. The averages must stay finite on generated samples and settings.
+- **The details.** Examples check the defaults, which lists of limits are refused, which reason a
+  refusal gives, and the wording of messages. test/readme.sh runs both programs on this page, and checks
+  what they print.

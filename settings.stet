@@ -23,8 +23,9 @@ fn are_rising_limits(limits: [F64]) -> Bool {
 pub data Settings {
   // A step is a change of more than this in the target, from one sample to the next.
   step_threshold: Threshold,
-  // A value is on target if it's no further away than this. Set it above the sensor's noise and
-  // the whole range of the target's jitter.
+  // A value is on target if it's no further away than this. Set it above the whole range of the
+  // sensor's noise, or a dead value may never be called stuck, and above that of the target's
+  // jitter. Noise of ±0.3 needs more than 0.6.
   tolerance: Tolerance,
   // Widens a step's tolerance band to this fraction of the step's size, such as 0.05.
   relative_tolerance: Fraction = 0.0,
