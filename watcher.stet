@@ -6,15 +6,15 @@ import ./finding { Finding, lists_failures }
 import ./hunting { SwingCounter }
 import ./record { ClassSummary, Record, is_record_split, is_record_updated }
 import ./response {
-  Response, Turn, after_turn, begun, if_ended, if_in_progress, in_class, in_direction,
-  is_broken_off, is_cut_off, is_in_its_class,
+  Response, Turn, after_turn, begun, if_ended, if_in_progress, in_direction, is_broken_off,
+  is_cut_off, is_in_its_class,
 }
 import ./sample { BadSample, Sample, is_acceptable, is_outage }
 import ./settings { Settings }
 import ./sluggishness { Sluggishness }
 import ./step { Direction, Step, jump_direction }
 import ./stuck { StillSpell }
-import ./summary { Standing, Summary, first_standing, fold_into, is_updated }
+import ./summary { Standing, Summary, first_standing, fold_into }
 
 // Watches one target and one value.
 pub type Watcher {

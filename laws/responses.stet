@@ -111,8 +111,9 @@ pub fn respond(edit watcher: Watcher, samples: [Sample]) -> (Response, Size)? {
       return (ended, at + 1)
     }
 
-    // The response goes on, so the hold from that entry hasn't passed.
     prove watcher.current?.in_band_since == samples[..at + 1].get(entry)?.at
+
+    // The response goes on, so the hold from that entry hasn't passed.
     prove if entry <= at { samples[at].at - samples[entry].at < settings.hold }
   }
 

@@ -47,22 +47,4 @@ proof fn record_updates_join(
   require is_record_updated(between, now, begun, none, later_standing)
 
   claim is_record_updated(was, now, begun, ended, standing)
-
-  prove every at, class in now.classes {
-    is_updated(
-      was.classes[at].summary,
-      class.summary,
-      in_class(begun, at),
-      in_class(ended, at),
-      standing,
-    )
-  } by {
-    prove is_updated(
-      between.classes[at].summary,
-      class.summary,
-      in_class(begun, at),
-      none,
-      later_standing,
-    )
-  }
 }
