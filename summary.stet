@@ -74,10 +74,11 @@ internal fn fold_into(
   edit overall: Summary,
   edit own: Summary,
   ended: Response,
-  standing: Standing,
+  standing: Standing?,
   settings: Settings,
 ) {
-  proved require overall.awaits(standing), own.awaits(standing), ended.outcome is not :in_progress
+  proved require standing is not none, overall.awaits(standing), own.awaits(standing)
+  proved require ended.outcome is not :in_progress
 
   claim is_updated(old overall, overall, none, ended, standing)
   claim is_updated(old own, own, none, ended, standing)
@@ -94,11 +95,11 @@ internal fn fold_into(
 fn Summary.fold(
   edit self,
   response: Response,
-  standing: Standing,
+  standing: Standing?,
   baseline: F64?,
   settings: Settings,
 ) {
-  proved require @awaits(standing), response.outcome is not :in_progress
+  proved require standing is not none, @awaits(standing), response.outcome is not :in_progress
 
   @in_progress -= 1
   match response.outcome {

@@ -332,17 +332,16 @@ inline fn Watcher.advance(edit self, turn: Turn) -> Response? {
   }
 
   if response.outcome is :in_progress { return none }
-  ended = copy response
-  @current = none
-  direction = ended.step.direction()
+  direction = response.step.direction()
   fold_into(
     edit @summary_place(direction),
-    edit @classes_place(direction)[ended.size_class.index].summary,
-    ended,
-    @standing.take() else never,
+    edit @classes_place(direction)[response.size_class.index].summary,
+    response,
+    @standing.take(),
     @settings,
   )
 
+  ended = @current.take()
   prove @record(direction).adds_up(@settings) by { cases direction }
   ended
 }
@@ -361,8 +360,10 @@ fn Watcher.begin(edit self, step: Step, sample: Sample, standing: Standing) {
   @current = response
   @standing = standing
   @latest_step = step
-  @summary_place(step.direction()).count_step()
-  @classes_place(step.direction())[response.size_class.index].summary.count_step()
+  direction = step.direction()
+  @summary_place(direction).count_step()
+  @classes_place(direction)[response.size_class.index].summary.count_step()
+  prove @record(direction).adds_up(@settings) by { cases direction }
 
   // These were measured from the old target.
   @excursion = none

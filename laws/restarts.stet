@@ -16,46 +16,68 @@ pub fn find_after_restart(
     if finding is :sluggish(details) { details.direction != direction }
   }
 
-  watcher.restart(direction)
+  restart_fresh(edit watcher, direction, direction)
   for event in events {
-    invariant watcher.settings.window == window
-    invariant watcher.record(direction).has_only_counts(window)
-    invariant if watcher.current?.step.direction() == direction {
-      watcher.standing == :carried_over
-    }
+    invariant watcher.settings.window == window and is_fresh(watcher, direction)
 
     if watcher.current is none { break }
-    spec was = watcher
     match event {
       :sample(sample) => {
-        ended = watcher.observe(sample) catch BadSample(_) {
-          prove identical(watcher.record(direction), was.record(direction))
-          continue
-        }
-
-        spec jump = jump_direction(was.latest, sample, was.settings)
-        proof adds_only_counts(
-          was,
-          watcher,
-          direction,
-          if jump is none { none } else { watcher.current },
-          ended,
-        )
+        ended = observe_fresh(edit watcher, direction, sample) catch BadSample(_) { continue }
         if ended is not none { break }
       }
-      :declared_break => {
-        ended = watcher.declare_break()
-        proof adds_only_counts(was, watcher, direction, none, ended)
-      }
-      :restart(restarted) => {
-        watcher.restart(restarted)
-        prove watcher.record(direction).has_only_counts(window) by { cases restarted, direction }
-      }
+      :declared_break => break_fresh(edit watcher, direction)
+      :restart(restarted) => restart_fresh(edit watcher, direction, restarted)
     }
   }
 
   proof counts_show_no_symptom(watcher.record(direction), watcher.settings)
   watcher.findings()
+}
+
+// The direction has only counts, and any response of its own that's in progress will only add one.
+spec fn is_fresh(watcher: Watcher, direction: Direction) -> Bool {
+  watcher.record(direction).has_only_counts(watcher.settings.window)
+    and if watcher.current?.step.direction() == direction { watcher.standing == :carried_over }
+}
+
+// These three make one call each, which keeps the proofs small.
+fn observe_fresh(edit watcher: Watcher, direction: Direction, sample: Sample) -> Response?
+    fails BadSample {
+  proved require is_fresh(watcher, direction), watcher.current is not none
+
+  claim identical(watcher.settings, old watcher.settings)
+  claim watcher.record(direction).has_only_counts(watcher.settings.window)
+  claim if fails or result is none { is_fresh(watcher, direction) }
+
+  spec was = watcher
+  spec is_jump = jump_direction(was.latest, sample, was.settings) is not none
+  ended = watcher.observe(sample)
+  proof adds_only_counts(
+    was,
+    watcher,
+    direction,
+    if is_jump { watcher.current } else { none },
+    ended,
+  )
+  ended
+}
+
+fn break_fresh(edit watcher: Watcher, direction: Direction) {
+  proved require is_fresh(watcher, direction)
+
+  claim identical(watcher.settings, old watcher.settings) and is_fresh(watcher, direction)
+
+  ended = watcher.declare_break()
+  proof adds_only_counts(old watcher, watcher, direction, none, ended)
+}
+
+fn restart_fresh(edit watcher: Watcher, direction: Direction, restarted: Direction) {
+  proved require restarted == direction or is_fresh(watcher, direction)
+
+  claim identical(watcher.settings, old watcher.settings) and is_fresh(watcher, direction)
+
+  watcher.restart(restarted)
 }
 
 proof fn adds_only_counts(
