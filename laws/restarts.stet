@@ -18,6 +18,7 @@ pub fn find_after_restart(
 
   restart_fresh(edit watcher, direction, direction)
   for event in events {
+    // The direction stays fresh for as long as the response from before the restart goes on.
     invariant watcher.settings.window == window and is_fresh(watcher, direction)
 
     if watcher.current is none { break }
